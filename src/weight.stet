@@ -1,0 +1,64 @@
+// A probability that can't underflow.
+//
+// The chance of one alignment is a product with a factor for each symbol, and a few dozen unlikely
+// edits take it below the smallest F64. Logarithms would cure that too, but then each sum in the
+// inner loops would need an `exp` and a `log`.
+
+const bits_per_scale = 256
+const scale_up = F64(2).powi(bits_per_scale)
+const scale_down = 1.0 / scale_up
+
+// Stands for fraction * scale_down^scale. The fraction is either 0, or above scale_down and at most
+// 1, so of two weights that aren't zero, the one with the larger scale is the smaller.
+pub type Weight { fraction: F64, scale: Int }
+
+pub const zero = Weight { fraction: 0.0, scale: 0 }
+pub const one = Weight { fraction: 1.0, scale: 0 }
+
+// The chance has to be from 0 to 1.
+pub fn Weight.times(self, chance: F64) -> Weight {
+  var fraction = @fraction * chance, scale = @scale
+  while 0.0 < fraction <= scale_down {
+    fraction *= scale_up
+    scale += 1
+  }
+
+  Weight { fraction, scale }
+}
+
+pub fn Weight.plus(self, other: Weight) -> Weight {
+  (large, small) = if @is_below(other) { (other, self) } else { (self, other) }
+  fraction = match small.scale - large.scale {
+    0 => large.fraction + small.fraction
+    1 => large.fraction + small.fraction * scale_down
+    else => large.fraction
+  }
+
+  if fraction > 1.0 {
+    return Weight { fraction: fraction * scale_down, scale: large.scale - 1 }
+  }
+
+  Weight { fraction, scale: large.scale }
+}
+
+pub fn Weight.larger(self, other: Weight) -> Weight {
+  if @is_below(other) { other } else { self }
+}
+
+pub fn Weight.is_below(self, other: Weight) -> Bool {
+  if @scale == other.scale or @fraction == 0.0 or other.fraction == 0.0 {
+    return @fraction < other.fraction
+  }
+
+  @scale > other.scale
+}
+
+// Returns minus the logarithm in base 2, so that each halving costs one bit.
+pub fn Weight.cost(self) -> F64 { F64(@scale * bits_per_scale) - @fraction.log2() }
+
+// Returns first * second / whole.
+pub fn share(first: Weight, second: Weight, whole: Weight) -> F64 {
+  fraction = first.fraction * second.fraction / whole.fraction
+  scale = first.scale + second.scale - whole.scale
+  if scale == 0 { fraction } else { fraction.ldexp(-scale * bits_per_scale) }
+}
