@@ -1,0 +1,46 @@
+type Letter = a | b | nothing
+
+fn Letter.char(self) -> Char? {
+  match self {
+    :a => 'a'
+    :b => 'b'
+    :nothing => none
+  }
+}
+
+fn counted(counts: [(Letter, Letter, u16)]) -> Singles {
+  var table = Map<Single, F64>()
+  for (intended, observed, count) in counts {
+    table[Single { intended: intended.char(), observed: observed.char() }] = F64(count)
+  }
+
+  Singles(Set.of("ab".char_list()), table)
+}
+
+test "every choice is possible, and their chances add up to 1" (counts: [(Letter, Letter, u16)]) {
+  singles = counted(counts)
+  intended = each(Letter.all).char()
+
+  var total = 0.0
+  for letter in Letter.all {
+    chance = singles.chance(Single { intended, observed: letter.char() })
+    expect chance > 0.0
+    total += chance
+  }
+
+  stranger = singles.chance(Single { intended, observed: 'ж' })
+  expect stranger > 0.0
+  expect (total + stranger * F64(char_count - 2)).is_near(1.0, 1e-12)
+}
+
+test "a chance is close to the share of the counts" {
+  singles = counted([(:a, :a, 750), (:a, :b, 250)])
+  expect singles.chance(Single { intended: 'a', observed: 'b' }).is_near(0.25, 0.001)
+  expect singles.chance(Single { intended: 'a', observed: none }) < 0.0001
+}
+
+test "a new character is treated as the source treats the others" {
+  dropped = Single { intended: 'ж', observed: none }
+  expect counted([(:a, :a, 1000)]).chance(dropped) < 0.01
+  expect counted([(:a, :a, 500), (:a, :nothing, 500)]).chance(dropped).is_near(0.5, 0.01)
+}
