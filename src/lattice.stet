@@ -1,0 +1,106 @@
+// All the alignments of an intended text with an observed one, as the paths through a grid.
+//
+// The source works through the intended symbols from left to right. At each, it first decides
+// whether to insert a character, and if not, it keeps, replaces or drops the symbol. Each
+// decision's chances add up to 1, and so the chances of all the texts that it could write do too.
+
+import ./singles { Single, Singles, no_insertion }
+import ./symbols { Symbol, is_open_gap }
+import ./weight { Weight }
+
+// The source has read `row` intended symbols, and written `column` observed characters.
+pub data Cell { row: Size, column: Size }
+
+pub const origin = Cell { row: 0, column: 0 }
+
+pub type Move = single(Single) | pass_mark
+pub data Step { from: Cell, to: Cell, move: Move, chance: F64 }
+
+// What can happen at one intended position. `unclaimed` is the chance that nothing comes before the
+// symbol's own edit or, in the last row, that the source stops.
+data Row { is_open: Bool, unclaimed: F64 }
+
+pub type Lattice {
+  singles: read Singles,
+  pub readonly intended: [Symbol],
+  pub readonly observed: [Char],
+  rows: List<Row>,
+}
+
+pub fn Lattice.new(singles: Singles, intended: [Symbol], observed: [Char]) -> Lattice {
+  moves_on = singles.chance(no_insertion)
+  rows = List.filled_by(intended.size + 1, at => {
+    is_open = is_open_gap(intended, at)
+    Row { is_open, unclaimed: if is_open { moves_on } else { 1.0 } }
+  })
+
+  Lattice { singles, intended, observed, rows }
+}
+
+pub fn Lattice.end(self) -> Cell { Cell { row: @intended.size, column: @observed.size } }
+
+// Visits each step that leaves `from` and doesn't go past `limit`.
+pub inline fn Lattice.each_step(self, from: Cell, limit: Cell, visit: fn(Step)) {
+  Cell { row, column } = from
+  Row { is_open, unclaimed } = @rows[row]
+
+  if row < limit.row {
+    down = Cell { row: row + 1, column }
+    if @intended[row] is :char(char) {
+      if column < limit.column {
+        single = Single { intended: char, observed: @observed[column] }
+        visit(@single_step(from, Cell { ..down, column: column + 1 }, single, unclaimed))
+      }
+
+      visit(@single_step(from, down, Single { intended: char, observed: none }, unclaimed))
+    } else {
+      visit(Step { from, to: down, move: :pass_mark, chance: unclaimed })
+    }
+  }
+
+  if is_open and column < limit.column {
+    single = Single { intended: none, observed: @observed[column] }
+    visit(@single_step(from, Cell { row, column: column + 1 }, single, 1.0))
+  }
+}
+
+fn Lattice.single_step(self, from: Cell, to: Cell, single: Single, reached: F64) -> Step {
+  Step { from, to, move: :single(single), chance: reached * @singles.chance(single) }
+}
+
+// Returns the chance that the intended text comes out as the observed one, by any alignment.
+pub fn Lattice.total(self) -> Weight {
+  @paths(origin, @end(), (a, b) => a.plus(b)).at(origin).times(@stop_chance())
+}
+
+fn Lattice.stop_chance(self) -> F64 { @rows[@intended.size].unclaimed }
+
+// For each cell from `first` to `last`, combines the weights of all its paths to `last`.
+fn Lattice.paths(self, first: Cell, last: Cell, combine: fn(Weight, Weight) -> Weight) -> Grid {
+  var grid = Grid(first, last)
+  for row in reverse first.row..last.row + 1 {
+    for column in reverse first.column..last.column + 1 {
+      cell = Cell { row, column }
+      var onward = if cell == last { weight.one } else { weight.zero }
+      @each_step(cell, last, step => onward = combine(onward, grid.at(step.to).times(step.chance)))
+      grid.set(cell, onward)
+    }
+  }
+
+  grid
+}
+
+// A weight for each cell of a rectangle.
+type Grid { first: Cell, width: Int, weights: List<Weight> }
+
+fn Grid.new(first: Cell, last: Cell) -> Grid {
+  width = last.column - first.column + 1
+  Grid { first, width, weights: List.filled((last.row - first.row + 1) * width, weight.zero) }
+}
+
+fn Grid.at(self, cell: Cell) -> Weight { @weights[@index(cell)] }
+fn Grid.set(edit self, cell: Cell, value: Weight) { @weights[@index(cell)] = value }
+
+fn Grid.index(self, cell: Cell) -> Int {
+  (cell.row - @first.row) * @width + cell.column - @first.column
+}

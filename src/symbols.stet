@@ -1,0 +1,31 @@
+// An intended text, with marks at the edges of its words.
+//
+// The source writes nothing for a mark. But a rule can mention one just as it does a character, and
+// that's all it takes for the rule to apply only at the start or the end of a word.
+
+pub type Symbol = char(Char) | word_start | word_end
+
+pub fn Symbol.as_char(self) -> Char? {
+  if self is :char(char) { char } else { none }
+}
+
+pub fn symbols_of(text: Str) -> List<Symbol> {
+  var symbols = List<Symbol>(), is_in_word = false
+  for char in text.chars {
+    if char.is_space() == is_in_word {
+      symbols.push(if is_in_word { :word_end } else { :word_start })
+      is_in_word = not is_in_word
+    }
+
+    symbols.push(:char(char))
+  }
+
+  if is_in_word { symbols.push(:word_end) }
+  symbols
+}
+
+// Says whether the source can insert something just before this position. A mark splits one gap of
+// the text in two, and only the half outside the word is open, so that no gap counts twice.
+pub fn is_open_gap(symbols: [Symbol], at: Int) -> Bool {
+  symbols.get(at) is not some(:word_end) and symbols.get(at - 1) is not some(:word_start)
+}
