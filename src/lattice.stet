@@ -73,6 +73,29 @@ pub fn Lattice.total(self) -> Weight {
   @paths(origin, @end(), (a, b) => a.plus(b)).at(origin).times(@stop_chance())
 }
 
+// Visits each step with its share of the total, which is the chance that the true alignment took
+// it. Returns the total.
+pub fn Lattice.weigh_steps(self, visit: fn(Step, F64)) -> Weight {
+  end = @end()
+  after = @paths(origin, end, (a, b) => a.plus(b))
+  whole = after.at(origin)
+
+  var before = Grid(origin, end)
+  before.set(origin, weight.one)
+  for row in 0..=end.row {
+    for column in 0..=end.column {
+      cell = Cell { row, column }
+      @each_step(cell, end, step => {
+        through = before.at(cell).times(step.chance)
+        before.set(step.to, before.at(step.to).plus(through))
+        visit(step, weight.share(through, after.at(step.to), whole))
+      })
+    }
+  }
+
+  whole.times(@stop_chance())
+}
+
 fn Lattice.stop_chance(self) -> F64 { @rows[@intended.size].unclaimed }
 
 // For each cell from `first` to `last`, combines the weights of all its paths to `last`.

@@ -72,3 +72,19 @@ test "the chances of all outputs add up to 1" {
 test "long texts with nothing in common have a finite cost" {
   expect 4000.0 < cost(sample_singles(), "ab".repeat(100), "ж".repeat(200)) < 8000.0
 }
+
+test "the steps' shares account for each character once" (intended: Word, observed: Word) {
+  singles = sample_singles()
+  symbols = symbols_of(spelled(intended))
+  chars = spelled(observed).char_list()
+  lattice = Lattice(singles, symbols, chars)
+
+  var reads = List.filled(symbols.size, 0.0), writes = List.filled(chars.size, 0.0)
+  total = lattice.weigh_steps((step, share) => {
+    for row in step.from.row..step.to.row { reads[row] += share }
+    for column in step.from.column..step.to.column { writes[column] += share }
+  })
+
+  expect total == lattice.total()
+  expect (reads + writes).all(share => share.is_near(1.0, 1e-9))
+}

@@ -39,6 +39,10 @@ pub fn Singles.new(take alphabet: Set<Char>, take counts: Map<Single, F64>) -> S
   Singles { alphabet, counts, totals, habits }
 }
 
+pub fn Singles.recount(edit self, take counts: Map<Single, F64>) {
+  self = Singles(@alphabet, counts)
+}
+
 // Returns the chance of a choice, among all those with the same `intended`. Beside its real counts,
 // each character gets one more, which is spread over all choices by the source's habits. So the
 // chance is never 0, and the more often a character was seen, the less likely a new edit to it is.

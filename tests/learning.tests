@@ -1,0 +1,55 @@
+import editcosts { learn }
+import ./sources { WordPairs, chance, examples_of, habit, sample, written }
+
+test "the rates of a source's substitutions, omissions and insertions are recovered" {
+  model = learn(sample(600, [habit("a", "o", 0.3), habit("h", "", 0.5), habit("l", "1", 0.1)]))
+  expect chance(model, "a", "o").is_near(0.3, 0.06)
+  expect chance(model, "h", "").is_near(0.5, 0.06)
+  expect chance(model, "l", "1").is_near(0.1, 0.04)
+  expect chance(model, "t", "t") > 0.98
+
+  // For each comma that's inserted, the source moves past seven gaps.
+  commas = learn(written("ab>a,b cde ".repeat(50)))
+  expect (chance(commas, "", ",") / chance(commas, "", "")).is_near(1.0 / 8.0, 0.001)
+}
+
+test "a confusion is learned in one direction only" {
+  model = learn(sample(200, [habit("a", "o", 0.3)]))
+  expect model.cost("o", "a") > model.cost("a", "o") + 8.0
+}
+
+test "passes settle an alignment that one pair leaves open" {
+  // By itself, ab>x could drop either letter. The other examples show that it's b.
+  model = learn(written("ab>x cb>c db>d ac>xc"))
+  expect chance(model, "a", "x") > 0.6 and chance(model, "b", "x") < 0.05
+}
+
+test "an edit that was never seen is costly, but possible" {
+  model = learn(sample(200, [habit("a", "o", 0.3)]))
+  unseen = model.cost("hat", each("hit", "ht", "haat", "hжt", "", "xyz"))
+  expect unseen.is_finite() and unseen > model.cost("hat", "hot") + 8.0
+}
+
+test "with no examples, fewer edits are still cheaper" {
+  model = learn([])
+  expect model.cost("cat", "cat") < model.cost("cat", "cut") < model.cost("cat", "cup")
+}
+
+test "a repeated example weighs more" {
+  model = learn(written("a>b a>b a>b a>c"))
+  expect (chance(model, "a", "b") / chance(model, "a", "c")).is_near(3.0, 0.3)
+}
+
+test "any text can come from any other" (pairs: WordPairs, intended: Text, observed: Text) {
+  cost = learn(examples_of(pairs)).cost(intended, observed)
+  expect cost.is_finite() and cost > 0.0
+}
+
+test "the order of the examples doesn't matter" (pairs: WordPairs) {
+  examples = examples_of(pairs)
+  (forward, backward) = (learn(examples), learn(examples.reversed()))
+  for example in examples {
+    expect forward.cost(example.intended, example.observed)
+      == backward.cost(example.intended, example.observed)
+  }
+}
