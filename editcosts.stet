@@ -7,12 +7,15 @@
 pub module
 
 import ./src/corpus
+import ./src/explanations
 import ./src/fitting
 import ./src/lattice { Lattice }
 import ./src/singles { Singles }
 import ./src/symbols { symbols_of }
 
 pub type Example = corpus.Example
+pub type Explanation = explanations.Explanation
+pub type Edit = explanations.Edit
 
 // What was learned about one source.
 pub type Model { singles: Singles }
@@ -29,4 +32,9 @@ pub fn learn(examples: [Example]) -> Model {
 // Returns the cost of the source turning one text into the other, by any edits. It's always finite.
 pub fn Model.cost(self, intended: Str, observed: Str) -> F64 {
   Lattice(@singles, symbols_of(intended), observed.char_list()).total().cost()
+}
+
+// Returns the likeliest edits by which the source turns one text into the other.
+pub fn Model.explain(self, intended: Str, observed: Str) -> Explanation {
+  explanations.explain(@singles, intended, observed)
 }

@@ -96,6 +96,29 @@ pub fn Lattice.weigh_steps(self, visit: fn(Step, F64)) -> Weight {
   whole.times(@stop_chance())
 }
 
+pub data Path { steps: List<Step>, cost: F64 }
+
+// Returns the likeliest alignment. Of steps that tie, it takes the first that each_step visits.
+pub fn Lattice.best_path(self) -> Path {
+  end = @end()
+  best = @paths(origin, end, (a, b) => a.larger(b))
+
+  var steps = List<Step>(), cell = origin
+  while cell != end {
+    var chosen: Step? = none, chosen_weight = weight.zero
+    @each_step(cell, end, step => {
+      onward = best.at(step.to).times(step.chance)
+      if chosen_weight.is_below(onward) { (chosen, chosen_weight) = (step, onward) }
+    })
+
+    step = chosen else panic("single edits lead from every cell of a best path to the end")
+    steps.push(step)
+    cell = step.to
+  }
+
+  Path { steps, cost: best.at(origin).times(@stop_chance()).cost() }
+}
+
 fn Lattice.stop_chance(self) -> F64 { @rows[@intended.size].unclaimed }
 
 // For each cell from `first` to `last`, combines the weights of all its paths to `last`.

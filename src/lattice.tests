@@ -88,3 +88,14 @@ test "the steps' shares account for each character once" (intended: Word, observ
   expect total == lattice.total()
   expect (reads + writes).all(share => share.is_near(1.0, 1e-9))
 }
+
+test "the best path is the likeliest alignment" (intended: Word, observed: Word) {
+  singles = sample_singles()
+  (from, to) = (spelled(intended), spelled(observed))
+  costs = plain_alignments(singles, from.char_list(), to.char_list()).map(chance => -chance.log2())
+  path = Lattice(singles, symbols_of(from), to.char_list()).best_path()
+  expect costs.all(cost => cost > path.cost - 1e-9) and costs.any(cost => cost < path.cost + 1e-9)
+
+  steps_cost = path.steps.sum(step => -step.chance.log2())
+  expect path.cost.is_near(steps_cost - singles.chance(no_insertion).log2(), 1e-9)
+}
