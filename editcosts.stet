@@ -10,12 +10,15 @@ import ./src/corpus
 import ./src/explanations
 import ./src/fitting
 import ./src/lattice { Lattice }
+import ./src/ranking
 import ./src/singles { Singles }
 import ./src/symbols { symbols_of }
 
 pub type Example = corpus.Example
 pub type Explanation = explanations.Explanation
 pub type Edit = explanations.Edit
+pub type Guess = ranking.Guess
+pub type BadWeight = ranking.BadWeight
 
 // What was learned about one source.
 pub type Model { singles: Singles }
@@ -37,4 +40,25 @@ pub fn Model.cost(self, intended: Str, observed: Str) -> F64 {
 // Returns the likeliest edits by which the source turns one text into the other.
 pub fn Model.explain(self, intended: Str, observed: Str) -> Explanation {
   explanations.explain(@singles, intended, observed)
+}
+
+// Returns the likeliest originals of an observed text, best first, and at most `limit` of them.
+// Candidates that tie stay in their order, and one that's listed twice counts once.
+pub fn Model.rank(self, observed: Str, candidates: [Text], limit: Size = 10) -> List<Guess> {
+  ranking.rank(@singles, observed, Map.of(candidates, candidate => (candidate, 1.0)), limit)
+}
+
+// Does the same for candidates that aren't equally common. A weight can be a count, a frequency or
+// any other number above 0, since only the ratios matter.
+pub fn Model.rank_weighted(
+  self,
+  observed: Str,
+  weights: Map<Text, F64>,
+  limit: Size = 10,
+) -> List<Guess> fails BadWeight {
+  for candidate, weight in weights {
+    if not (weight.is_finite() and weight > 0.0) { fail BadWeight { candidate } }
+  }
+
+  ranking.rank(@singles, observed, weights, limit)
 }
