@@ -6,6 +6,7 @@
 
 pub module
 
+import ./src/channel { Channel }
 import ./src/corpus
 import ./src/explanations
 import ./src/fitting
@@ -21,31 +22,31 @@ pub type Guess = ranking.Guess
 pub type BadWeight = ranking.BadWeight
 
 // What was learned about one source.
-pub type Model { singles: Singles }
+pub type Model { channel: Channel }
 
 // Learns from examples of what was intended and what came out. Include those that came out right,
 // in their true proportion, or the model will expect more mistakes than the source makes.
 pub fn learn(examples: [Example]) -> Model {
   pairs = corpus.distinct_pairs(examples)
-  var learned = Singles(corpus.alphabet_of(pairs), Map())
+  var learned = Channel(Singles(corpus.alphabet_of(pairs), Map()), [])
   fitting.fit(edit learned, pairs)
-  Model { singles: learned }
+  Model { channel: learned }
 }
 
 // Returns the cost of the source turning one text into the other, by any edits. It's always finite.
 pub fn Model.cost(self, intended: Str, observed: Str) -> F64 {
-  Lattice(@singles, symbols_of(intended), observed.char_list()).total().cost()
+  Lattice(@channel, symbols_of(intended), observed.char_list()).total().cost()
 }
 
 // Returns the likeliest edits by which the source turns one text into the other.
 pub fn Model.explain(self, intended: Str, observed: Str) -> Explanation {
-  explanations.explain(@singles, intended, observed)
+  explanations.explain(@channel, intended, observed)
 }
 
 // Returns the likeliest originals of an observed text, best first, and at most `limit` of them.
 // Candidates that tie stay in their order, and one that's listed twice counts once.
 pub fn Model.rank(self, observed: Str, candidates: [Text], limit: Size = 10) -> List<Guess> {
-  ranking.rank(@singles, observed, Map.of(candidates, candidate => (candidate, 1.0)), limit)
+  ranking.rank(@channel, observed, Map.of(candidates, candidate => (candidate, 1.0)), limit)
 }
 
 // Does the same for candidates that aren't equally common. A weight can be a count, a frequency or
@@ -60,5 +61,5 @@ pub fn Model.rank_weighted(
     if not (weight.is_finite() and weight > 0.0) { fail BadWeight { candidate } }
   }
 
-  ranking.rank(@singles, observed, weights, limit)
+  ranking.rank(@channel, observed, weights, limit)
 }

@@ -1,8 +1,8 @@
 // The likeliest alignment of two texts, as a list of edits that a person can read and apply.
 
 import unicode
+import ./channel { Channel }
 import ./lattice { Lattice }
-import ./singles { Singles }
 import ./symbols { symbols_of }
 
 // The part `intended`, which starts at the byte `at` of the intended text, came out as `observed`.
@@ -13,10 +13,10 @@ pub data Edit { at: Size, intended: Text, observed: Text, cost: F64 }
 // of the text right.
 pub data Explanation { edits: List<Edit>, cost: F64 }
 
-pub fn explain(singles: Singles, intended: Str, observed: Str) -> Explanation {
+pub fn explain(channel: Channel, intended: Str, observed: Str) -> Explanation {
   symbols = symbols_of(intended)
   chars = observed.char_list()
-  path = Lattice(singles, symbols, chars).best_path()
+  path = Lattice(channel, symbols, chars).best_path()
 
   var edits = List<Edit>(), read_bytes = 0, written_bytes = 0
   for step in path.steps {

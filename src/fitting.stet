@@ -2,10 +2,10 @@
 // of every pair by the current chances, counts the edits in them by that weight, and takes the new
 // chances from those counts.
 
+import ./channel { Channel, Rule }
 import ./corpus { Pair }
-import ./lattice { Lattice }
-import ./singles { Single, Singles, no_insertion }
-import ./symbols { is_open_gap }
+import ./lattice { Lattice, Move, Row }
+import ./singles { Single, no_insertion }
 
 // Fitting ends with the first pass that saves fewer bits than this for each example.
 const least_saving = 1e-4
@@ -14,38 +14,57 @@ const least_saving = 1e-4
 // have an entry for any two characters that ever met in a pair.
 const least_share = 1e-9
 
-pub fn fit(edit singles: Singles, pairs: [Pair]) {
+pub fn fit(edit channel: Channel, pairs: [Pair]) {
   examples = pairs.sum(pair => pair.times)
   var cost = F64.infinity()
   loop {
-    new_cost = reestimate(edit singles, pairs)
+    new_cost = reestimate(edit channel, pairs)
     if not (cost - new_cost > least_saving * examples) { return }
     cost = new_cost
   }
 }
 
 // Makes one pass, and returns what the pairs cost before it.
-fn reestimate(edit singles: Singles, pairs: [Pair]) -> F64 {
-  var counts = Map<Single, F64>(), cost = 0.0
-  for pair in pairs {
-    lattice = Lattice(singles, pair.intended, pair.observed)
-    cost += pair.times * count_choices(lattice, pair.times, edit counts)
+fn reestimate(edit channel: Channel, pairs: [Pair]) -> F64 {
+  var cost = 0.0
+  var counts = Counts {
+    singles: Map(),
+    rules: channel.rules.map(rule => Rule { ..rule, used: 0.0, tried: 0.0 }),
   }
 
-  singles.recount(counts)
+  for pair in pairs {
+    lattice = Lattice(channel, pair.intended, pair.observed)
+    total = lattice.weigh_steps((step, share) => {
+      if share >= least_share {
+        counts.add(lattice.rows[step.from.row], step.move, share * pair.times)
+      }
+    })
+
+    cost += pair.times * total.cost()
+  }
+
+  channel = Channel(channel.singles.recounted(counts.singles), counts.rules)
   cost
 }
 
-// Adds the choices that the source is expected to have made in one pair, and returns its cost.
-fn count_choices(lattice: Lattice, times: F64, edit counts: Map<Single, F64>) -> F64 {
-  total = lattice.weigh_steps((step, share) => {
-    if share < least_share { return }
-    if step.move is :single(single) { counts.get_or_insert(single, 0.0) += share * times }
-  })
+type Counts { singles: Map<Single, F64>, rules: List<Rule> }
 
-  for row in 0..=lattice.intended.size {
-    if is_open_gap(lattice.intended, row) { counts.get_or_insert(no_insertion, 0.0) += times }
+// Counts each decision that leads up to a move, in the order that the source makes them.
+fn Counts.add(edit self, row: Row, move: Move, amount: F64) {
+  if move is :single(insertion) and insertion.intended is none {
+    @singles.get_or_insert(insertion, 0.0) += amount
+    return
   }
 
-  total.cost()
+  if row.is_open { @singles.get_or_insert(no_insertion, 0.0) += amount }
+
+  for offer in row.offers {
+    @rules[offer.rule].tried += amount
+    if move == :rule(offer.rule) {
+      @rules[offer.rule].used += amount
+      return
+    }
+  }
+
+  if move is :single(single) { @singles.get_or_insert(single, 0.0) += amount }
 }

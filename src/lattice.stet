@@ -1,10 +1,12 @@
 // All the alignments of an intended text with an observed one, as the paths through a grid.
 //
 // The source works through the intended symbols from left to right. At each, it first decides
-// whether to insert a character, and if not, it keeps, replaces or drops the symbol. Each
-// decision's chances add up to 1, and so the chances of all the texts that it could write do too.
+// whether to insert a character. If not, it tries each longer rule that fits there. If it uses none
+// of those, it keeps, replaces or drops the symbol. Each decision's chances add up to 1, and so the
+// chances of all the texts that it could write do too.
 
-import ./singles { Single, Singles, no_insertion }
+import ./channel { Channel }
+import ./singles { Single, no_insertion }
 import ./symbols { Symbol, is_open_gap }
 import ./weight { Weight }
 
@@ -13,28 +15,38 @@ pub data Cell { row: Size, column: Size }
 
 pub const origin = Cell { row: 0, column: 0 }
 
-pub type Move = single(Single) | pass_mark
+pub type Move = single(Single) | rule(Size) | pass_mark | stop
 pub data Step { from: Cell, to: Cell, move: Move, chance: F64 }
+
+// A rule that fits a row, and the chance that the source gets as far as trying it and then uses it.
+pub data Offer { rule: Size, chance: F64 }
 
 // What can happen at one intended position. `unclaimed` is the chance that nothing comes before the
 // symbol's own edit or, in the last row, that the source stops.
-data Row { is_open: Bool, unclaimed: F64 }
+pub data Row { is_open: Bool, offers: List<Offer>, unclaimed: F64 }
 
 pub type Lattice {
-  singles: read Singles,
+  channel: read Channel,
   pub readonly intended: [Symbol],
   pub readonly observed: [Char],
-  rows: List<Row>,
+  pub readonly rows: List<Row>,
 }
 
-pub fn Lattice.new(singles: Singles, intended: [Symbol], observed: [Char]) -> Lattice {
-  moves_on = singles.chance(no_insertion)
+pub fn Lattice.new(channel: Channel, intended: [Symbol], observed: [Char]) -> Lattice {
+  moves_on = channel.singles.chance(no_insertion)
   rows = List.filled_by(intended.size + 1, at => {
     is_open = is_open_gap(intended, at)
-    Row { is_open, unclaimed: if is_open { moves_on } else { 1.0 } }
+    var offers = List<Offer>(), unclaimed = if is_open { moves_on } else { 1.0 }
+    channel.each_rule_at(intended, at, rule => {
+      chance = channel.rules[rule].chance()
+      offers.push(Offer { rule, chance: unclaimed * chance })
+      unclaimed *= 1.0 - chance
+    })
+
+    Row { is_open, offers, unclaimed }
   })
 
-  Lattice { singles, intended, observed, rows }
+  Lattice { channel, intended, observed, rows }
 }
 
 pub fn Lattice.end(self) -> Cell { Cell { row: @intended.size, column: @observed.size } }
@@ -42,7 +54,16 @@ pub fn Lattice.end(self) -> Cell { Cell { row: @intended.size, column: @observed
 // Visits each step that leaves `from` and doesn't go past `limit`.
 pub inline fn Lattice.each_step(self, from: Cell, limit: Cell, visit: fn(Step)) {
   Cell { row, column } = from
-  Row { is_open, unclaimed } = @rows[row]
+  Row { is_open, offers, unclaimed } = @rows[row]
+
+  for offer in offers {
+    rewrite = @channel.rules[offer.rule].rewrite
+    to = Cell { row: row + rewrite.intended.size, column: column + rewrite.observed.size }
+    if to.row > limit.row or to.column > limit.column { continue }
+    if @observed[column..to.column] == rewrite.observed {
+      visit(Step { from, to, move: :rule(offer.rule), chance: offer.chance })
+    }
+  }
 
   if row < limit.row {
     down = Cell { row: row + 1, column }
@@ -65,7 +86,7 @@ pub inline fn Lattice.each_step(self, from: Cell, limit: Cell, visit: fn(Step)) 
 }
 
 fn Lattice.single_step(self, from: Cell, to: Cell, single: Single, reached: F64) -> Step {
-  Step { from, to, move: :single(single), chance: reached * @singles.chance(single) }
+  Step { from, to, move: :single(single), chance: reached * @channel.singles.chance(single) }
 }
 
 // Returns the chance that the intended text comes out as the observed one, by any alignment.
@@ -93,6 +114,7 @@ pub fn Lattice.weigh_steps(self, visit: fn(Step, F64)) -> Weight {
     }
   }
 
+  visit(Step { from: end, to: end, move: :stop, chance: @stop_chance() }, 1.0)
   whole.times(@stop_chance())
 }
 

@@ -1,4 +1,5 @@
-import ./singles { char_count }
+import ./channel { Rewrite, Rule }
+import ./singles { Singles, char_count }
 import ./symbols { symbols_of }
 
 type Letter = a | b | space
@@ -22,62 +23,127 @@ fn sample_singles() -> Singles {
   )
 }
 
-// Lists the chance of every alignment, one at a time, with no grid and no marks.
-fn plain_alignments(singles: Singles, intended: [Char], observed: [Char]) -> List<F64> {
-  moves_on = singles.chance(no_insertion)
-  if intended.is_empty() and observed.is_empty() { return [moves_on] }
+// Each is a rule's two sides and its chance, with < and > for the edges of a word. They overlap in
+// every way that rules can, and are listed in the order that the source tries them.
+const sample_rules: List<(Text, Text, F64)> = [
+  ("a> <b", "ab", 0.3),
+  ("<a>", "", 0.1),
+  ("ab", "b", 0.4),
+  ("ab", "ba", 0.2),
+  ("<b", "a", 0.3),
+  ("b>", "", 0.25),
+  ("a", "aa", 0.02),
+  (">", "b", 0.05),
+  ("", "ab", 0.005),
+]
+
+fn marked(text: Str) -> List<Symbol> {
+  text.char_list().map(char => match char {
+    '<' => Symbol.word_start
+    '>' => :word_end
+    else => :char(char)
+  })
+}
+
+// Sorting puts the rules in another order than they're tried in.
+fn sample_channel() -> Channel {
+  Channel(
+    sample_singles(),
+    sample_rules.sorted_by(rule => rule.0.size).map(((from, to, chance)) => Rule {
+      rewrite: Rewrite { intended: marked(from), observed: to.char_list() },
+      used: chance * 100.0,
+      tried: 99.0,
+    }),
+  )
+}
+
+// Lists the chance of every alignment, one at a time, with no grid. `intended` has its marks.
+fn plain_alignments(intended: Str, at: Int, observed: Str) -> List<F64> {
+  singles = sample_singles()
+  rest = intended[at..]
+  next = observed.char_list().first()
+  is_open = not rest.starts_with(">") and not intended[..at].ends_with("<")
+
+  // Each move is how much it reads, how much it writes, and its chance.
+  var moves = List<(Int, Int, F64)>(), left = 1.0
+  if is_open {
+    if next is not none {
+      moves.push((0, 1, singles.chance(Single { intended: none, observed: next })))
+    }
+
+    left = singles.chance(no_insertion)
+  }
+
+  for (from, to, chance) in sample_rules {
+    if not rest.starts_with(from) or (from == "" and not is_open) { continue }
+    if observed.starts_with(to) { moves.push((from.size, to.size, left * chance)) }
+    left *= 1.0 - chance
+  }
 
   var chances = List<F64>()
-  for (reads, writes) in [(0, 1), (1, 0), (1, 1)] {
-    if reads > intended.size or writes > observed.size { continue }
-    single = Single { intended: intended[..reads].first(), observed: observed[..writes].first() }
-    first = singles.chance(single) * if reads == 1 { moves_on } else { 1.0 }
-    for rest in plain_alignments(singles, intended[reads..], observed[writes..]) {
-      chances.push(first * rest)
+  match rest.char_list().first() {
+    none => if observed == "" { chances.push(left) }
+    some('<') | some('>') => moves.push((1, 0, left))
+    some(char) => {
+      moves.push((1, 0, left * singles.chance(Single { intended: char, observed: none })))
+      if next is not none {
+        moves.push((1, 1, left * singles.chance(Single { intended: char, observed: next })))
+      }
+    }
+  }
+
+  for (reads, writes, first) in moves {
+    for chance in plain_alignments(intended, at + reads, observed[writes..]) {
+      chances.push(first * chance)
     }
   }
 
   chances
 }
 
-fn cost(singles: Singles, intended: Str, observed: Str) -> F64 {
-  Lattice(singles, symbols_of(intended), observed.char_list()).total().cost()
+fn alignments(intended: Str, observed: Str) -> List<F64> {
+  words = intended.split(' ').map(word => if word == "" { "" } else { "<{word}>" })
+  plain_alignments(words.join(" "), 0, observed)
+}
+
+fn cost(channel: Channel, intended: Str, observed: Str) -> F64 {
+  Lattice(channel, symbols_of(intended), observed.char_list()).total().cost()
 }
 
 test "the total is the sum over all alignments" (intended: Word, observed: Word) {
-  singles = sample_singles()
+  channel = sample_channel()
   (from, to) = (spelled(intended), spelled(observed))
-  expected = plain_alignments(singles, from.char_list(), to.char_list()).sum()
-  expect cost(singles, from, to).is_near(-expected.log2(), 1e-9)
+  expected = alignments(from, to).sum()
+  expect cost(channel, from, to).is_near(-expected.log2(), 1e-9)
 }
 
 // Adds up the chances of `start` and of all its continuations by up to `more` characters. One
 // character outside the alphabet stands for all of them.
-fn chance_of_outputs(singles: Singles, intended: Str, start: Str, more: Int) -> F64 {
-  var total = (-cost(singles, intended, start)).exp2()
+fn chance_of_outputs(channel: Channel, intended: Str, start: Str, more: Int) -> F64 {
+  var total = (-cost(channel, intended, start)).exp2()
   if more == 0 { return total }
 
   for (next, alike) in [("a", 1), ("b", 1), (" ", 1), ("ж", char_count - 3)] {
-    total += F64(alike) * chance_of_outputs(singles, intended, start + next, more - 1)
+    total += F64(alike) * chance_of_outputs(channel, intended, start + next, more - 1)
   }
 
   total
 }
 
 test "the chances of all outputs add up to 1" {
-  total = chance_of_outputs(sample_singles(), each("", "a", "ab", "b "), "", 5)
+  total = chance_of_outputs(sample_channel(), each("", "a", "ab", "b "), "", 6)
   expect 0.9999 < total <= 1.0
 }
 
 test "long texts with nothing in common have a finite cost" {
-  expect 4000.0 < cost(sample_singles(), "ab".repeat(100), "ж".repeat(200)) < 8000.0
+  expect 4000.0 < cost(sample_channel(), "ab".repeat(100), "ж".repeat(200)) < 8000.0
 }
 
 test "the steps' shares account for each character once" (intended: Word, observed: Word) {
-  singles = sample_singles()
+  channel = sample_channel()
   symbols = symbols_of(spelled(intended))
   chars = spelled(observed).char_list()
-  lattice = Lattice(singles, symbols, chars)
+  lattice = Lattice(channel, symbols, chars)
 
   var reads = List.filled(symbols.size, 0.0), writes = List.filled(chars.size, 0.0)
   total = lattice.weigh_steps((step, share) => {
@@ -90,12 +156,14 @@ test "the steps' shares account for each character once" (intended: Word, observ
 }
 
 test "the best path is the likeliest alignment" (intended: Word, observed: Word) {
-  singles = sample_singles()
+  channel = sample_channel()
   (from, to) = (spelled(intended), spelled(observed))
-  costs = plain_alignments(singles, from.char_list(), to.char_list()).map(chance => -chance.log2())
-  path = Lattice(singles, symbols_of(from), to.char_list()).best_path()
+  costs = alignments(from, to).map(chance => -chance.log2())
+  (symbols, chars) = (symbols_of(from), to.char_list())
+  lattice = Lattice(channel, symbols, chars)
+  path = lattice.best_path()
   expect costs.all(cost => cost > path.cost - 1e-9) and costs.any(cost => cost < path.cost + 1e-9)
 
   steps_cost = path.steps.sum(step => -step.chance.log2())
-  expect path.cost.is_near(steps_cost - singles.chance(no_insertion).log2(), 1e-9)
+  expect path.cost.is_near(steps_cost - lattice.stop_chance().log2(), 1e-9)
 }

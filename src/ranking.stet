@@ -1,8 +1,8 @@
 // Ranks the candidates for what an observed text was meant to be, by Bayes' rule.
 
+import ./channel { Channel }
 import ./explanations { Explanation }
 import ./lattice { Lattice }
-import ./singles { Singles }
 import ./symbols { symbols_of }
 
 pub data Guess {
@@ -28,11 +28,11 @@ pub BadWeight is Shown {
 data Scored { candidate: Str, cost: F64, score: F64 }
 
 // The weights have to be finite and above 0.
-pub fn rank(singles: Singles, observed: Str, weights: Map<Text, F64>, limit: Size) -> List<Guess> {
+pub fn rank(channel: Channel, observed: Str, weights: Map<Text, F64>, limit: Size) -> List<Guess> {
   chars = observed.char_list()
   var ranked = List<Scored>()
   for candidate, weight in weights {
-    cost = Lattice(singles, symbols_of(candidate), chars).total().cost()
+    cost = Lattice(channel, symbols_of(candidate), chars).total().cost()
     ranked.push(Scored { candidate, cost, score: cost - weight.log2() })
   }
 
@@ -45,6 +45,6 @@ pub fn rank(singles: Singles, observed: Str, weights: Map<Text, F64>, limit: Siz
     candidate: scored.candidate,
     probability: (best.score - scored.score).exp2() / total,
     cost: scored.cost,
-    explanation: explanations.explain(singles, scored.candidate, observed),
+    explanation: explanations.explain(channel, scored.candidate, observed),
   })
 }

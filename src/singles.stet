@@ -39,8 +39,8 @@ pub fn Singles.new(take alphabet: Set<Char>, take counts: Map<Single, F64>) -> S
   Singles { alphabet, counts, totals, habits }
 }
 
-pub fn Singles.recount(edit self, take counts: Map<Single, F64>) {
-  self = Singles(@alphabet, counts)
+pub fn Singles.recounted(self, take counts: Map<Single, F64>) -> Singles {
+  Singles(@alphabet, counts)
 }
 
 // Returns the chance of a choice, among all those with the same `intended`. Beside its real counts,

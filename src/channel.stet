@@ -1,0 +1,49 @@
+// The model of a source: its single edits, and the longer rules that take precedence over them.
+
+import ./singles { Singles }
+import ./symbols { Symbol, is_open_gap }
+
+// Some intended symbols in a row, and what's written for them.
+pub data Rewrite { intended: List<Symbol>, observed: List<Char> }
+
+// In training, the rule was expected to have been `tried` so many times, and `used` in so many.
+pub data Rule { rewrite: Rewrite, used: F64, tried: F64 }
+
+// One imagined try in which the rule isn't used keeps this below 1, so single edits stay possible.
+pub fn Rule.chance(self) -> F64 { @used / (@tried + 1.0) }
+
+pub type Channel {
+  pub readonly singles: Singles,
+  pub readonly rules: List<Rule>,
+  // The rules' positions, under their first intended symbols. Those that only insert are under
+  // none.
+  by_first: Map<Symbol?, List<Size>>,
+}
+
+pub fn Channel.new(take singles: Singles, take rules: List<Rule>) -> Channel {
+  var by_first = Map<Symbol?, List<Size>>()
+  for index, rule in rules {
+    by_first.get_or_insert(rule.rewrite.intended.first(), []).push(index)
+  }
+
+  for _, edit indexes in by_first {
+    indexes.sort_by(index => -rules[index].rewrite.intended.size)
+  }
+
+  Channel { singles, rules, by_first }
+}
+
+// Visits the position of each rule that fits the symbols from `at` on, in the order that the source
+// tries them. Longer rules come first, since they're the exceptions to shorter ones.
+pub fn Channel.each_rule_at(self, symbols: [Symbol], at: Size, visit: fn(Size)) {
+  if at < symbols.size and @by_first.get(symbols[at]) is some(indexes) {
+    for index in indexes {
+      intended = @rules[index].rewrite.intended
+      if symbols[at..].first_items(intended.size) == intended { visit(index) }
+    }
+  }
+
+  if is_open_gap(symbols, at) and @by_first.get(none) is some(indexes) {
+    for index in indexes { visit(index) }
+  }
+}
