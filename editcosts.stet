@@ -7,6 +7,7 @@
 pub module
 
 import ./src/channel { Channel }
+import ./src/confusions
 import ./src/corpus
 import ./src/explanations
 import ./src/fitting
@@ -20,9 +21,15 @@ pub type Explanation = explanations.Explanation
 pub type Edit = explanations.Edit
 pub type Guess = ranking.Guess
 pub type BadWeight = ranking.BadWeight
+pub type Confusion = confusions.Confusion
+pub type Place = symbols.Place
 
 // What was learned about one source.
-pub type Model { channel: Channel }
+pub type Model {
+  channel: Channel,
+  // The mistakes that the examples showed, the commonest first.
+  pub readonly confusions: List<Confusion>,
+}
 
 // Learns from examples of what was intended and what came out. Include those that came out right,
 // in their true proportion, or the model will expect more mistakes than the source makes.
@@ -30,8 +37,11 @@ pub fn learn(examples: [Example]) -> Model {
   pairs = corpus.distinct_pairs(examples)
   var learned = Channel(Singles(corpus.alphabet_of(pairs), Map()), [])
   fitting.fit(edit learned, pairs)
-  Model { channel: learned }
+  Model { confusions: confusions.confusions(learned, pairs), channel: learned }
 }
+
+// Lays the confusions out in columns, under a line of headings.
+pub fn Model.confusion_table(self) -> Text { confusions.table_of(@confusions) }
 
 // Returns the cost of the source turning one text into the other, by any edits. It's always finite.
 pub fn Model.cost(self, intended: Str, observed: Str) -> F64 {

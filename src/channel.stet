@@ -47,3 +47,16 @@ pub fn Channel.each_rule_at(self, symbols: [Symbol], at: Size, visit: fn(Size)) 
     for index in indexes { visit(index) }
   }
 }
+
+// Returns how often each single edit and each rule was expected to have been used in training.
+pub fn Channel.expected_counts(self) -> Map<Rewrite, F64> {
+  var counts = Map.of(@rules, rule => (rule.rewrite, rule.used))
+  for single, count in @singles.counts {
+    var rewrite = Rewrite { intended: [], observed: [] }
+    if single.intended is some(char) { rewrite.intended.push(:char(char)) }
+    if single.observed is some(char) { rewrite.observed.push(char) }
+    counts[rewrite] = count
+  }
+
+  counts
+}

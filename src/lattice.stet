@@ -5,7 +5,7 @@
 // of those, it keeps, replaces or drops the symbol. Each decision's chances add up to 1, and so the
 // chances of all the texts that it could write do too.
 
-import ./channel { Channel }
+import ./channel { Channel, Rewrite }
 import ./singles { Single, no_insertion }
 import ./symbols { Symbol, is_open_gap }
 import ./weight { Weight }
@@ -17,6 +17,14 @@ pub const origin = Cell { row: 0, column: 0 }
 
 pub type Move = single(Single) | rule(Size) | pass_mark | stop
 pub data Step { from: Cell, to: Cell, move: Move, chance: F64 }
+
+pub fn Step.is_change(self) -> Bool {
+  match @move {
+    :single(single) => single.intended != single.observed
+    :rule(_) => true
+    :pass_mark | :stop => false
+  }
+}
 
 // A rule that fits a row, and the chance that the source gets as far as trying it and then uses it.
 pub data Offer { rule: Size, chance: F64 }
@@ -50,6 +58,11 @@ pub fn Lattice.new(channel: Channel, intended: [Symbol], observed: [Char]) -> La
 }
 
 pub fn Lattice.end(self) -> Cell { Cell { row: @intended.size, column: @observed.size } }
+
+// Returns what's read and written between two cells.
+pub fn Lattice.rewrite(self, from: Cell, to: Cell) -> Rewrite {
+  Rewrite { intended: @intended[from.row..to.row], observed: @observed[from.column..to.column] }
+}
 
 // Visits each step that leaves `from` and doesn't go past `limit`.
 pub inline fn Lattice.each_step(self, from: Cell, limit: Cell, visit: fn(Step)) {

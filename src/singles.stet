@@ -18,7 +18,7 @@ const imagined = Habits { kept: 8.0, replaced: 1.0, dropped: 1.0, inserted: 0.5,
 
 pub type Singles {
   alphabet: Set<Char>,
-  counts: Map<Single, F64>,
+  pub readonly counts: Map<Single, F64>,
   totals: Map<Char?, F64>,
   habits: Habits,
 }

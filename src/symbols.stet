@@ -29,3 +29,24 @@ pub fn symbols_of(text: Str) -> List<Symbol> {
 pub fn is_open_gap(symbols: [Symbol], at: Int) -> Bool {
   symbols.get(at) is not some(:word_end) and symbols.get(at - 1) is not some(:word_start)
 }
+
+pub fn text_of(symbols: [Symbol]) -> Text {
+  Text.from_chars(symbols.filter_map(symbol => symbol.as_char()))
+}
+
+// Where in a word a rule applies.
+pub table Place | label: Str {
+  anywhere      | "anywhere"
+  start         | "word start"
+  end           | "word end"
+  whole_word    | "whole word"
+}
+
+pub fn place_of(symbols: [Symbol]) -> Place {
+  match (symbols.first() is some(:word_start), symbols.last() is some(:word_end)) {
+    (false, false) => :anywhere
+    (true, false) => :start
+    (false, true) => :end
+    (true, true) => :whole_word
+  }
+}
