@@ -10,13 +10,16 @@ import ./src/channel { Channel }
 import ./src/confusions
 import ./src/corpus
 import ./src/explanations
-import ./src/fitting
 import ./src/lattice { Lattice }
+import ./src/promotion
 import ./src/ranking
-import ./src/singles { Singles }
 import ./src/symbols { symbols_of }
+import ./src/training
+
+pub type Count = promotion.Count
 
 pub type Example = corpus.Example
+pub type Options = promotion.Options
 pub type Explanation = explanations.Explanation
 pub type Edit = explanations.Edit
 pub type Guess = ranking.Guess
@@ -33,10 +36,9 @@ pub type Model {
 
 // Learns from examples of what was intended and what came out. Include those that came out right,
 // in their true proportion, or the model will expect more mistakes than the source makes.
-pub fn learn(examples: [Example]) -> Model {
+pub fn learn(examples: [Example], options: Options = Options {}) -> Model {
   pairs = corpus.distinct_pairs(examples)
-  var learned = Channel(Singles(corpus.alphabet_of(pairs), Map()), [])
-  fitting.fit(edit learned, pairs)
+  learned = training.train(pairs, options)
   Model { confusions: confusions.confusions(learned, pairs), channel: learned }
 }
 

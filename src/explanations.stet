@@ -3,11 +3,12 @@
 import unicode
 import ./channel { Channel }
 import ./lattice { Lattice }
-import ./symbols { symbols_of }
+import ./symbols { Place, place_of, symbols_of }
 
 // The part `intended`, which starts at the byte `at` of the intended text, came out as `observed`.
-// An insertion has an empty `intended`, and an omission has an empty `observed`.
-pub data Edit { at: Size, intended: Text, observed: Text, cost: F64 }
+// An insertion has an empty `intended`, and an omission has an empty `observed`. The place says
+// where the rule behind the edit applies.
+pub data Edit { at: Size, intended: Text, observed: Text, place: Place, cost: F64 }
 
 // The edits go from left to right. The cost is more than theirs, since it includes getting the rest
 // of the text right.
@@ -30,6 +31,7 @@ pub fn explain(channel: Channel, intended: Str, observed: Str) -> Explanation {
         at: read_bytes,
         intended: before,
         observed: after,
+        place: place_of(symbols[step.from.row..step.to.row]),
         cost: -step.chance.log2(),
       })
     }

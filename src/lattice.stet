@@ -103,8 +103,11 @@ fn Lattice.single_step(self, from: Cell, to: Cell, single: Single, reached: F64)
 }
 
 // Returns the chance that the intended text comes out as the observed one, by any alignment.
-pub fn Lattice.total(self) -> Weight {
-  @paths(origin, @end(), (a, b) => a.plus(b)).at(origin).times(@stop_chance())
+pub fn Lattice.total(self) -> Weight { @between(origin, @end()).times(@stop_chance()) }
+
+// Returns the chance that the source, once it's at `first`, gets to `last`.
+pub fn Lattice.between(self, first: Cell, last: Cell) -> Weight {
+  @paths(first, last, (a, b) => a.plus(b)).at(first)
 }
 
 // Visits each step with its share of the total, which is the chance that the true alignment took

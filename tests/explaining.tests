@@ -40,7 +40,14 @@ test "any two texts have an explanation" (intended: Text, observed: Text) {
 }
 
 fn applied(edits: [(Size, Str, Str)], text: Str) -> Text? {
-  changes = edits.map(((at, intended, observed)) => Edit { at, intended, observed, cost: 1.0 })
+  changes = edits.map(((at, intended, observed)) => Edit {
+    at,
+    intended,
+    observed,
+    place: :anywhere,
+    cost: 1.0,
+  })
+
   Explanation { edits: changes, cost: 1.0 }.apply(text)
 }
 

@@ -1,0 +1,198 @@
+// Finds runs of neighboring steps that deserve to be rules of their own.
+//
+// Being frequent isn't enough. If a source often writes o for a, it often writes "on" for "an" too,
+// and a rule for that would add nothing. So a run is promoted only if it happens clearly more often
+// than the model, as it stands, can account for.
+
+import ./channel { Channel, Rewrite, Rule }
+import ./corpus { Pair }
+import ./lattice { Lattice, Step }
+import ./survey { Usage }
+import ./symbols { Symbol }
+
+pub type Count = Int where it >= 1
+
+pub data Options {
+  // A longer rule needs at least this many distinct examples whose likeliest alignments use it.
+  min_support: Count = 3,
+  // Neither side of a rule has more characters than this.
+  max_rule_length: Count = 4,
+}
+
+// A run has to be at least this many times as common as expected. With enough data, the smallest
+// difference would be significant, and the table would fill with rules that change nothing.
+const least_lift = 1.5
+
+// One pair's likeliest alignment.
+data Alignment { lattice: Lattice, steps: List<Step>, times: F64 }
+
+// The steps from `first` up to `end` in one alignment.
+data Run { example: Size, first: Size, end: Size }
+
+// What runs are judged against.
+data Evidence {
+  alignments: List<Alignment>,
+  used: Map<Rewrite, Usage>,
+  opportunities: Map<List<Symbol>, F64>,
+  // The more rewrites there are to choose from, the further one can stand out by luck.
+  bits_to_beat: F64,
+}
+
+// Returns new rules, none of which is in `excluded`. `used` is what survey.changes_used returns.
+pub fn propose(
+  channel: Channel,
+  pairs: [Pair],
+  take used: Map<Rewrite, Usage>,
+  excluded: Set<Rewrite>,
+  options: Options,
+) -> List<Rule> {
+  alignments = pairs.map(pair => {
+    lattice = Lattice(channel, pair.intended, pair.observed)
+    Alignment { steps: lattice.best_path().steps, lattice, times: pair.times }
+  })
+
+  var found = find_runs(alignments, options.max_rule_length)
+  bits_to_beat = F64(found.size).log2()
+  found.retain(
+    (rewrite, runs) => support_of(runs) >= options.min_support and not excluded.has(rewrite)
+  )
+
+  opportunities = survey.opportunities(found.keys() + used.keys(), pairs)
+  evidence = Evidence { alignments, used, opportunities, bits_to_beat }
+  evidence.choose(found, options.min_support)
+}
+
+// Groups the runs of two or more steps that change something by what they read and write.
+fn find_runs(alignments: [Alignment], max_length: Int) -> Map<Rewrite, List<Run>> {
+  var found = Map<Rewrite, List<Run>>()
+  for example, alignment in alignments {
+    Alignment { lattice, steps, .. } = alignment
+    for first in 0..steps.size {
+      for end in first + 2..=steps.size {
+        (from, to) = (steps[first].from, steps[end - 1].to)
+        reads = lattice.intended[from.row..to.row].count(symbol => symbol is :char(_))
+        if max(reads, to.column - from.column) > max_length { break }
+        if not steps[first..end].any(step => step.is_change()) { continue }
+
+        rewrite = lattice.rewrite(from, to)
+        if can_be_rule(rewrite) {
+          found.get_or_insert(rewrite, []).push(Run { example, first, end })
+        }
+      }
+    }
+  }
+
+  found
+}
+
+fn can_be_rule(rewrite: Rewrite) -> Bool {
+  Rewrite { intended, observed } = rewrite
+  chars = intended.filter_map(symbol => symbol.as_char())
+  is_single = chars.size == intended.size and chars.size <= 1 and observed.size <= 1
+
+  // The mark of a word that's otherwise outside the rule has no place in the confusion table.
+  has_stray_mark = intended is [:word_end, _, ..] or intended is [.., _, :word_start]
+  chars != observed and not is_single and not has_stray_mark
+}
+
+fn support_of(runs: [Run]) -> Size { Set.of(runs.map(run => run.example)).size }
+
+// Takes the best rewrites first. One mistake is part of many runs, such as "rn", "orn" and "rne" in
+// "corner", so once a rule has explained it, it's no longer evidence for the others.
+fn Evidence.choose(self, found: Map<Rewrite, List<Run>>, min_support: Int) -> List<Rule> {
+  var ranked = found.filter_map((rewrite, runs) => (try @merit(rewrite, runs), rewrite))
+  ranked.sort_by(((merit, _)) => -merit)
+
+  var rules = List<Rule>(), explained = Set<(Size, Size)>()
+  for (_, rewrite) in ranked {
+    runs =
+      found[rewrite].filter(run => not @changes_in(run).any(at => explained.has((run.example, at))))
+    if support_of(runs) < min_support or @merit(rewrite, runs) is none { continue }
+
+    for run in runs {
+      explained.extend(@changes_in(run).map(at => (run.example, at)))
+    }
+
+    // A special case of a new rule waits for the next round, when that rule may account for it.
+    // Ties can hide this: in "hh", the rule for a first h explains the loss of the second as well.
+    if rules.any(rule => is_strictly_inside(rule.rewrite.intended, rewrite.intended)) { continue }
+
+    (times, tried) = @frequency(rewrite, runs)
+    rules.push(Rule { rewrite, used: times, tried })
+  }
+
+  rules
+}
+
+fn is_strictly_inside(part: [Symbol], whole: [Symbol]) -> Bool {
+  if not (0 < part.size < whole.size) { return false }
+  for at in 0..=whole.size - part.size {
+    if whole[at..at + part.size] == part { return true }
+  }
+
+  false
+}
+
+// Returns the positions of a run's steps that change something.
+fn Evidence.changes_in(self, run: Run) -> List<Size> {
+  var changes = List<Size>()
+  for at in run.first..run.end {
+    if @alignments[run.example].steps[at].is_change() { changes.push(at) }
+  }
+
+  changes
+}
+
+// Returns how often a rewrite was made, and how often it could have been.
+fn Evidence.frequency(self, rewrite: Rewrite, runs: [Run]) -> (F64, F64) {
+  times = runs.sum(run => @alignments[run.example].times)
+
+  // A gap can be used more than once, by several insertions in a row.
+  (times, max(times, @opportunities[rewrite.intended]))
+}
+
+// Returns the bits that a rule would save, less one for each of its intended symbols, so that the
+// more general of two rules wins a tie. Returns none if the rule isn't worth having.
+fn Evidence.merit(self, rewrite: Rewrite, runs: [Run]) -> F64? {
+  (times, tried) = @frequency(rewrite, runs)
+  rate = times / tried
+  expected = runs.sum(run => @chance_so_far(run) * @alignments[run.example].times) / times
+    * @rarity_elsewhere(runs[0], times, tried)
+
+  if rate < least_lift * expected { return none }
+
+  var merit = times * (rate / expected).log2() - F64(rewrite.intended.size)
+  if times < tried {
+    merit += (tried - times) * ((1.0 - rate) / (1.0 - expected)).log2()
+  }
+
+  if merit > @bits_to_beat { merit } else { none }
+}
+
+// Returns the chance that the model gives to a run's outcome. It has to cover all alignments, or
+// "ll" would seem to lose a letter twice as often as it should.
+fn Evidence.chance_so_far(self, run: Run) -> F64 {
+  Alignment { lattice, steps, .. } = @alignments[run.example]
+  (-lattice.between(steps[run.first].from, steps[run.end - 1].to).cost()).exp2()
+}
+
+// The model was fitted to the very runs that are being judged, which hides how much they stand out.
+// This returns a factor of at most 1, for how much rarer the run's changes are outside those runs.
+fn Evidence.rarity_elsewhere(self, run: Run, times: F64, tried: F64) -> F64 {
+  Alignment { lattice, steps, .. } = @alignments[run.example]
+  changes = @changes_in(run)
+
+  // This decides when there's little to go on elsewhere. A lone edit is then taken to be general,
+  // and edits that have only been seen together are taken to belong together.
+  imagined_uses = if changes.size == 1 { 1.0 } else { 0.25 }
+
+  var factor = 1.0
+  for at in changes {
+    change = lattice.rewrite(steps[at].from, steps[at].to)
+    (uses, chances) = (@used[change].times, @opportunities[change.intended])
+    rate_elsewhere = (max(uses - times, 0.0) + imagined_uses) / (max(chances - tried, 0.0) + 1.0)
+    factor *= min(rate_elsewhere / (uses / chances), 1.0)
+  }
+
+  factor
+}

@@ -1,0 +1,34 @@
+// Alternates between fitting the chances and changing the set of rules, until neither has more to
+// do.
+
+import ./channel { Channel, Rewrite }
+import ./corpus { Pair }
+import ./fitting
+import ./promotion { Options }
+import ./singles { Singles }
+import ./survey
+
+pub fn train(pairs: [Pair], options: Options) -> Channel {
+  var channel = Channel(Singles(corpus.alphabet_of(pairs), Map()), [])
+
+  // No rewrite is promoted twice, so rules can't keep displacing one another.
+  var promoted = Set<Rewrite>()
+  loop {
+    fitting.fit(edit channel, pairs)
+    used = survey.changes_used(channel, pairs)
+
+    // A rule can lose its examples to a better one, so support is counted again after each fit.
+    supported = channel.rules.filter(
+      rule => (used.get(rule.rewrite)?.examples.size else 0) >= options.min_support
+    )
+    if supported.size < channel.rules.size {
+      channel = Channel(channel.singles, supported)
+      continue
+    }
+
+    proposed = promotion.propose(channel, pairs, used, promoted, options)
+    if proposed.is_empty() { return channel }
+    promoted.extend(proposed.map(rule => rule.rewrite))
+    channel = Channel(channel.singles, channel.rules + proposed)
+  }
+}

@@ -1,0 +1,154 @@
+import editcosts { Model, Options, learn }
+import ./sources { Habit, Word, WordPairs, chance, examples_of, habit, sample, written }
+
+// Lists the longer rules in the way that habits are written, as in "rn/m" or "<h/".
+fn rules_of(model: Model) -> List<Text> {
+  rules = model.confusions.filter(row => {
+    row.place != :anywhere or row.intended.char_count() > 1 or row.observed.char_count() > 1
+  })
+
+  rules
+    .map(row => {
+      start = if row.place is :start | :whole_word { "<" } else { "" }
+      end = if row.place is :end | :whole_word { ">" } else { "" }
+      "{start}{row.intended}{end}/{row.observed}"
+    })
+    .sorted()
+}
+
+fn learned(examples: Str, options: Options = Options {}) -> Text {
+  rules_of(learn(written(examples), options)).join(" ")
+}
+
+test "three examples are enough for a rule, and two aren't" {
+  expect learned("modern>modem corner>comer burn>bum") == "rn/m"
+  expect learned("modern>modem corner>comer burn") == ""
+}
+
+test "repeats are no support, whether of an example or inside one" {
+  expect learned("modern>modem corner>comer rain near ".repeat(100)) == ""
+  expect learned("barnburner>bambumer cornfern>comfem rain near") == ""
+}
+
+test "the caller chooses how many examples are enough" {
+  examples = "modern>modem corner>comer burn>bum rain near"
+  expect learned(examples, Options { min_support: 3 }) == "rn/m"
+  expect learned(examples, Options { min_support: 4 }) == ""
+  expect learned("burn>bum rain near ran nor", Options { min_support: 1 }) == "rn/m"
+}
+
+test "the caller chooses how long a rule can be" {
+  examples = sample(600, [habit("a", "wxyz", 0.5)])
+  expect rules_of(learn(examples)) == ["a/wxyz"]
+
+  rows = learn(examples, Options { max_rule_length: 2 }).confusions
+  expect rows.all(row => row.intended.size <= 2 and row.observed.size <= 2)
+  expect rows.any(row => row.observed.size == 2)
+}
+
+test "a source's habit is found, with nothing else beside it" {
+  set_time_limit(120s)
+  (intended, observed) = each(
+    ("rn", "m"),
+    ("m", "rn"),
+    ("ie", "ei"),
+    ("ll", "l"),
+    ("sa", "za"),
+    ("<h", ""),
+    ("e>", ""),
+    ("<", "e"),
+    (">", "s"),
+    ("n>", "ng"),
+  )
+
+  model = learn(sample(800, [habit(intended, observed, 0.5), habit("o", "0", 0.1)]))
+  expect rules_of(model) == ["{intended}/{observed}"]
+}
+
+test "edits that only meet by chance aren't promoted" {
+  set_time_limit(120s)
+  rate = each(0.05, 0.3, 1.0)
+  habits: List<Habit> = [habit("a", "4", rate), habit("e", "3", rate), habit("l", "", rate)]
+  expect rules_of(learn(sample(800, habits))).is_empty()
+}
+
+test "a rule is cheap as a whole, and its parts stay costly" {
+  model = learn(sample(800, [habit("rn", "m", 0.5)]))
+  expect model.explain("corner", "comer").text() == `"rn" → "m" at 2`
+  expect chance(model, "rn", "m").is_near(0.5, 0.15)
+  expect chance(model, each("r", "n"), each("", "m")) < 0.002
+}
+
+test "a mistake at the edge of a word is costly elsewhere" {
+  model = learn(written("hat>at hen>en hill>ill house>ouse the she chat ahead with"))
+  expect rules_of(model) == ["<h/"]
+  expect model.rank("at", ["ath", "aht", "hat"])[0].candidate == "hat"
+  expect model.cost("the hen", "the en") + 3.0 < model.cost("the hen", "te hen")
+}
+
+test "the two edges of a word have their own rates" {
+  model = learn(sample(1500, [habit("<h", "", 0.8), habit("h>", "", 0.2)]))
+  expect rules_of(model) == ["<h/", "h>/"]
+  expect chance(model, "hat", "at").is_near(0.8, 0.1)
+  expect chance(model, "ath", "at").is_near(0.2, 0.1)
+  expect chance(model, "aht", "at") < 0.01
+}
+
+// Reads examples in which _ stands for a space.
+fn phrases(list: Str) -> List<editcosts.Example> {
+  written(list).map(example => editcosts.Example {
+    intended: example.intended.replace("_", " "),
+    observed: example.observed.replace("_", " "),
+  })
+}
+
+test "a rule can be about a whole word, or reach across a space" {
+  whole = phrases(
+    "to_be>2_be go_to>go_2 to_me>2_me up_to_us>up_2_us " + "top_into_stop_toe_auto ".repeat(4)
+  )
+  expect rules_of(learn(whole)) == ["<to>/2"]
+
+  across = phrases(
+    "did_you>dijou had_yet>hajet bad_year>bajear " + "do_my_dry_day_so_yes_and_no ".repeat(4)
+  )
+  expect rules_of(learn(across)) == ["d y/j"]
+}
+
+type Support = Int where 1 <= it <= 3
+
+test "each rule is used in the explanations of enough distinct examples" (
+  pairs: WordPairs,
+  needed: Support,
+) {
+  // The repeats make runs look significant, so that the support is what decides.
+  examples = examples_of(pairs).flat_map(example => List.filled(20, example))
+  model = learn(examples, Options { min_support: needed })
+
+  for row in model.confusions {
+    supporters = Set.of(examples).count(example => {
+      model.explain(example.intended, example.observed).edits.any(change => {
+        (change.intended, change.observed, change.place) == (row.intended, row.observed, row.place)
+      })
+    })
+
+    expect row.support == supporters
+    is_single =
+      row.place == :anywhere and max(row.intended.char_count(), row.observed.char_count()) == 1
+    expect is_single or supporters >= needed
+  }
+}
+
+test "with rules too, any text can be explained" (pairs: WordPairs, from: Word, to: Word) {
+  examples = examples_of(pairs).flat_map(example => List.filled(20, example))
+  model = learn(examples, Options { min_support: 1 })
+  for example in examples_of(pairs) + examples_of([(from, to)]) {
+    expect model.cost(example.intended, example.observed).is_finite()
+    expect model.explain(example.intended, example.observed).apply(example.intended)
+      == example.observed
+  }
+}
+
+test "a rule that was always used in training can still be passed over" {
+  model = learn(written("modern>modem corner>comer burn>bum ".repeat(1000)))
+  expect 10.0 < model.cost("burn", "burn") < 40.0
+}
