@@ -5,7 +5,7 @@
 import ./channel { Channel, Rule }
 import ./corpus { Pair }
 import ./lattice { Lattice, Move, Row }
-import ./singles { Single, no_insertion }
+import ./singles { Single, Singles, no_insertion }
 
 // Fitting ends with the first pass that saves fewer bits than this for each example.
 const least_saving = 1e-4
@@ -34,16 +34,14 @@ fn reestimate(edit channel: Channel, pairs: [Pair]) -> F64 {
 
   for pair in pairs {
     lattice = Lattice(channel, pair.intended, pair.observed)
-    total = lattice.weigh_steps((step, share) => {
-      if share >= least_share {
-        counts.add(lattice.rows[step.from.row], step.move, share * pair.times)
-      }
+    total = lattice.weigh_steps(least_share, (step, share) => {
+      counts.add(lattice.rows[step.from.row], step.move, share * pair.times)
     })
 
     cost += pair.times * total.cost()
   }
 
-  channel = Channel(channel.singles.recounted(counts.singles), counts.rules)
+  channel = Channel(Singles(channel.singles.alphabet, counts.singles), counts.rules)
   cost
 }
 

@@ -25,7 +25,7 @@ test "a rule's chance is fitted to the times that it's tried" {
 
   pairs = corpus.distinct_pairs(examples)
   rules: List<Rule> = [rule_for("rn", "m"), rule_for("rn", "in"), rule_for("nr", "m")]
-  var channel = Channel(Singles(corpus.alphabet_of(pairs), Map()), rules)
+  var channel = Channel(Singles(Frozen.of(corpus.alphabet_of(pairs)), Map()), rules)
   fit(edit channel, pairs)
 
   expect channel.rules[0].chance().is_near(0.5, 0.01)

@@ -6,7 +6,7 @@
 // chances of all the texts that it could write do too.
 
 import ./channel { Channel, Rewrite }
-import ./singles { Single, no_insertion }
+import ./singles { Choices, Single }
 import ./symbols { Symbol, is_open_gap }
 import ./weight { Weight }
 
@@ -31,30 +31,45 @@ pub data Offer { rule: Size, chance: F64 }
 
 // What can happen at one intended position. `unclaimed` is the chance that nothing comes before the
 // symbol's own edit or, in the last row, that the source stops.
-pub data Row { is_open: Bool, offers: List<Offer>, unclaimed: F64 }
+pub data Row { is_open: Bool, offers: List<Offer>, unclaimed: F64, choices: read Choices }
+
+// What the steps that write one observed character have in common.
+data Column { random_share: F64, inserted: F64 }
 
 pub type Lattice {
   channel: read Channel,
   pub readonly intended: [Symbol],
   pub readonly observed: [Char],
   pub readonly rows: List<Row>,
+  columns: List<Column>,
 }
 
 pub fn Lattice.new(channel: Channel, intended: [Symbol], observed: [Char]) -> Lattice {
-  moves_on = channel.singles.chance(no_insertion)
+  singles = channel.singles
   rows = List.filled_by(intended.size + 1, at => {
     is_open = is_open_gap(intended, at)
-    var offers = List<Offer>(), unclaimed = if is_open { moves_on } else { 1.0 }
+    var offers = List<Offer>(), unclaimed = if is_open { singles.at_gap.nothing } else { 1.0 }
     channel.each_rule_at(intended, at, rule => {
       chance = channel.rules[rule].chance()
       offers.push(Offer { rule, chance: unclaimed * chance })
       unclaimed *= 1.0 - chance
     })
 
-    Row { is_open, offers, unclaimed }
+    choices = if intended.get(at) is some(:char(char)) {
+      singles.at_char(char)
+    } else {
+      singles.at_gap
+    }
+
+    Row { is_open, offers, unclaimed, choices }
   })
 
-  Lattice { channel, intended, observed, rows }
+  columns = observed.map(char => {
+    random_share = singles.random_share(char)
+    Column { random_share, inserted: singles.at_gap.writes(char, random_share, false) }
+  })
+
+  Lattice { channel, intended, observed, rows, columns }
 }
 
 pub fn Lattice.end(self) -> Cell { Cell { row: @intended.size, column: @observed.size } }
@@ -67,7 +82,7 @@ pub fn Lattice.rewrite(self, from: Cell, to: Cell) -> Rewrite {
 // Visits each step that leaves `from` and doesn't go past `limit`.
 pub inline fn Lattice.each_step(self, from: Cell, limit: Cell, visit: fn(Step)) {
   Cell { row, column } = from
-  Row { is_open, offers, unclaimed } = @rows[row]
+  Row { is_open, offers, unclaimed, choices } = @rows[row]
 
   for offer in offers {
     rewrite = @channel.rules[offer.rule].rewrite
@@ -82,24 +97,31 @@ pub inline fn Lattice.each_step(self, from: Cell, limit: Cell, visit: fn(Step)) 
     down = Cell { row: row + 1, column }
     if @intended[row] is :char(char) {
       if column < limit.column {
-        single = Single { intended: char, observed: @observed[column] }
-        visit(@single_step(from, Cell { ..down, column: column + 1 }, single, unclaimed))
+        written = @observed[column]
+        visit(Step {
+          from,
+          to: Cell { ..down, column: column + 1 },
+          move: :single(Single { intended: char, observed: written }),
+          chance: unclaimed
+            * choices.writes(written, @columns[column].random_share, written == char),
+        })
       }
 
-      visit(@single_step(from, down, Single { intended: char, observed: none }, unclaimed))
+      dropped = Single { intended: char, observed: none }
+      visit(Step { from, to: down, move: :single(dropped), chance: unclaimed * choices.nothing })
     } else {
       visit(Step { from, to: down, move: :pass_mark, chance: unclaimed })
     }
   }
 
   if is_open and column < limit.column {
-    single = Single { intended: none, observed: @observed[column] }
-    visit(@single_step(from, Cell { row, column: column + 1 }, single, 1.0))
+    visit(Step {
+      from,
+      to: Cell { row, column: column + 1 },
+      move: :single(Single { intended: none, observed: @observed[column] }),
+      chance: @columns[column].inserted,
+    })
   }
-}
-
-fn Lattice.single_step(self, from: Cell, to: Cell, single: Single, reached: F64) -> Step {
-  Step { from, to, move: :single(single), chance: reached * @channel.singles.chance(single) }
 }
 
 // Returns the chance that the intended text comes out as the observed one, by any alignment.
@@ -111,27 +133,32 @@ pub fn Lattice.between(self, first: Cell, last: Cell) -> Weight {
 }
 
 // Visits each step with its share of the total, which is the chance that the true alignment took
-// it. Returns the total.
-pub fn Lattice.weigh_steps(self, visit: fn(Step, F64)) -> Weight {
+// it. Steps with less than `least_share` aren't followed, and in a long text that's nearly all of
+// them. Returns the total.
+pub fn Lattice.weigh_steps(self, least_share: F64, visit: fn(Step, F64)) -> Weight {
   end = @end()
-  after = @paths(origin, end, (a, b) => a.plus(b))
-  whole = after.at(origin)
+  onward = @paths(origin, end, (a, b) => a.plus(b))
 
-  var before = Grid(origin, end)
-  before.set(origin, weight.one)
+  // A cell's share is divided among its steps by the weight of the paths that begin with each.
+  var shares = Grid(origin, end, 0.0)
+  shares.set(origin, 1.0)
   for row in 0..=end.row {
     for column in 0..=end.column {
       cell = Cell { row, column }
+      cell_share = shares.at(cell)
+      if cell_share == 0.0 { continue }
+
       @each_step(cell, end, step => {
-        through = before.at(cell).times(step.chance)
-        before.set(step.to, before.at(step.to).plus(through))
-        visit(step, weight.share(through, after.at(step.to), whole))
+        share = cell_share * onward.at(step.to).times(step.chance).divided_by(onward.at(cell))
+        if share < least_share { return }
+        shares.set(step.to, shares.at(step.to) + share)
+        visit(step, share)
       })
     }
   }
 
   visit(Step { from: end, to: end, move: :stop, chance: @stop_chance() }, 1.0)
-  whole.times(@stop_chance())
+  onward.at(origin).times(@stop_chance())
 }
 
 pub data Path { steps: List<Step>, cost: F64 }
@@ -160,8 +187,13 @@ pub fn Lattice.best_path(self) -> Path {
 fn Lattice.stop_chance(self) -> F64 { @rows[@intended.size].unclaimed }
 
 // For each cell from `first` to `last`, combines the weights of all its paths to `last`.
-fn Lattice.paths(self, first: Cell, last: Cell, combine: fn(Weight, Weight) -> Weight) -> Grid {
-  var grid = Grid(first, last)
+fn Lattice.paths(
+  self,
+  first: Cell,
+  last: Cell,
+  combine: fn(Weight, Weight) -> Weight,
+) -> Grid<Weight> {
+  var grid = Grid(first, last, weight.zero)
   for row in reverse first.row..last.row + 1 {
     for column in reverse first.column..last.column + 1 {
       cell = Cell { row, column }
@@ -174,16 +206,16 @@ fn Lattice.paths(self, first: Cell, last: Cell, combine: fn(Weight, Weight) -> W
   grid
 }
 
-// A weight for each cell of a rectangle.
-type Grid { first: Cell, width: Int, weights: List<Weight> }
+// A value for each cell of a rectangle.
+type Grid<T: Plain> { first: Cell, width: Int, values: List<T> }
 
-fn Grid.new(first: Cell, last: Cell) -> Grid {
+fn Grid.new(first: Cell, last: Cell, value: T) -> Grid<T> {
   width = last.column - first.column + 1
-  Grid { first, width, weights: List.filled((last.row - first.row + 1) * width, weight.zero) }
+  Grid { first, width, values: List.filled((last.row - first.row + 1) * width, value) }
 }
 
-fn Grid.at(self, cell: Cell) -> Weight { @weights[@index(cell)] }
-fn Grid.set(edit self, cell: Cell, value: Weight) { @weights[@index(cell)] = value }
+fn Grid.at(self, cell: Cell) -> T { @values[@index(cell)] }
+fn Grid.set(edit self, cell: Cell, value: T) { @values[@index(cell)] = value }
 
 fn Grid.index(self, cell: Cell) -> Int {
   (cell.row - @first.row) * @width + cell.column - @first.column

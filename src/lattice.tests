@@ -1,5 +1,6 @@
+import ./chances { chance_of }
 import ./channel { Rewrite, Rule }
-import ./singles { Singles, char_count }
+import ./singles { Singles, char_count, no_insertion }
 import ./symbols { symbols_of }
 
 type Letter = a | b | space
@@ -11,7 +12,7 @@ fn spelled(word: Word) -> Text {
 
 fn sample_singles() -> Singles {
   Singles(
-    Set.of("ab ".char_list()),
+    Frozen.of(Set.of("ab ".char_list())),
     Map.of_pairs([
       (Single { intended: 'a', observed: 'a' }, 7.0),
       (Single { intended: 'a', observed: 'b' }, 3.0),
@@ -68,10 +69,10 @@ fn plain_alignments(intended: Str, at: Int, observed: Str) -> List<F64> {
   var moves = List<(Int, Int, F64)>(), left = 1.0
   if is_open {
     if next is not none {
-      moves.push((0, 1, singles.chance(Single { intended: none, observed: next })))
+      moves.push((0, 1, chance_of(singles, Single { intended: none, observed: next })))
     }
 
-    left = singles.chance(no_insertion)
+    left = chance_of(singles, no_insertion)
   }
 
   for (from, to, chance) in sample_rules {
@@ -85,9 +86,9 @@ fn plain_alignments(intended: Str, at: Int, observed: Str) -> List<F64> {
     none => if observed == "" { chances.push(left) }
     some('<') | some('>') => moves.push((1, 0, left))
     some(char) => {
-      moves.push((1, 0, left * singles.chance(Single { intended: char, observed: none })))
+      moves.push((1, 0, left * chance_of(singles, Single { intended: char, observed: none })))
       if next is not none {
-        moves.push((1, 1, left * singles.chance(Single { intended: char, observed: next })))
+        moves.push((1, 1, left * chance_of(singles, Single { intended: char, observed: next })))
       }
     }
   }
@@ -146,7 +147,7 @@ test "the steps' shares account for each character once" (intended: Word, observ
   lattice = Lattice(channel, symbols, chars)
 
   var reads = List.filled(symbols.size, 0.0), writes = List.filled(chars.size, 0.0)
-  total = lattice.weigh_steps((step, share) => {
+  total = lattice.weigh_steps(1e-15, (step, share) => {
     for row in step.from.row..step.to.row { reads[row] += share }
     for column in step.from.column..step.to.column { writes[column] += share }
   })

@@ -16,18 +16,55 @@ data Habits { kept: F64, replaced: F64, dropped: F64, inserted: F64, not_inserte
 // start training from the belief that most characters come through unchanged.
 const imagined = Habits { kept: 8.0, replaced: 1.0, dropped: 1.0, inserted: 0.5, not_inserted: 9.5 }
 
-pub type Singles {
-  alphabet: Set<Char>,
-  pub readonly counts: Map<Single, F64>,
-  totals: Map<Char?, F64>,
-  habits: Habits,
+// The chances of the choices at one character, or at a gap.
+pub type Choices {
+  // For each character, the part of its chance that comes from its own count.
+  counted: Map<Char, F64>,
+  // The parts that come from the source's habits.
+  kept: F64,
+  at_random: F64,
+  // The whole chance of writing nothing.
+  pub readonly nothing: F64,
 }
 
-// The alphabet is the characters of the training data.
-pub fn Singles.new(take alphabet: Set<Char>, take counts: Map<Single, F64>) -> Singles {
-  var totals = Map<Char?, F64>(), habits = imagined
+// Beside its real counts, each character gets one more, which is spread over all choices by the
+// source's habits. So no chance is 0, and the more often a character was seen, the less likely a
+// new edit to it is.
+fn Choices.new(counts: Map<Char?, F64>, kept: F64, at_random: F64, nothing: F64) -> Choices {
+  habits = kept + at_random + nothing
+  total = counts.values().sum() + 1.0
+  Choices {
+    counted: Map.of_pairs(counts.filter_map((observed, count) => (try observed, count / total))),
+    kept: kept / habits / total,
+    at_random: at_random / habits / total,
+    nothing: ((counts.get(none) else 0.0) + nothing / habits) / total,
+  }
+}
+
+// Returns the chance of writing a character. The caller passes its Singles.random_share, so that
+// the inner loops make only one lookup for each pair of characters.
+pub fn Choices.writes(self, char: Char, random_share: F64, is_intended: Bool) -> F64 {
+  (@counted.get(char) else 0.0) + @at_random * random_share + if is_intended { @kept } else { 0.0 }
+}
+
+pub type Singles {
+  // The characters of the training data.
+  pub readonly alphabet: Frozen<Set<Char>>,
+  pub readonly counts: Map<Single, F64>,
+  pub readonly at_gap: Choices,
+  at_known_char: Map<Char, Choices>,
+  at_new_char: Choices,
+}
+
+pub fn Singles.new(take alphabet: Frozen<Set<Char>>, take counts: Map<Single, F64>) -> Singles {
+  var at_gap = Map<Char?, F64>(), at_char = Map<Char, Map<Char?, F64>>(), habits = imagined
   for single, count in counts {
-    totals.get_or_insert(single.intended, 0.0) += count
+    if single.intended is some(char) {
+      at_char.get_or_insert(char, Map())[single.observed] = count
+    } else {
+      at_gap[single.observed] = count
+    }
+
     match (single.intended, single.observed) {
       (none, none) => habits.not_inserted += count
       (none, some(_)) => habits.inserted += count
@@ -36,38 +73,25 @@ pub fn Singles.new(take alphabet: Set<Char>, take counts: Map<Single, F64>) -> S
     }
   }
 
-  Singles { alphabet, counts, totals, habits }
-}
-
-pub fn Singles.recounted(self, take counts: Map<Single, F64>) -> Singles {
-  Singles(@alphabet, counts)
-}
-
-// Returns the chance of a choice, among all those with the same `intended`. Beside its real counts,
-// each character gets one more, which is spread over all choices by the source's habits. So the
-// chance is never 0, and the more often a character was seen, the less likely a new edit to it is.
-pub fn Singles.chance(self, single: Single) -> F64 {
-  count = @counts.get(single) else 0.0
-  total = @totals.get(single.intended) else 0.0
-  (count + @chance_by_habit(single)) / (total + 1.0)
-}
-
-fn Singles.chance_by_habit(self, single: Single) -> F64 {
-  Habits { kept, replaced, dropped, inserted, not_inserted } = @habits
-  at_gaps = inserted + not_inserted
-  at_chars = kept + replaced + dropped
-
-  match (single.intended, single.observed) {
-    (none, none) => not_inserted / at_gaps
-    (none, some(b)) => inserted * @chance_at_random(b) / at_gaps
-    (some(_), none) => dropped / at_chars
-    (some(a), some(b)) =>
-      (replaced * @chance_at_random(b) + if a == b { kept } else { 0.0 }) / at_chars
+  Habits { kept, replaced, dropped, inserted, not_inserted } = habits
+  Singles {
+    alphabet,
+    counts,
+    at_gap: Choices(at_gap, 0.0, inserted, not_inserted),
+    at_known_char: Map.of_pairs(
+      at_char.map((char, seen) => (char, Choices(seen, kept, replaced, dropped)))
+    ),
+    at_new_char: Choices(Map(), kept, replaced, dropped),
   }
 }
 
-// Each character of the alphabet has an equal share, and the rest of Unicode divides one more.
-fn Singles.chance_at_random(self, char: Char) -> F64 {
+pub fn Singles.at_char(self, char: Char) -> read Choices {
+  @at_known_char.get(char) else @at_new_char
+}
+
+// Returns the chance that a character that's picked at random is this one. Each character of the
+// alphabet has an equal share, and the rest of Unicode divides one more.
+pub fn Singles.random_share(self, char: Char) -> F64 {
   share = 1.0 / F64(@alphabet.size + 1)
   if @alphabet.has(char) { share } else { share / F64(char_count - @alphabet.size) }
 }

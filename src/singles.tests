@@ -1,3 +1,5 @@
+import ./chances { chance_of }
+
 type Letter = a | b | nothing
 
 fn Letter.char(self) -> Char? {
@@ -14,7 +16,7 @@ fn counted(counts: [(Letter, Letter, u16)]) -> Singles {
     table[Single { intended: intended.char(), observed: observed.char() }] = F64(count)
   }
 
-  Singles(Set.of("ab".char_list()), table)
+  Singles(Frozen.of(Set.of("ab".char_list())), table)
 }
 
 test "every choice is possible, and their chances add up to 1" (counts: [(Letter, Letter, u16)]) {
@@ -23,24 +25,24 @@ test "every choice is possible, and their chances add up to 1" (counts: [(Letter
 
   var total = 0.0
   for letter in Letter.all {
-    chance = singles.chance(Single { intended, observed: letter.char() })
+    chance = chance_of(singles, Single { intended, observed: letter.char() })
     expect chance > 0.0
     total += chance
   }
 
-  stranger = singles.chance(Single { intended, observed: 'ж' })
+  stranger = chance_of(singles, Single { intended, observed: 'ж' })
   expect stranger > 0.0
   expect (total + stranger * F64(char_count - 2)).is_near(1.0, 1e-12)
 }
 
 test "a chance is close to the share of the counts" {
   singles = counted([(:a, :a, 750), (:a, :b, 250)])
-  expect singles.chance(Single { intended: 'a', observed: 'b' }).is_near(0.25, 0.001)
-  expect singles.chance(Single { intended: 'a', observed: none }) < 0.0001
+  expect chance_of(singles, Single { intended: 'a', observed: 'b' }).is_near(0.25, 0.001)
+  expect chance_of(singles, Single { intended: 'a', observed: none }) < 0.0001
 }
 
 test "a new character is treated as the source treats the others" {
   dropped = Single { intended: 'ж', observed: none }
-  expect counted([(:a, :a, 1000)]).chance(dropped) < 0.01
-  expect counted([(:a, :a, 500), (:a, :nothing, 500)]).chance(dropped).is_near(0.5, 0.01)
+  expect chance_of(counted([(:a, :a, 1000)]), dropped) < 0.01
+  expect chance_of(counted([(:a, :a, 500), (:a, :nothing, 500)]), dropped).is_near(0.5, 0.01)
 }

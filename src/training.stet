@@ -9,7 +9,7 @@ import ./singles { Singles }
 import ./survey
 
 pub fn train(pairs: [Pair], options: Options) -> Channel {
-  var channel = Channel(Singles(corpus.alphabet_of(pairs), Map()), [])
+  var channel = Channel(Singles(Frozen.of(corpus.alphabet_of(pairs)), Map()), [])
 
   // No rewrite is promoted twice, so rules can't keep displacing one another.
   var promoted = Set<Rewrite>()

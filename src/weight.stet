@@ -56,9 +56,12 @@ pub fn Weight.is_below(self, other: Weight) -> Bool {
 // Returns minus the logarithm in base 2, so that each halving costs one bit.
 pub fn Weight.cost(self) -> F64 { F64(@scale * bits_per_scale) - @fraction.log2() }
 
-// Returns first * second / whole.
-pub fn share(first: Weight, second: Weight, whole: Weight) -> F64 {
-  fraction = first.fraction * second.fraction / whole.fraction
-  scale = first.scale + second.scale - whole.scale
-  if scale == 0 { fraction } else { fraction.ldexp(-scale * bits_per_scale) }
+// The whole can't be zero.
+pub fn Weight.divided_by(self, whole: Weight) -> F64 {
+  fraction = @fraction / whole.fraction
+  if @scale == whole.scale {
+    fraction
+  } else {
+    fraction.ldexp((whole.scale - @scale) * bits_per_scale)
+  }
 }

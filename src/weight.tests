@@ -32,6 +32,6 @@ test "zero is below everything, and adds nothing" (times: Halvings) {
   expect nothing.plus(weight) == weight and weight.plus(nothing) == weight
 }
 
-test "a share of a tiny whole is an ordinary number" (a: Halvings, b: Halvings) {
-  expect share(halved(a).times(0.25), halved(b), halved(a + b)) == 0.25
+test "a share of a tiny whole is an ordinary number" (whole: Halvings, more: u8) {
+  expect halved(whole + more).divided_by(halved(whole)) == (-F64(more)).exp2()
 }
