@@ -52,12 +52,21 @@ pub fn Model.cost(self, intended: Str, observed: Str) -> F64 {
 
 // Returns the likeliest edits by which the source turns one text into the other.
 pub fn Model.explain(self, intended: Str, observed: Str) -> Explanation {
+  claim result.apply(intended) == observed
+
   explanations.explain(@channel, intended, observed)
 }
 
 // Returns the likeliest originals of an observed text, best first, and at most `limit` of them.
 // Candidates that tie stay in their order, and one that's listed twice counts once.
 pub fn Model.rank(self, observed: Str, candidates: [Text], limit: Size = 10) -> List<Guess> {
+  claim every guess in result { guess.explanation.apply(guess.candidate) == observed }
+  claim every guess in result { candidates.has(guess.candidate) }
+
+  // No candidate is ruled out, whatever edits it needs.
+  claim result.size == limit
+    or every candidate in candidates { result.any(guess => guess.candidate == candidate) }
+
   ranking.rank(@channel, observed, Map.of(candidates, candidate => (candidate, 1.0)), limit)
 }
 
@@ -69,6 +78,17 @@ pub fn Model.rank_weighted(
   weights: Map<Text, F64>,
   limit: Size = 10,
 ) -> List<Guess> fails BadWeight {
+  claim fails == weights.any((_, weight) => not (weight.is_finite() and weight > 0.0))
+  claim if succeeds {
+    every guess in result {
+      guess.explanation.apply(guess.candidate) == observed and weights.has(guess.candidate)
+    }
+  }
+
+  claim if succeeds and result.size != limit {
+    every candidate, _ in weights { result.any(guess => guess.candidate == candidate) }
+  }
+
   for candidate, weight in weights {
     if not (weight.is_finite() and weight > 0.0) { fail BadWeight { candidate } }
   }

@@ -2,7 +2,7 @@
 
 import unicode
 import ./channel { Channel }
-import ./lattice { Lattice }
+import ./lattice { Lattice, cell_after }
 import ./symbols { Place, place_of, symbols_of }
 
 // The part `intended`, which starts at the byte `at` of the intended text, came out as `observed`.
@@ -15,15 +15,25 @@ pub data Edit { at: Size, intended: Text, observed: Text, place: Place, cost: F6
 pub data Explanation { edits: List<Edit>, cost: F64 }
 
 pub fn explain(channel: Channel, intended: Str, observed: Str) -> Explanation {
+  claim turns_into(result.edits, intended, observed)
+
   symbols = symbols_of(intended)
   chars = observed.char_list()
   path = Lattice(channel, symbols, chars).best_path()
 
   var edits = List<Edit>(), read_bytes = 0, written_bytes = 0
-  for step in path.steps {
-    reads =
-      symbols[step.from.row..step.to.row].sum(symbol => Int(symbol.as_char()?.utf8_size() else 0))
-    writes = chars[step.from.column..step.to.column].sum(char => Int(char.utf8_size()))
+  for at, step in path.steps {
+    invariant read_bytes
+      == symbols[..cell_after(path.steps[..at]).row].sum(symbol => symbol.byte_count())
+    invariant written_bytes
+      == chars[..cell_after(path.steps[..at]).column].sum(char => char.utf8_size())
+    invariant fit(edits, intended) and end_of(edits) <= read_bytes <= intended.size
+    invariant 0 <= written_bytes <= observed.size
+    invariant edited(edits, intended) + intended.bytes[end_of(edits)..read_bytes]
+      == observed.bytes[..written_bytes]
+
+    reads = symbols[step.from.row..step.to.row].sum(symbol => symbol.byte_count())
+    writes = chars[step.from.column..step.to.column].sum(char => char.utf8_size())
     before = intended[read_bytes..read_bytes + reads]
     after = observed[written_bytes..written_bytes + writes]
     if before != after {
@@ -40,14 +50,21 @@ pub fn explain(channel: Channel, intended: Str, observed: Str) -> Explanation {
     written_bytes += writes
   }
 
+  proof chars_fill(observed)
   Explanation { edits, cost: path.cost }
 }
 
 // Makes the edits to a text. Returns none if they're out of order, or if the text doesn't have what
 // one of them replaces.
 pub fn Explanation.apply(self, intended: Str) -> Text? {
+  claim (result is not none) == fit(@edits, intended)
+  claim if result is some(output) { turns_into(@edits, intended, output) }
+
   var output = "", done = 0
-  for change in @edits {
+  for at, change in @edits {
+    invariant fit(@edits[..at], intended) and done == end_of(@edits[..at])
+    invariant output.bytes == edited(@edits[..at], intended)
+
     output.add(try intended.slice(done, change.at))
     done = change.at + change.intended.size
     if intended.slice(change.at, done) != change.intended { return none }
@@ -56,6 +73,45 @@ pub fn Explanation.apply(self, intended: Str) -> Text? {
 
   output.add(intended[done..])
   output
+}
+
+// The byte of the intended text at which the last edit ends.
+pub spec fn end_of(edits: [Edit]) -> Int {
+  if edits.last() is some(last) { last.at + last.intended.size } else { 0 }
+}
+
+// The edits are in order, and the text has what each one replaces.
+pub spec fn fit(edits: [Edit], text: Str) -> Bool {
+  every index, change in edits {
+    end_of(edits[..index]) <= change.at
+      and text.slice(change.at, change.at + change.intended.size) == change.intended
+  }
+}
+
+// What the edits make of the text, up to the end of the last one.
+pub spec fn edited(edits: [Edit], text: Str) -> [u8] {
+  last = edits.last() else return []
+  earlier = edits[..edits.size - 1]
+  if not (end_of(earlier) <= last.at <= text.size) { return [] }
+  edited(earlier, text) + text.bytes[end_of(earlier)..last.at] + last.observed.bytes
+}
+
+pub spec fn turns_into(edits: [Edit], intended: Str, observed: Str) -> Bool {
+  fit(edits, intended)
+    and edited(edits, intended) + intended.bytes[end_of(edits)..] == observed.bytes
+}
+
+proof fn chars_fill(text: Str) {
+  claim text.char_list().sum(char => char.utf8_size()) == text.size
+  decreases text.size
+
+  if text.size > 0 {
+    utf8_rest(text)
+    rest = text[utf8_width(text[0])..]
+    chars_fill(rest)
+    prove text.char_list()[1..] == rest.char_list()
+    prove text.char_list()[0].utf8_size() == utf8_width(text[0])
+  }
 }
 
 pub Edit is Shown {

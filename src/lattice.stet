@@ -163,13 +163,23 @@ pub fn Lattice.weigh_steps(self, least_share: F64, visit: fn(Step, F64)) -> Weig
 
 pub data Path { steps: List<Step>, cost: F64 }
 
+pub spec fn cell_after(steps: [Step]) -> Cell {
+  if steps.last() is some(step) { step.to } else { origin }
+}
+
 // Returns the likeliest alignment. Of steps that tie, it takes the first that each_step visits.
 pub fn Lattice.best_path(self) -> Path {
+  claim every at, step in result.steps { step.from == cell_after(result.steps[..at]) }
+  claim cell_after(result.steps) == @end()
+
   end = @end()
   best = @paths(origin, end, (a, b) => a.larger(b))
 
   var steps = List<Step>(), cell = origin
   while cell != end {
+    invariant cell == cell_after(steps)
+    invariant every at, step in steps { step.from == cell_after(steps[..at]) }
+
     var chosen: Step? = none, chosen_weight = weight.zero
     @each_step(cell, end, step => {
       onward = best.at(step.to).times(step.chance)

@@ -9,9 +9,18 @@ pub fn Symbol.as_char(self) -> Char? {
   if self is :char(char) { char } else { none }
 }
 
+// Returns the number of bytes that the symbol takes in its text.
+pub fn Symbol.byte_count(self) -> Int {
+  if self is :char(char) { char.utf8_size() } else { 0 }
+}
+
 pub fn symbols_of(text: Str) -> List<Symbol> {
+  claim result.sum(symbol => symbol.byte_count()) == text.size
+
   var symbols = List<Symbol>(), is_in_word = false
   for char in text.chars {
+    invariant symbols.sum(symbol => symbol.byte_count()) + _rest.size == text.size
+
     if char.is_space() == is_in_word {
       symbols.push(if is_in_word { :word_end } else { :word_start })
       is_in_word = not is_in_word
