@@ -13,6 +13,7 @@ import ./src/explanations
 import ./src/lattice { Lattice }
 import ./src/promotion
 import ./src/ranking
+import ./src/survey
 import ./src/symbols { symbols_of }
 import ./src/training
 
@@ -37,6 +38,11 @@ pub type Model {
 // Learns from examples of what was intended and what came out. Include those that came out right,
 // in their true proportion, or the model will expect more mistakes than the source makes.
 pub fn learn(examples: [Example], options: Options = Options {}) -> Model {
+  claim every rule in result.channel.rules {
+    survey.supporters(result.channel, corpus.distinct_pairs(examples), rule.rewrite)
+      >= options.min_support
+  }
+
   pairs = corpus.distinct_pairs(examples)
   learned = training.train(pairs, options)
   Model { confusions: confusions.confusions(learned, pairs), channel: learned }

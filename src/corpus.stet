@@ -11,8 +11,15 @@ pub data Pair { intended: List<Symbol>, observed: List<Char>, times: F64 }
 // Merges repeated examples. The pairs are sorted, so that the examples' order can't change what's
 // learned by way of rounding or ties.
 pub fn distinct_pairs(examples: [Example]) -> List<Pair> {
+  claim result.size == distinct_count(examples)
+
   var repeats = Map<Example, Int>()
-  for example in examples { repeats.increment(example) }
+  for at, example in examples {
+    invariant repeats.size == distinct_count(examples[..at])
+    invariant every other: Example { repeats.has(other) == examples[..at].has(other) }
+
+    repeats.increment(example)
+  }
 
   var counted = repeats.into_list()
   counted.sort_by(((example, _)) => (example.intended[..], example.observed[..]))
@@ -21,6 +28,12 @@ pub fn distinct_pairs(examples: [Example]) -> List<Pair> {
     observed: example.observed.char_list(),
     times: F64(times),
   })
+}
+
+spec fn distinct_count(examples: [Example]) -> Int {
+  last = examples.last() else return 0
+  earlier = examples[..examples.size - 1]
+  distinct_count(earlier) + Int(not earlier.has(last))
 }
 
 pub fn alphabet_of(pairs: [Pair]) -> Set<Char> {

@@ -5,26 +5,50 @@ import ./corpus { Pair }
 import ./lattice { Lattice }
 import ./symbols { Symbol, is_open_gap }
 
-// `times` includes repeats. `examples` holds the position of each distinct pair.
-pub data Usage { times: F64 = 0.0, examples: Set<Size> = Set() }
-
-pub fn Usage.add(edit self, example: Size, times: F64) {
-  @times += times
-  @examples.add(example)
-}
+// `times` counts every use, and `support` counts each distinct example once.
+pub data Usage { times: F64 = 0.0, support: Int = 0 }
 
 // Returns each change that the likeliest alignments make, whether by a single edit or by a rule.
 pub fn changes_used(channel: Channel, pairs: [Pair]) -> Map<Rewrite, Usage> {
+  claim every rewrite, usage in result { usage.support == supporters(channel, pairs, rewrite) }
+
   var used = Map<Rewrite, Usage>()
-  for example, pair in pairs {
-    lattice = Lattice(channel, pair.intended, pair.observed)
-    for step in lattice.best_path().steps {
-      if not step.is_change() { continue }
-      used.get_or_insert(lattice.rewrite(step.from, step.to), Usage {}).add(example, pair.times)
+  for at, pair in pairs {
+    invariant every rewrite: Rewrite {
+      (used.get(rewrite)?.support else 0) == supporters(channel, pairs[..at], rewrite)
+    }
+
+    changes = changes_in(channel, pair)
+    for rewrite, count in changes {
+      invariant every other: Rewrite {
+        (used.get(other)?.support else 0)
+          == supporters(channel, pairs[..at], other)
+            + Int(changes.has(other) and not _rest.has(other))
+      }
+
+      edit usage = used.get_or_insert(rewrite, Usage {})
+      usage.times += F64(count) * pair.times
+      usage.support += 1
     }
   }
 
   used
+}
+
+// The number of pairs whose likeliest alignments make a change.
+pub spec fn supporters(channel: Channel, pairs: [Pair], rewrite: Rewrite) -> Int {
+  pairs.count(pair => changes_in(channel, pair).has(rewrite))
+}
+
+// Counts the changes in one pair's likeliest alignment.
+fn changes_in(channel: Channel, pair: Pair) -> Map<Rewrite, Int> {
+  lattice = Lattice(channel, pair.intended, pair.observed)
+  var changes = Map<Rewrite, Int>()
+  for step in lattice.best_path().steps {
+    if step.is_change() { changes.increment(lattice.rewrite(step.from, step.to)) }
+  }
+
+  changes
 }
 
 // Counts the places where each rewrite could have been made, under its intended symbols.

@@ -9,6 +9,10 @@ import ./singles { Singles }
 import ./survey
 
 pub fn train(pairs: [Pair], options: Options) -> Channel {
+  claim every rule in result.rules {
+    survey.supporters(result, pairs, rule.rewrite) >= options.min_support
+  }
+
   var channel = Channel(Singles(Frozen.of(corpus.alphabet_of(pairs)), Map()), [])
 
   // No rewrite is promoted twice, so rules can't keep displacing one another.
@@ -18,9 +22,8 @@ pub fn train(pairs: [Pair], options: Options) -> Channel {
     used = survey.changes_used(channel, pairs)
 
     // A rule can lose its examples to a better one, so support is counted again after each fit.
-    supported = channel.rules.filter(
-      rule => (used.get(rule.rewrite)?.examples.size else 0) >= options.min_support
-    )
+    supported =
+      channel.rules.filter(rule => (used.get(rule.rewrite)?.support else 0) >= options.min_support)
     if supported.size < channel.rules.size {
       channel = Channel(channel.singles, supported)
       continue
