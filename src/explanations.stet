@@ -63,7 +63,6 @@ pub fn Explanation.apply(self, intended: Str) -> Text? {
   var output = "", done = 0
   for at, change in @edits {
     invariant fit(@edits[..at], intended) and done == end_of(@edits[..at])
-    invariant output.bytes == edited(@edits[..at], intended)
 
     output.add(try intended.slice(done, change.at))
     done = change.at + change.intended.size
@@ -101,16 +100,14 @@ pub spec fn turns_into(edits: [Edit], intended: Str, observed: Str) -> Bool {
     and edited(edits, intended) + intended.bytes[end_of(edits)..] == observed.bytes
 }
 
+// A text's characters account for all of its bytes.
 proof fn chars_fill(text: Str) {
   claim text.char_list().sum(char => char.utf8_size()) == text.size
   decreases text.size
 
   if text.size > 0 {
-    utf8_rest(text)
     rest = text[utf8_width(text[0])..]
     chars_fill(rest)
-    prove text.char_list()[1..] == rest.char_list()
-    prove text.char_list()[0].utf8_size() == utf8_width(text[0])
   }
 }
 

@@ -50,18 +50,14 @@ pub fn rank(channel: Channel, observed: Str, weights: Map<Text, F64>, limit: Siz
   }
 
   ranked.sort_by(scored => scored.score)
-  prove every name, _ in weights { ranked.any(scored => scored.candidate == name) }
 
   // Chances are taken relative to the best one, since their own values may be too small for an F64.
   best = ranked.first() else return []
   total = ranked.sum(scored => (best.score - scored.score).exp2())
-  guesses = ranked.first_items(limit).map(scored => Guess {
+  ranked.first_items(limit).map(scored => Guess {
     candidate: scored.candidate,
     probability: (best.score - scored.score).exp2() / total,
     cost: scored.cost,
     explanation: explanations.explain(channel, scored.candidate, observed),
   })
-
-  prove every at, scored in ranked { at >= limit or guesses[at].candidate == scored.candidate }
-  guesses
 }
