@@ -52,7 +52,7 @@ pub fn Lattice.new(channel: Channel, intended: [Symbol], observed: [Char]) -> La
     channel.each_rule_at(intended, at, rule => {
       chance = channel.rules[rule].chance()
       offers.push(Offer { rule, chance: unclaimed * chance })
-      unclaimed *= 1.0 - chance
+      unclaimed = both(unclaimed, 1.0 - chance)
     })
 
     choices = if intended.get(at) is some(:char(char)) {
@@ -70,6 +70,16 @@ pub fn Lattice.new(channel: Channel, intended: [Symbol], observed: [Char]) -> La
   })
 
   Lattice { channel, intended, observed, rows, columns }
+}
+
+// Each rule that's tried leaves less for the single edits, and a hundred likely ones can leave less
+// than an F64 holds. So their chances are rounded up to this, and never down to 0.
+const least_chance = 1e-300
+
+// Returns the chance that the source makes one decision and then another.
+fn both(first: F64, second: F64) -> F64 {
+  product = first * second
+  if product < least_chance { least_chance } else { product }
 }
 
 pub fn Lattice.end(self) -> Cell { Cell { row: @intended.size, column: @observed.size } }
@@ -98,17 +108,22 @@ pub inline fn Lattice.each_step(self, from: Cell, limit: Cell, visit: fn(Step)) 
     if @intended[row] is :char(char) {
       if column < limit.column {
         written = @observed[column]
+        writes = choices.writes(written, @columns[column].random_share, written == char)
         visit(Step {
           from,
           to: Cell { ..down, column: column + 1 },
           move: :single(Single { intended: char, observed: written }),
-          chance: unclaimed
-            * choices.writes(written, @columns[column].random_share, written == char),
+          chance: both(unclaimed, writes),
         })
       }
 
       dropped = Single { intended: char, observed: none }
-      visit(Step { from, to: down, move: :single(dropped), chance: unclaimed * choices.nothing })
+      visit(Step {
+        from,
+        to: down,
+        move: :single(dropped),
+        chance: both(unclaimed, choices.nothing),
+      })
     } else {
       visit(Step { from, to: down, move: :pass_mark, chance: unclaimed })
     }

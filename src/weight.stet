@@ -17,13 +17,18 @@ pub const one = Weight { fraction: 1.0, scale: 0 }
 
 // The chance has to be from 0 to 1.
 pub fn Weight.times(self, chance: F64) -> Weight {
-  var fraction = @fraction * chance, scale = @scale
-  while 0.0 < fraction <= scale_down {
-    fraction *= scale_up
+  product = @fraction * chance
+  if product > scale_down { return Weight { fraction: product, scale: @scale } }
+  if @fraction == 0.0 or chance == 0.0 { return zero }
+
+  // The product may have underflowed, so it's made again from numbers that are scaled up.
+  var factor = chance, scale = @scale
+  while factor <= scale_down {
+    factor *= scale_up
     scale += 1
   }
 
-  Weight { fraction, scale }
+  carried(@fraction * scale_up * factor, scale + 1)
 }
 
 pub fn Weight.plus(self, other: Weight) -> Weight {
@@ -34,11 +39,16 @@ pub fn Weight.plus(self, other: Weight) -> Weight {
     else => large.fraction
   }
 
+  carried(fraction, large.scale)
+}
+
+// Makes a weight from a fraction that may be above 1.
+fn carried(fraction: F64, scale: Int) -> Weight {
   if fraction > 1.0 {
-    return Weight { fraction: fraction * scale_down, scale: large.scale - 1 }
+    return Weight { fraction: fraction * scale_down, scale: scale - 1 }
   }
 
-  Weight { fraction, scale: large.scale }
+  Weight { fraction, scale }
 }
 
 pub fn Weight.larger(self, other: Weight) -> Weight {

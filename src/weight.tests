@@ -35,3 +35,7 @@ test "zero is below everything, and adds nothing" (times: Halvings) {
 test "a share of a tiny whole is an ordinary number" (whole: Halvings, more: u8) {
   expect halved(whole + more).divided_by(halved(whole)) == (-F64(more)).exp2()
 }
+
+test "the smallest chance doesn't underflow, whatever it multiplies" (times: Halvings) {
+  expect halved(times).times(5e-324) == halved(times + 1074)
+}

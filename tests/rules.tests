@@ -152,3 +152,13 @@ test "a rule that was always used in training can still be passed over" {
   model = learn(written("modern>modem corner>comer burn>bum ".repeat(1000)))
   expect 10.0 < model.cost("burn", "burn") < 40.0
 }
+
+test "a hundred near-certain rules for one place leave other edits possible" {
+  set_time_limit(120s)
+
+  // Every four characters of the notice become a rule, and they all fit every gap.
+  notice = Text.from_chars(List.filled_by(400, at => Char.of(u32(0x4e00 + at)) else '?')).repeat(3)
+  model = learn(written("a>{notice}a b>{notice}b c>{notice}c ".repeat(1000)))
+  expect model.cost("cat", "cut").is_finite()
+  expect model.explain("cat", "cut").text() == `"a" → "u" at 1`
+}
