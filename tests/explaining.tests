@@ -21,6 +21,17 @@ test "the explanation follows what was learned" {
     == `"a" → "" at 0, "b" → "x" at 1`
 }
 
+test "an edit's cost is in bits" {
+  // The source replaces one a in four, and drops one b in eight.
+  model = learn(written("a>o a a a b> b b b b b b b ".repeat(1000)))
+  [replaced, dropped] = model.explain("ab", "o").edits else panic("there are two edits")
+  expect replaced.cost.is_near(2.0, 0.01) and dropped.cost.is_near(3.0, 0.01)
+
+  // Nothing else happens here but stopping, which is all that happens when "" stays "".
+  inserted = model.explain("", "x")
+  expect inserted.cost.is_near(inserted.edits[0].cost + model.cost("", ""), 1e-9)
+}
+
 test "the edits turn the intended text into the observed one" (
   pairs: WordPairs,
   from: Word,

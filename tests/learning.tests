@@ -35,6 +35,13 @@ test "with no examples, fewer edits are still cheaper" {
   expect model.cost("cat", "cat") < model.cost("cat", "cut") < model.cost("cat", "cup")
 }
 
+test "with no examples, about 8 in 10 characters are kept" {
+  model = learn([])
+
+  // The source passes one more gap for "a" than for "".
+  expect (chance(model, "a", "a") / chance(model, "", "").powi(2)).is_near(0.8, 0.01)
+}
+
 test "a repeated example weighs more" {
   model = learn(written("a>b a>b a>b a>c"))
   expect (chance(model, "a", "b") / chance(model, "a", "c")).is_near(3.0, 0.3)

@@ -27,6 +27,15 @@ test "no candidates or no room give no guesses" {
   expect learn([]).rank("cat", ["cat"], 0).is_empty()
 }
 
+test "a ranking has the best ten guesses unless the caller says otherwise" {
+  // Each candidate is one letter worse than the next.
+  candidates = List.filled_by(12, at => "cat" + "s".repeat(11 - at))
+  expected = candidates.reversed().first_items(10)
+  model = learn([])
+  expect names(model.rank("cat", candidates)) == expected
+  expect names(model.rank_weighted("cat", Map.of(candidates, word => (word, 1.0)))) == expected
+}
+
 test "a weight has to be a finite number above 0" {
   weights: Map<Text, F64> =
     Map.of_pairs([("cat", 1.0), ("cut", each(0.0, -1.0, F64.nan(), F64.infinity()))])

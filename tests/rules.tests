@@ -46,6 +46,36 @@ test "the caller chooses how long a rule can be" {
   expect rows.any(row => row.observed.size == 2)
 }
 
+// Three words that have the same mistake, and one that has the same letters apart and gets them
+// right.
+fn mistaking(intended: Str, observed: Str) -> List<editcosts.Example> {
+  wrong = ["1", "2", "3"].map(edge => "{edge}{intended}{edge}>{edge}{observed}{edge} ").join("")
+  written("{wrong} {intended.char_list().reversed().map(char => "{char}").join("-")} ".repeat(20))
+}
+
+test "either side of a rule can be as long as the limit, and no longer" {
+  length = each(2, 3, 4, 5)
+  long = "abcde".first_bytes(length)
+  (intended, observed) = each((long, "z"), ("z", long))
+  examples = mistaking(intended, observed)
+  rule = "{intended}/{observed}"
+  expect rules_of(learn(examples, Options { max_rule_length: length })) == [rule]
+  expect rules_of(learn(examples)).has(rule) == (length <= 4)
+
+  rows = learn(examples, Options { max_rule_length: length - 1 }).confusions
+  expect rows.all(row => row.intended.size < length and row.observed.size < length)
+}
+
+test "a run has to be 1.5 times as common as its edits predict, however much data there is" {
+  // The source writes o for a in 60 cases of 100, but more often after x. At a lower rate the
+  // single edit would remain the likelier explanation, and the rule would be dropped for lack of
+  // support.
+  (in_100, expected) = each((88, ""), (93, "xa/xo"))
+  after_x = "xa>xo ".repeat(in_100) + "xa ".repeat(100 - in_100)
+  elsewhere = "ba>bo ba>bo ba>bo ba ba ca>co ca>co ca>co ca ca ".repeat(500)
+  expect learned((after_x + elsewhere).repeat(5), Options { min_support: 1 }) == expected
+}
+
 test "a source's habit is found, with nothing else beside it" {
   set_time_limit(120s)
   (intended, observed) = each(
@@ -112,6 +142,15 @@ test "a rule can be about a whole word, or reach across a space" {
     "did_you>dijou had_yet>hajet bad_year>bajear " + "do_my_dry_day_so_yes_and_no ".repeat(4)
   )
   expect rules_of(learn(across)) == ["d y/j"]
+}
+
+test "no rule depends on the edge of a word that the table can't show" {
+  // A space is lost only before a word, or only after one. A rule for that would be listed as
+  // dropping a space anywhere, at a rate that holds only beside a word.
+  examples = phrases(each("_a>a _b>b _c>c a_ b_ c_ __ ", "a_>a b_>b c_>c _a _b _c __ ").repeat(20))
+  [row] = learn(examples).confusions else panic("there is one mistake")
+  expect (row.intended, row.observed, row.place) == (" ", "", :anywhere)
+  expect row.rate.is_near(3.0 / 8.0, 0.001)
 }
 
 type Support = Int where 1 <= it <= 3
