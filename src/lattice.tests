@@ -1,4 +1,4 @@
-import ./chances { chance_of }
+import ./chances { chance_of, marked }
 import ./channel { Rewrite, Rule }
 import ./singles { Singles, char_count, no_insertion }
 import ./symbols { symbols_of }
@@ -37,14 +37,6 @@ const sample_rules: List<(Text, Text, F64)> = [
   (">", "b", 0.05),
   ("", "ab", 0.005),
 ]
-
-fn marked(text: Str) -> List<Symbol> {
-  text.char_list().map(char => match char {
-    '<' => Symbol.word_start
-    '>' => :word_end
-    else => :char(char)
-  })
-}
 
 // Sorting puts the rules in another order than they're tried in.
 fn sample_channel() -> Channel {

@@ -7,10 +7,13 @@ fn drawn(text: Str) -> Text {
 }
 
 test drawn {
-  ""           => ""
-  " "          => " "
-  "a"          => "<a>"
-  " né  là\tx" => " <né>  <là>\t<x>"
+  ""                  => ""
+  " "                 => " "
+  "a"                 => "<a>"
+  "a\nb\r\nc"         => "<a>\n<b>\r\n<c>"
+  "a\u{a0}b\u{3000}c" => "<a>\u{a0}<b>\u{3000}<c>"
+  "it's, no?"         => "<it's,> <no?>"
+  " né  là\tx"        => " <né>  <là>\t<x>"
 }
 
 test "each gap of the text is open exactly once" (text: Text) {

@@ -4,14 +4,15 @@ import ./sources { Word, WordPairs, examples_of, spelled, written }
 fn explained(intended: Str, observed: Str) -> Text { learn([]).explain(intended, observed).text() }
 
 test explained {
-  "cat", "cat"    => "no edits"
-  "", ""          => "no edits"
-  "cat", "cut"    => `"a" → "u" at 1`
-  "cat", "at"     => `"c" → "" at 0`
-  "cat", "cats"   => `"" → "s" at 3`
-  "", "a"         => `"" → "a" at 0`
-  "né là", "nélá" => `" " → "" at 3, "à" → "á" at 5`
-  "a\tb", "a\"b"  => `"\u{9}" → "\"" at 1`
+  "cat", "cat"         => "no edits"
+  "", ""               => "no edits"
+  "cat", "cut"         => `"a" → "u" at 1`
+  "cat", "at"          => `"c" → "" at 0`
+  "cat", "cats"        => `"" → "s" at 3`
+  "", "a"              => `"" → "a" at 0`
+  "né là", "nélá"      => `" " → "" at 3, "à" → "á" at 5`
+  "a\\b", "a\u{3164}b" => `"\\" → "\u{3164}" at 1`
+  "a\tb", "a\"b"       => `"\u{9}" → "\"" at 1`
 }
 
 test "the explanation follows what was learned" {

@@ -52,9 +52,19 @@ test "any text can come from any other" (pairs: WordPairs, intended: Text, obser
   expect cost.is_finite() and cost > 0.0
 }
 
+test "a character that the source has written is a likelier mistake than one that it never has" {
+  model = learn(written("a>0 b"))
+  expect model.cost("b", "0") + 10.0 < model.cost("b", "1")
+}
+
+test "the order of one word's mistakes doesn't decide ties in the table" {
+  expect learn(written("a>x a>y")).confusions == learn(written("a>y a>x")).confusions
+}
+
 test "the order of the examples doesn't matter" (pairs: WordPairs) {
   examples = examples_of(pairs)
   (forward, backward) = (learn(examples), learn(examples.reversed()))
+  expect forward.confusions == backward.confusions
   for example in examples {
     expect forward.cost(example.intended, example.observed)
       == backward.cost(example.intended, example.observed)
