@@ -1,7 +1,10 @@
 import ./chances { chance_of, marked }
 import ./channel { Rewrite, Rule }
+import ./corpus { Example }
+import ./promotion { Options }
 import ./singles { Singles, char_count, no_insertion }
 import ./symbols { symbols_of }
+import ./training
 
 type Letter = a | b | space
 type Word = List<Letter> where it.size <= 4
@@ -159,4 +162,41 @@ test "the best path is the likeliest alignment" (intended: Word, observed: Word)
 
   steps_cost = path.steps.sum(step => -step.chance.log2())
   expect path.cost.is_near(steps_cost - lattice.stop_chance().log2(), 1e-9)
+}
+
+// Adds up the chances of all that the source can do next at one row, whatever it writes. One
+// character stands for all those that are in neither the alphabet nor the intended text.
+fn chance_of_moves(channel: Channel, intended: [Symbol], row: Size) -> F64 {
+  alphabet = channel.singles.alphabet.union(Set.of(intended.filter_map(it => it.as_char())))
+  var outputs = Map.of(alphabet.keys(), char => (List.filled(1, char), 1))
+  outputs[[]] = 1
+  outputs[['ж']] = char_count - alphabet.size
+  for rule in channel.rules { outputs[rule.rewrite.observed] = 1 }
+
+  var total = 0.0
+  for output, alike in outputs {
+    lattice = Lattice(channel, intended, output)
+    lattice.each_step(Cell { row, column: 0 }, lattice.end(), step => {
+      if step.to.column == output.size { total += F64(alike) * step.chance }
+    })
+  }
+
+  if row == intended.size { total += Lattice(channel, intended, []).stop_chance() }
+  total
+}
+
+// Unlike a sum over whole outputs, this leaves out no long ones, so it can be exact.
+test "in a learned model, the chances of each decision add up to 1" (pairs: [(Word, Word)]) {
+  // The repeats make runs look significant, so that most models have rules.
+  examples = pairs.first_items(12).flat_map(((from, to)) => {
+    List.filled(20, Example { intended: spelled(from), observed: spelled(to) })
+  })
+
+  channel = training.train(corpus.distinct_pairs(examples), Options { min_support: 1 })
+  for intended in Set.of(examples.map(example => example.intended) + ["", "ab ba", "né"]) {
+    symbols = symbols_of(intended)
+    for row in 0..=symbols.size {
+      expect chance_of_moves(channel, symbols, row).is_near(1.0, 1e-12)
+    }
+  }
 }

@@ -201,3 +201,28 @@ test "a hundred near-certain rules for one place leave other edits possible" {
   expect model.cost("cat", "cut").is_finite()
   expect model.explain("cat", "cut").text() == `"a" → "u" at 1`
 }
+
+// Adds up the chances of `start` and of all its continuations by up to `more` characters, for a
+// model that has seen only a, b and c. One other character stands for the rest of Unicode.
+fn chance_of_outputs(model: Model, intended: Str, start: Str, more: Int) -> F64 {
+  var total = chance(model, intended, start)
+  if more == 0 { return total }
+
+  for (next, alike) in [("a", 1), ("b", 1), ("c", 1), ("ж", 1_112_064 - 3)] {
+    total += F64(alike) * chance_of_outputs(model, intended, start + next, more - 1)
+  }
+
+  total
+}
+
+test "the chances of all outputs add up to 1, however many learned rules match" {
+  set_time_limit(120s)
+  model = learn(
+    written("ab>c ab>ba ab cab>cc bca>bc ca>c cac>cac bb>b bcb cbc acc aac ".repeat(50)),
+    Options { min_support: 1 },
+  )
+  expect rules_of(model) == ["<ab>/ba", "<bb/b", "<cab/cc", "ab/c", "ca>/c"]
+
+  total = chance_of_outputs(model, each("", "c", "ab", "ca", "bb", "cab"), "", 6)
+  expect 0.99999 < total < 1.0 + 1e-12
+}
