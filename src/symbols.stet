@@ -14,12 +14,17 @@ pub fn Symbol.byte_count(self) -> Int {
   if self is :char(char) { char.utf8_size() } else { 0 }
 }
 
+// The symbols without their marks.
+pub spec fn chars_in(symbols: [Symbol]) -> [Char] { symbols.filter_map(symbol => symbol.as_char()) }
+
 pub fn symbols_of(text: Str) -> List<Symbol> {
   claim result.sum(symbol => symbol.byte_count()) == text.size
+  claim chars_in(result) == text.char_list()
 
   var symbols = List<Symbol>(), is_in_word = false
   for char in text.chars {
     invariant symbols.sum(symbol => symbol.byte_count()) + _rest.size == text.size
+    invariant chars_in(symbols) + _rest.char_list() == text.char_list()
 
     if char.is_space() == is_in_word {
       symbols.push(if is_in_word { :word_end } else { :word_start })
