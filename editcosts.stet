@@ -43,6 +43,24 @@ pub fn learn(examples: [Example], options: Options = Options {}) -> Model {
       >= options.min_support
   }
 
+  // The same goes for the rows that a caller sees, and a row's support is the true number.
+  claim every row in result.confusions {
+    if confusions.is_longer_rule(row) { row.support >= options.min_support }
+  }
+
+  claim every row in result.confusions {
+    any rewrite: channel.Rewrite {
+      confusions.shows(row, rewrite)
+        and row.support
+          == survey.supporters(result.channel, corpus.distinct_pairs(examples), rewrite)
+    }
+  }
+
+  // No rule is kept out of the table.
+  claim every rule in result.channel.rules {
+    any row in result.confusions { confusions.shows(row, rule.rewrite) }
+  }
+
   pairs = corpus.distinct_pairs(examples)
   learned = training.train(pairs, options)
   Model { confusions: confusions.confusions(learned, pairs), channel: learned }

@@ -6,6 +6,13 @@ import ./symbols { Symbol, is_open_gap }
 // Some intended symbols in a row, and what's written for them.
 pub data Rewrite { intended: List<Symbol>, observed: List<Char> }
 
+// A single edit reads and writes at most one character, and pays no heed to the edges of words.
+pub spec fn is_single_edit(rewrite: Rewrite) -> Bool {
+  rewrite.intended.size <= 1
+    and rewrite.observed.size <= 1
+    and every symbol in rewrite.intended { symbol is :char(_) }
+}
+
 // In training, the rule was expected to have been `tried` so many times, and `used` in so many.
 pub data Rule { rewrite: Rewrite, used: F64, tried: F64 }
 
@@ -19,6 +26,11 @@ pub type Channel {
   // none.
   by_first: Map<Symbol?, List<Size>>,
 }
+  claim every first, indexes in @by_first {
+    every index in indexes {
+      index < @rules.size and @rules[index].rewrite.intended.first() == first
+    }
+  }
 
 pub fn Channel.new(take singles: Singles, take rules: List<Rule>) -> Channel {
   var by_first = Map<Symbol?, List<Size>>()
@@ -31,6 +43,17 @@ pub fn Channel.new(take singles: Singles, take rules: List<Rule>) -> Channel {
   }
 
   Channel { singles, rules, by_first }
+}
+
+pub spec fn Channel.can_make(self, rewrite: Rewrite) -> Bool {
+  is_single_edit(rewrite) or any rule in @rules { rule.rewrite == rewrite }
+}
+
+// There's a rule at this position, and the symbols have its intended side at `at`.
+pub spec fn Channel.rule_fits(self, index: Int, symbols: [Symbol], at: Int) -> Bool {
+  if not (0 <= index < @rules.size) { return false }
+  intended = @rules[index].rewrite.intended
+  0 <= at <= symbols.size - intended.size and symbols[at..at + intended.size] == intended
 }
 
 // Visits the position of each rule that fits the symbols from `at` on, in the order that the source

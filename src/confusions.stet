@@ -5,7 +5,7 @@ import ./channel { Channel, Rewrite }
 import ./corpus { Pair }
 import ./explanations { quoted }
 import ./survey
-import ./symbols { Place, place_of, text_of }
+import ./symbols { Place, chars_in, place_of, text_of }
 
 // A mistake that the source makes: it writes `observed` for `intended`.
 pub data Confusion {
@@ -20,8 +20,32 @@ pub data Confusion {
   support: Size,
 }
 
+// The row is about this rewrite.
+pub spec fn shows(row: Confusion, rewrite: Rewrite) -> Bool {
+  row.intended.char_list() == chars_in(rewrite.intended)
+    and row.observed.char_list() == rewrite.observed
+    and row.place == place_of(rewrite.intended)
+}
+
+// A row that isn't a single edit, as a caller can tell by looking at it.
+pub spec fn is_longer_rule(row: Confusion) -> Bool {
+  row.place != :anywhere or row.intended.char_count() > 1 or row.observed.char_count() > 1
+}
+
 // Lists the mistakes that some example's likeliest alignment makes, the commonest first.
 pub fn confusions(channel: Channel, pairs: [Pair]) -> List<Confusion> {
+  claim every row in result {
+    any rewrite: Rewrite {
+      shows(row, rewrite)
+        and channel.can_make(rewrite)
+        and row.support == survey.supporters(channel, pairs, rewrite)
+    }
+  }
+
+  claim every rewrite: Rewrite {
+    survey.supporters(channel, pairs, rewrite) == 0 or any row in result { shows(row, rewrite) }
+  }
+
   used = survey.changes_used(channel, pairs)
   opportunities = survey.opportunities(used.keys(), pairs)
   counts = channel.expected_counts()
@@ -39,7 +63,16 @@ pub fn confusions(channel: Channel, pairs: [Pair]) -> List<Confusion> {
     }
   })
 
+  prove every at, entry in used.entry_list() { shows(rows[at], entry.key) }
+  prove every rewrite, _ in used {
+    any row in rows { shows(row, rewrite) }
+  }
+
   rows.sort_by(row => -row.count)
+  prove every rewrite, _ in used {
+    any row in rows { shows(row, rewrite) }
+  }
+
   rows
 }
 

@@ -37,12 +37,15 @@ pub data Row { is_open: Bool, offers: List<Offer>, unclaimed: F64, choices: read
 data Column { random_share: F64, inserted: F64 }
 
 pub type Lattice {
-  channel: read Channel,
+  pub readonly channel: read Channel,
   pub readonly intended: [Symbol],
   pub readonly observed: [Char],
   pub readonly rows: List<Row>,
   columns: List<Column>,
 }
+  claim every at, row in @rows {
+    every offer in row.offers { @channel.rule_fits(offer.rule, @intended, at) }
+  }
 
 pub fn Lattice.new(channel: Channel, intended: [Symbol], observed: [Char]) -> Lattice {
   singles = channel.singles
@@ -50,6 +53,8 @@ pub fn Lattice.new(channel: Channel, intended: [Symbol], observed: [Char]) -> La
     is_open = is_open_gap(intended, at)
     var offers = List<Offer>(), unclaimed = if is_open { singles.at_gap.nothing } else { 1.0 }
     channel.each_rule_at(intended, at, rule => {
+      invariant every offer in offers { channel.rule_fits(offer.rule, intended, at) }
+
       chance = channel.rules[rule].chance()
       offers.push(Offer { rule, chance: unclaimed * chance })
       unclaimed = both(unclaimed, 1.0 - chance)
@@ -182,10 +187,30 @@ pub spec fn cell_after(steps: [Step]) -> Cell {
   if steps.last() is some(step) { step.to } else { origin }
 }
 
+// The step stays in the grid, and any change that it makes is a single edit or one of the rules.
+pub spec fn Lattice.is_allowed(self, step: Step) -> Bool {
+  Step { from, to, .. } = step
+  if not (from.row <= to.row <= @intended.size and from.column <= to.column <= @observed.size) {
+    return false
+  }
+
+  (reads, writes) = (@intended[from.row..to.row], @observed[from.column..to.column])
+  match step.move {
+    :single(_) => reads.size <= 1
+      and writes.size <= 1
+      and every symbol in reads { symbol is :char(_) }
+    :rule(index) => index < @channel.rules.size
+      and @channel.rules[index].rewrite.intended == reads
+      and @channel.rules[index].rewrite.observed == writes
+    :pass_mark | :stop => true
+  }
+}
+
 // Returns the likeliest alignment. Of steps that tie, it takes the first that each_step visits.
 pub fn Lattice.best_path(self) -> Path {
   claim every at, step in result.steps { step.from == cell_after(result.steps[..at]) }
   claim cell_after(result.steps) == @end()
+  claim every step in result.steps { @is_allowed(step) }
 
   end = @end()
   best = @paths(origin, end, (a, b) => a.larger(b))
@@ -194,9 +219,12 @@ pub fn Lattice.best_path(self) -> Path {
   while cell != end {
     invariant cell == cell_after(steps)
     invariant every at, step in steps { step.from == cell_after(steps[..at]) }
+    invariant every step in steps { @is_allowed(step) }
 
     var chosen: Step? = none, chosen_weight = weight.zero
     @each_step(cell, end, step => {
+      invariant if chosen is some(found) { found.from == cell and @is_allowed(found) }
+
       onward = best.at(step.to).times(step.chance)
       if chosen_weight.is_below(onward) { (chosen, chosen_weight) = (step, onward) }
     })

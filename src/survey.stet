@@ -11,6 +11,10 @@ pub data Usage { times: F64 = 0.0, support: Int = 0 }
 // Returns each change that the likeliest alignments make, whether by a single edit or by a rule.
 pub fn changes_used(channel: Channel, pairs: [Pair]) -> Map<Rewrite, Usage> {
   claim every rewrite, usage in result { usage.support == supporters(channel, pairs, rewrite) }
+  claim every rewrite, _ in result { channel.can_make(rewrite) }
+  claim every rewrite: Rewrite {
+    result.has(rewrite) or supporters(channel, pairs, rewrite) == 0
+  }
 
   var used = Map<Rewrite, Usage>()
   for at, pair in pairs {
@@ -18,8 +22,11 @@ pub fn changes_used(channel: Channel, pairs: [Pair]) -> Map<Rewrite, Usage> {
       (used.get(rewrite)?.support else 0) == supporters(channel, pairs[..at], rewrite)
     }
 
+    invariant every rewrite, _ in used { channel.can_make(rewrite) }
+
     changes = changes_in(channel, pair)
     for rewrite, count in changes {
+      invariant every other, _ in used { channel.can_make(other) }
       invariant every other: Rewrite {
         (used.get(other)?.support else 0)
           == supporters(channel, pairs[..at], other)
@@ -42,6 +49,8 @@ pub spec fn supporters(channel: Channel, pairs: [Pair], rewrite: Rewrite) -> Int
 
 // Counts the changes in one pair's likeliest alignment.
 fn changes_in(channel: Channel, pair: Pair) -> Map<Rewrite, Int> {
+  claim every rewrite, _ in result { channel.can_make(rewrite) }
+
   lattice = Lattice(channel, pair.intended, pair.observed)
   var changes = Map<Rewrite, Int>()
   for step in lattice.best_path().steps {
