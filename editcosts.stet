@@ -10,11 +10,11 @@ import ./src/channel { Channel }
 import ./src/confusions
 import ./src/corpus
 import ./src/explanations
-import ./src/lattice { Lattice }
+import ./src/lattice
 import ./src/promotion
-import ./src/ranking
+import ./src/ranking { beats }
 import ./src/survey
-import ./src/symbols { symbols_of }
+import ./src/symbols
 import ./src/training
 
 pub type Count = promotion.Count
@@ -71,7 +71,7 @@ pub fn Model.confusion_table(self) -> Text { confusions.table_of(@confusions) }
 
 // Returns the cost of the source turning one text into the other, by any edits. It's always finite.
 pub fn Model.cost(self, intended: Str, observed: Str) -> F64 {
-  Lattice(@channel, symbols_of(intended), observed.char_list()).total().cost()
+  lattice.cost_of(@channel, intended, observed.char_list())
 }
 
 // Returns the likeliest edits by which the source turns one text into the other.
@@ -91,7 +91,32 @@ pub fn Model.rank(self, observed: Str, candidates: [Text], limit: Size = 10) -> 
   claim result.size == limit
     or every candidate in candidates { result.any(guess => guess.candidate == candidate) }
 
-  ranking.rank(@channel, observed, Map.of(candidates, candidate => (candidate, 1.0)), limit)
+  // Each candidate is there once, at its true cost. None is behind a costlier one, or left out for
+  // it.
+  claim result.size <= limit and result.all_distinct(guess => guess.candidate)
+  claim every guess in result { identical(guess.cost, @cost(guess.candidate, observed)) }
+  claim every at, later in result {
+    every guess in result[..at] { not (later.cost < guess.cost) }
+  }
+
+  claim every candidate in candidates {
+    result.any(guess => guess.candidate == candidate)
+      or every guess in result { not (@cost(candidate, observed) < guess.cost) }
+  }
+
+  weights = Map.of(candidates, candidate => (candidate, 1.0))
+  prove every _, weight in weights { identical(weight, 1.0) }
+  prove every candidate in candidates {
+    weights.has(candidate) and identical(weights[candidate], 1.0)
+  }
+
+  prove every cost: F64 {
+    every other: F64 { beats(cost, 1.0, other, 1.0) == (cost < other) }
+  } by {
+    ranking.equal_weights_go_by_cost(cost, other)
+  }
+
+  ranking.rank(@channel, observed, weights, limit)
 }
 
 // Does the same for candidates that aren't equally common. A weight can be a count, a frequency or
@@ -111,6 +136,32 @@ pub fn Model.rank_weighted(
 
   claim if succeeds and result.size != limit {
     every candidate, _ in weights { result.any(guess => guess.candidate == candidate) }
+  }
+
+  // Each candidate is there once, at its true cost. None is behind one that it beats, or left out
+  // for it.
+  claim if succeeds {
+    result.size <= limit and result.all_distinct(guess => guess.candidate)
+  }
+
+  claim if succeeds {
+    every guess in result { identical(guess.cost, @cost(guess.candidate, observed)) }
+  }
+
+  claim if succeeds {
+    every at, later in result {
+      every guess in result[..at] {
+        not beats(later.cost, weights[later.candidate], guess.cost, weights[guess.candidate])
+      }
+    }
+  }
+
+  claim if succeeds {
+    every candidate, weight in weights {
+      result.any(guess => guess.candidate == candidate) or every guess in result {
+        not beats(@cost(candidate, observed), weight, guess.cost, weights[guess.candidate])
+      }
+    }
   }
 
   for candidate, weight in weights {

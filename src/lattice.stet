@@ -7,7 +7,7 @@
 
 import ./channel { Channel, Rewrite }
 import ./singles { Choices, Single }
-import ./symbols { Symbol, is_open_gap }
+import ./symbols { Symbol, is_open_gap, symbols_of }
 import ./weight { Weight }
 
 // The source has read `row` intended symbols, and written `column` observed characters.
@@ -85,6 +85,11 @@ const least_chance = 1e-300
 fn both(first: F64, second: F64) -> F64 {
   product = first * second
   if product < least_chance { least_chance } else { product }
+}
+
+// Returns the cost of one text coming out as the other, by any alignment.
+pub fn cost_of(channel: Channel, intended: Str, observed: [Char]) -> F64 {
+  Lattice(channel, symbols_of(intended), observed).total().cost()
 }
 
 pub fn Lattice.end(self) -> Cell { Cell { row: @intended.size, column: @observed.size } }

@@ -3,7 +3,6 @@ import ./channel { Rewrite, Rule }
 import ./corpus { Example }
 import ./promotion { Options }
 import ./singles { Singles, char_count, no_insertion }
-import ./symbols { symbols_of }
 import ./training
 
 type Letter = a | b | space

@@ -2,8 +2,7 @@
 
 import ./channel { Channel }
 import ./explanations { Explanation, turns_into }
-import ./lattice { Lattice }
-import ./symbols { symbols_of }
+import ./lattice { cost_of }
 
 pub data Guess {
   candidate: Text,
@@ -27,6 +26,20 @@ pub BadWeight is Shown {
 // The score is the cost of the candidate being chosen and then coming out as it did.
 data Scored { candidate: Str, cost: F64, score: F64 }
 
+// By Bayes' rule, the first candidate is the likelier original.
+pub spec fn beats(cost: F64, weight: F64, other_cost: F64, other_weight: F64) -> Bool {
+  score(cost, weight) < score(other_cost, other_weight)
+}
+
+pub spec fn score(cost: F64, weight: F64) -> F64 {
+  opaque
+  cost - weight.log2()
+}
+
+pub proof fn equal_weights_go_by_cost(cost: F64, other: F64) {
+  claim beats(cost, 1.0, other, 1.0) == (cost < other)
+}
+
 // The weights have to be finite and above 0.
 pub fn rank(channel: Channel, observed: Str, weights: Map<Text, F64>, limit: Size) -> List<Guess> {
   claim every guess in result {
@@ -38,6 +51,28 @@ pub fn rank(channel: Channel, observed: Str, weights: Map<Text, F64>, limit: Siz
   claim result.size == limit
     or every candidate, _ in weights { result.any(guess => guess.candidate == candidate) }
 
+  claim result.all_distinct(guess => guess.candidate)
+  claim every guess in result {
+    identical(guess.cost, cost_of(channel, guess.candidate, observed.char_list()))
+  }
+
+  claim every at, later in result {
+    every guess in result[..at] {
+      not beats(later.cost, weights[later.candidate], guess.cost, weights[guess.candidate])
+    }
+  }
+
+  claim every candidate, weight in weights {
+    result.any(guess => guess.candidate == candidate) or every guess in result {
+      not beats(
+        cost_of(channel, candidate, observed.char_list()),
+        weight,
+        guess.cost,
+        weights[guess.candidate],
+      )
+    }
+  }
+
   chars = observed.char_list()
   var ranked = List<Scored>()
   for candidate, weight in weights {
@@ -45,19 +80,53 @@ pub fn rank(channel: Channel, observed: Str, weights: Map<Text, F64>, limit: Siz
       _rest.has(name) or ranked.any(scored => scored.candidate == name)
     }
 
-    cost = Lattice(channel, symbols_of(candidate), chars).total().cost()
+    invariant ranked.all_distinct(scored => scored.candidate)
+    invariant every scored in ranked {
+      weights.has(scored.candidate)
+        and not _rest.has(scored.candidate)
+        and identical(scored.cost, cost_of(channel, scored.candidate, chars))
+        and identical(scored.score, score(scored.cost, weights[scored.candidate]))
+    }
+
+    cost = cost_of(channel, candidate, chars)
     ranked.push(Scored { candidate, cost, score: cost - weight.log2() })
   }
 
   ranked.sort_by(scored => scored.score)
+  prove every j in 0..ranked.size {
+    every i in 0..j { not (ranked[j].score < ranked[i].score) }
+  }
+
+  prove every scored in ranked {
+    weights.has(scored.candidate)
+      and identical(scored.cost, cost_of(channel, scored.candidate, chars))
+      and identical(scored.score, score(scored.cost, weights[scored.candidate]))
+  }
 
   // Chances are taken relative to the best one, since their own values may be too small for an F64.
   best = ranked.first() else return []
   total = ranked.sum(scored => (best.score - scored.score).exp2())
-  ranked.first_items(limit).map(scored => Guess {
+  guesses = ranked.first_items(limit).map(scored => Guess {
     candidate: scored.candidate,
     probability: (best.score - scored.score).exp2() / total,
     cost: scored.cost,
     explanation: explanations.explain(channel, scored.candidate, observed),
   })
+
+  prove every at, guess in guesses {
+    guess.candidate == ranked[at].candidate
+      and identical(score(guess.cost, weights[guess.candidate]), ranked[at].score)
+  }
+
+  prove every at, scored in ranked {
+    if at < guesses.size {
+      guesses[at].candidate == scored.candidate
+    } else {
+      every guess in guesses {
+        not (scored.score < score(guess.cost, weights[guess.candidate]))
+      }
+    }
+  }
+
+  guesses
 }
