@@ -26,6 +26,7 @@ pub type Channel {
   // none.
   by_first: Map<Symbol?, List<Size>>,
 }
+  claim every rule in @rules { 0.0 <= rule.chance() <= 1.0 }
   claim every first, indexes in @by_first {
     every index in indexes {
       index < @rules.size and @rules[index].rewrite.intended.first() == first
@@ -33,6 +34,8 @@ pub type Channel {
   }
 
 pub fn Channel.new(take singles: Singles, take rules: List<Rule>) -> Channel {
+  require rules.all(rule => 0.0 <= rule.chance() <= 1.0)
+
   var by_first = Map<Symbol?, List<Size>>()
   for index, rule in rules {
     by_first.get_or_insert(rule.rewrite.intended.first(), []).push(index)

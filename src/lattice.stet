@@ -6,7 +6,7 @@
 // chances of all the texts that it could write do too.
 
 import ./channel { Channel, Rewrite }
-import ./singles { Choices, Single }
+import ./singles { Choices, Single, least_random_share }
 import ./symbols { Symbol, is_open_gap, symbols_of }
 import ./weight { Weight }
 
@@ -16,7 +16,15 @@ pub data Cell { row: Size, column: Size }
 pub const origin = Cell { row: 0, column: 0 }
 
 pub type Move = single(Single) | rule(Size) | pass_mark | stop
-pub data Step { from: Cell, to: Cell, move: Move, chance: F64 }
+
+pub type Step {
+  pub readonly from: Cell,
+  pub readonly to: Cell,
+  pub readonly move: Move,
+  pub readonly chance: F64,
+}
+  // Only a rule can be impossible. Any single edit can happen, whether or not it was ever seen.
+  claim 0.0 < @chance <= 1.0 or (@chance == 0.0 and @move is :rule(_))
 
 pub fn Step.is_change(self) -> Bool {
   match @move {
@@ -43,17 +51,30 @@ pub type Lattice {
   pub readonly rows: List<Row>,
   columns: List<Column>,
 }
+  claim @rows.size == @intended.size + 1 and @columns.size == @observed.size
   claim every at, row in @rows {
-    every offer in row.offers { @channel.rule_fits(offer.rule, @intended, at) }
+    every offer in row.offers {
+      @channel.rule_fits(offer.rule, @intended, at) and 0.0 <= offer.chance <= 1.0
+    }
+  }
+
+  claim every row in @rows { 0.0 < row.unclaimed <= 1.0 }
+  claim every column in @columns {
+    least_random_share <= column.random_share <= 1.0 and 0.0 < column.inserted <= 1.0
   }
 
 pub fn Lattice.new(channel: Channel, intended: [Symbol], observed: [Char]) -> Lattice {
   singles = channel.singles
   rows = List.filled_by(intended.size + 1, at => {
     is_open = is_open_gap(intended, at)
-    var offers = List<Offer>(), unclaimed = if is_open { singles.at_gap.nothing } else { 1.0 }
+    var offers = List<Offer>()
+    var unclaimed = if is_open { min(singles.at_gap.nothing, 1.0) } else { 1.0 }
     channel.each_rule_at(intended, at, rule => {
-      invariant every offer in offers { channel.rule_fits(offer.rule, intended, at) }
+      invariant every offer in offers {
+        channel.rule_fits(offer.rule, intended, at) and 0.0 <= offer.chance <= 1.0
+      }
+
+      invariant 0.0 < unclaimed <= 1.0
 
       chance = channel.rules[rule].chance()
       offers.push(Offer { rule, chance: unclaimed * chance })
@@ -71,7 +92,7 @@ pub fn Lattice.new(channel: Channel, intended: [Symbol], observed: [Char]) -> La
 
   columns = observed.map(char => {
     random_share = singles.random_share(char)
-    Column { random_share, inserted: singles.at_gap.writes(char, random_share, false) }
+    Column { random_share, inserted: min(singles.at_gap.writes(char, random_share, false), 1.0) }
   })
 
   Lattice { channel, intended, observed, rows, columns }
@@ -81,10 +102,14 @@ pub fn Lattice.new(channel: Channel, intended: [Symbol], observed: [Char]) -> La
 // than an F64 holds. So their chances are rounded up to this, and never down to 0.
 const least_chance = 1e-300
 
-// Returns the chance that the source makes one decision and then another.
+// Returns the chance that the source makes one decision and then another. The second chance may be
+// a sum that rounding has taken just past 1.
 fn both(first: F64, second: F64) -> F64 {
+  proved require 0.0 <= first <= 1.0 and 0.0 <= second <= 1e30
+  claim least_chance <= result <= 1.0
+
   product = first * second
-  if product < least_chance { least_chance } else { product }
+  if product < least_chance { least_chance } else if product > 1.0 { 1.0 } else { product }
 }
 
 // Returns the cost of one text coming out as the other, by any alignment.
