@@ -58,12 +58,15 @@ pub type Lattice {
     }
   }
 
+  claim @rows[@intended.size].is_open
   claim every row in @rows { 0.0 < row.unclaimed <= 1.0 }
   claim every column in @columns {
     least_random_share <= column.random_share <= 1.0 and 0.0 < column.inserted <= 1.0
   }
 
 pub fn Lattice.new(channel: Channel, intended: [Symbol], observed: [Char]) -> Lattice {
+  require is_open_gap(intended, intended.size)
+
   singles = channel.singles
   rows = List.filled_by(intended.size + 1, at => {
     is_open = is_open_gap(intended, at)
@@ -175,10 +178,16 @@ pub inline fn Lattice.each_step(self, from: Cell, limit: Cell, visit: fn(Step)) 
 }
 
 // Returns the chance that the intended text comes out as the observed one, by any alignment.
-pub fn Lattice.total(self) -> Weight { @between(origin, @end()).times(@stop_chance()) }
+pub fn Lattice.total(self) -> Weight {
+  claim result.is_possible()
+
+  @between(origin, @end()).times(@stop_chance())
+}
 
 // Returns the chance that the source, once it's at `first`, gets to `last`.
 pub fn Lattice.between(self, first: Cell, last: Cell) -> Weight {
+  claim if last == @end() { result.is_possible() }
+
   @paths(first, last, (a, b) => a.plus(b)).at(first)
 }
 
@@ -254,11 +263,13 @@ pub fn Lattice.best_path(self) -> Path {
     var chosen: Step? = none, chosen_weight = weight.zero
     @each_step(cell, end, step => {
       invariant if chosen is some(found) { found.from == cell and @is_allowed(found) }
+      invariant chosen_weight.is_possible() == (chosen is not none)
 
       onward = best.at(step.to).times(step.chance)
       if chosen_weight.is_below(onward) { (chosen, chosen_weight) = (step, onward) }
     })
 
+    prove chosen is not none
     step = chosen else panic("single edits lead from every cell of a best path to the end")
     steps.push(step)
     cell = step.to
@@ -276,17 +287,43 @@ fn Lattice.paths(
   last: Cell,
   combine: fn(Weight, Weight) -> Weight,
 ) -> Grid<Weight> {
+  require first.row <= last.row <= @intended.size, first.column <= last.column <= @observed.size
+  claim result.spans(first, last)
+
+  // Single edits lead from every cell to the end.
+  claim if last == @end() {
+    every onward in result.values { onward.is_possible() }
+  }
+
   var grid = Grid(first, last, weight.zero)
   for row in reverse first.row..last.row + 1 {
+    invariant grid.spans(first, last)
+    invariant if last == @end() { is_possible_from(grid, (row - first.row) * grid.width) }
+
     for column in reverse first.column..last.column + 1 {
+      invariant grid.spans(first, last)
+      invariant if last == @end() {
+        is_possible_from(grid, (row - first.row) * grid.width + column - first.column)
+      }
+
       cell = Cell { row, column }
       var onward = if cell == last { weight.one } else { weight.zero }
-      @each_step(cell, last, step => onward = combine(onward, grid.at(step.to).times(step.chance)))
+      @each_step(cell, last, step => {
+        invariant cell != last or onward.is_possible()
+
+        onward = combine(onward, grid.at(step.to).times(step.chance))
+      })
+
+      prove if last == @end() { onward.is_possible() }
       grid.set(cell, onward)
     }
   }
 
   grid
+}
+
+spec fn is_possible_from(grid: Grid<Weight>, start: Int) -> Bool {
+  every index, onward in grid.values { index < start or onward.is_possible() }
 }
 
 // A value for each cell of a rectangle.
@@ -295,6 +332,12 @@ type Grid<T: Plain> { first: Cell, width: Int, values: List<T> }
 fn Grid.new(first: Cell, last: Cell, value: T) -> Grid<T> {
   width = last.column - first.column + 1
   Grid { first, width, values: List.filled((last.row - first.row + 1) * width, value) }
+}
+
+spec fn Grid.spans(self, first: Cell, last: Cell) -> Bool {
+  @first == first
+    and @width == last.column - first.column + 1
+    and @values.size == (last.row - first.row + 1) * @width
 }
 
 fn Grid.at(self, cell: Cell) -> T { @values[@index(cell)] }

@@ -20,7 +20,7 @@ test "sums and comparisons agree with logarithms" (a: Halvings, b: Halvings) {
 }
 
 test "a sum carries from one scale to the next" {
-  times = each(255, 256, 257, 512)
+  times = each(1, 2) * bits_per_scale + each(-1, 0, 1)
   expect halved(times).plus(halved(times)) == halved(times - 1)
   expect halved(times).plus(halved(times + 1)) == halved(times - 1).times(0.75)
 }
