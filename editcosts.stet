@@ -16,6 +16,7 @@ import ./src/ranking { beats }
 import ./src/survey
 import ./src/symbols
 import ./src/training
+import ./src/weight { Weight }
 
 pub type Count = promotion.Count
 
@@ -71,12 +72,22 @@ pub fn Model.confusion_table(self) -> Text { confusions.table_of(@confusions) }
 
 // Returns the cost of the source turning one text into the other, by any edits. It's always finite.
 pub fn Model.cost(self, intended: Str, observed: Str) -> F64 {
+  claim never panics except [
+    lattice.Grid.new,
+    Weight.times,
+    Weight.plus,
+    Weight.cost,
+    weight.carried,
+  ]
+  tested claim result.is_finite()
+
   lattice.cost_of(@channel, intended, observed.char_list())
 }
 
 // Returns the likeliest edits by which the source turns one text into the other.
 pub fn Model.explain(self, intended: Str, observed: Str) -> Explanation {
   claim result.apply(intended) == observed
+  claim never panics except [lattice.Grid.new, Weight.times, Weight.cost, weight.carried]
 
   explanations.explain(@channel, intended, observed)
 }
@@ -103,6 +114,14 @@ pub fn Model.rank(self, observed: Str, candidates: [Text], limit: Size = 10) -> 
     result.any(guess => guess.candidate == candidate)
       or every guess in result { not (@cost(candidate, observed) < guess.cost) }
   }
+
+  claim never panics except [
+    lattice.Grid.new,
+    Weight.times,
+    Weight.plus,
+    Weight.cost,
+    weight.carried,
+  ]
 
   weights = Map.of(candidates, candidate => (candidate, 1.0))
   prove every _, weight in weights { identical(weight, 1.0) }
@@ -163,6 +182,14 @@ pub fn Model.rank_weighted(
       }
     }
   }
+
+  claim never panics except [
+    lattice.Grid.new,
+    Weight.times,
+    Weight.plus,
+    Weight.cost,
+    weight.carried,
+  ]
 
   for candidate, weight in weights {
     if not (weight.is_finite() and weight > 0.0) { fail BadWeight { candidate } }

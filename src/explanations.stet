@@ -3,7 +3,7 @@
 import unicode
 import ./channel { Channel }
 import ./lattice { Lattice, cell_after }
-import ./symbols { Place, place_of, symbols_of }
+import ./symbols { Place, Symbol, chars_in, place_of, symbols_of }
 
 // The part `intended`, which starts at the byte `at` of the intended text, came out as `observed`.
 // An insertion has an empty `intended`, and an omission has an empty `observed`. The place says
@@ -16,6 +16,12 @@ pub data Explanation { edits: List<Edit>, cost: F64 }
 
 pub fn explain(channel: Channel, intended: Str, observed: Str) -> Explanation {
   claim turns_into(result.edits, intended, observed)
+  claim never panics except [
+    lattice.Grid.new,
+    weight.Weight.times,
+    weight.Weight.cost,
+    weight.carried,
+  ]
 
   symbols = symbols_of(intended)
   chars = observed.char_list()
@@ -32,8 +38,14 @@ pub fn explain(channel: Channel, intended: Str, observed: Str) -> Explanation {
     invariant edited(edits, intended) + intended.bytes[end_of(edits)..read_bytes]
       == observed.bytes[..written_bytes]
 
+    invariant intended.is_boundary(read_bytes) and observed.is_boundary(written_bytes)
+
     reads = symbols[step.from.row..step.to.row].sum(symbol => symbol.byte_count())
     writes = chars[step.from.column..step.to.column].sum(char => char.utf8_size())
+    proof symbols_end_at_boundary(intended, symbols, step.to.row)
+    proof chars_end_at_boundary(observed, step.to.column)
+    prove read_bytes + reads == symbols[..step.to.row].sum(symbol => symbol.byte_count())
+    prove written_bytes + writes == chars[..step.to.column].sum(char => char.utf8_size())
     before = intended[read_bytes..read_bytes + reads]
     after = observed[written_bytes..written_bytes + writes]
     if before != after {
@@ -109,6 +121,34 @@ proof fn chars_fill(text: Str) {
     rest = text[utf8_width(text[0])..]
     chars_fill(rest)
   }
+}
+
+proof fn chars_end_at_boundary(text: Str, count: Int) {
+  require 0 <= count <= text.char_list().size
+  claim text.is_boundary(text.char_list()[..count].sum(char => char.utf8_size()))
+  decreases text.size
+
+  if count > 0 {
+    rest = text[utf8_width(text[0])..]
+    chars_end_at_boundary(rest, count - 1)
+  }
+}
+
+proof fn symbols_end_at_boundary(text: Str, symbols: [Symbol], count: Int) {
+  require chars_in(symbols) == text.char_list(), 0 <= count <= symbols.size
+  claim text.is_boundary(symbols[..count].sum(symbol => symbol.byte_count()))
+
+  chars = chars_in(symbols[..count])
+  prove symbols == symbols[..count] + symbols[count..]
+  prove chars_in(symbols) == chars + chars_in(symbols[count..])
+  prove text.char_list()[..chars.size] == chars
+  marks_take_no_bytes(symbols[..count])
+  chars_end_at_boundary(text, chars.size)
+}
+
+proof fn marks_take_no_bytes(symbols: [Symbol]) {
+  claim symbols.sum(symbol => symbol.byte_count())
+    == chars_in(symbols).sum(char => char.utf8_size())
 }
 
 pub Edit is Shown {

@@ -117,6 +117,8 @@ fn both(first: F64, second: F64) -> F64 {
 
 // Returns the cost of one text coming out as the other, by any alignment.
 pub fn cost_of(channel: Channel, intended: Str, observed: [Char]) -> F64 {
+  claim never panics except [Grid.new, Weight.times, Weight.plus, Weight.cost, weight.carried]
+
   Lattice(channel, symbols_of(intended), observed).total().cost()
 }
 
@@ -250,6 +252,7 @@ pub fn Lattice.best_path(self) -> Path {
   claim every at, step in result.steps { step.from == cell_after(result.steps[..at]) }
   claim cell_after(result.steps) == @end()
   claim every step in result.steps { @is_allowed(step) }
+  claim never panics except [Grid.new, Weight.times, Weight.cost, weight.carried]
 
   end = @end()
   best = @paths(origin, end, (a, b) => a.larger(b))

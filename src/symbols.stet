@@ -20,6 +20,7 @@ pub spec fn chars_in(symbols: [Symbol]) -> [Char] { symbols.filter_map(symbol =>
 pub fn symbols_of(text: Str) -> List<Symbol> {
   claim result.sum(symbol => symbol.byte_count()) == text.size
   claim chars_in(result) == text.char_list()
+  claim result.last() is not some(:word_start)
 
   var symbols = List<Symbol>(), is_in_word = false
   for char in text.chars {
