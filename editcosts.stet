@@ -57,6 +57,10 @@ pub fn learn(examples: [Example], options: Options = Options {}) -> Model {
     }
   }
 
+  claim every row in result.confusions {
+    max(row.intended.char_count(), row.observed.char_count()) <= options.max_rule_length
+  }
+
   // No rule is kept out of the table.
   claim every rule in result.channel.rules {
     any row in result.confusions { confusions.shows(row, rule.rewrite) }

@@ -15,17 +15,27 @@ const least_saving = 1e-4
 const least_share = 1e-9
 
 pub fn fit(edit channel: Channel, pairs: [Pair]) {
+  claim has_same_rewrites(channel.rules, old channel.rules)
+
   examples = pairs.sum(pair => pair.times)
   var cost = F64.infinity()
   loop {
+    invariant has_same_rewrites(channel.rules, old channel.rules)
+
     new_cost = reestimate(edit channel, pairs)
     if not (cost - new_cost > least_saving * examples) { return }
     cost = new_cost
   }
 }
 
+pub spec fn has_same_rewrites(rules: [Rule], others: [Rule]) -> Bool {
+  rules.size == others.size and every at, rule in rules { rule.rewrite == others[at].rewrite }
+}
+
 // Makes one pass, and returns what the pairs cost before it.
 fn reestimate(edit channel: Channel, pairs: [Pair]) -> F64 {
+  claim has_same_rewrites(channel.rules, old channel.rules)
+
   var cost = 0.0
   var counts = Counts {
     singles: Map(),
@@ -33,8 +43,12 @@ fn reestimate(edit channel: Channel, pairs: [Pair]) -> F64 {
   }
 
   for pair in pairs {
+    invariant has_same_rewrites(counts.rules, channel.rules)
+
     lattice = Lattice(channel, pair.intended, pair.observed)
     total = lattice.weigh_steps(least_share, (step, share) => {
+      invariant has_same_rewrites(counts.rules, channel.rules)
+
       counts.add(lattice.rows[step.from.row], step.move, share * pair.times)
     })
 
@@ -49,6 +63,8 @@ type Counts { singles: Map<Single, F64>, rules: List<Rule> }
 
 // Counts each decision that leads up to a move, in the order that the source makes them.
 fn Counts.add(edit self, row: Row, move: Move, amount: F64) {
+  claim has_same_rewrites(@rules, old @rules)
+
   if move is :single(insertion) and insertion.intended is none {
     @singles.get_or_insert(insertion, 0.0) += amount
     return

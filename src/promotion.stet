@@ -8,7 +8,7 @@ import ./channel { Channel, Rewrite, Rule }
 import ./corpus { Pair }
 import ./lattice { Lattice, Step }
 import ./survey { Usage }
-import ./symbols { Symbol }
+import ./symbols { Symbol, chars_in }
 
 pub type Count = Int where it >= 1
 
@@ -22,6 +22,11 @@ pub data Options {
 // A run has to be at least this many times as common as expected. With enough data, the smallest
 // difference would be significant, and the table would fill with rules that change nothing.
 const least_lift = 1.5
+
+// Neither side has more than so many characters.
+pub spec fn is_within(rewrite: Rewrite, max_length: Int) -> Bool {
+  chars_in(rewrite.intended).size <= max_length and rewrite.observed.size <= max_length
+}
 
 // One pair's likeliest alignment.
 data Alignment { lattice: Lattice, steps: List<Step>, times: F64 }
@@ -46,6 +51,8 @@ pub fn propose(
   excluded: Set<Rewrite>,
   options: Options,
 ) -> List<Rule> {
+  claim every rule in result { is_within(rule.rewrite, options.max_rule_length) }
+
   alignments = pairs.map(pair => {
     lattice = Lattice(channel, pair.intended, pair.observed)
     Alignment { steps: lattice.best_path().steps, lattice, times: pair.times }
@@ -64,6 +71,8 @@ pub fn propose(
 
 // Groups the runs of two or more steps that change something by what they read and write.
 fn find_runs(alignments: [Alignment], max_length: Int) -> Map<Rewrite, List<Run>> {
+  claim every rewrite, _ in result { is_within(rewrite, max_length) }
+
   var found = Map<Rewrite, List<Run>>()
   for example, alignment in alignments {
     Alignment { lattice, steps, .. } = alignment
@@ -75,6 +84,7 @@ fn find_runs(alignments: [Alignment], max_length: Int) -> Map<Rewrite, List<Run>
         if not steps[first..end].any(step => step.is_change()) { continue }
 
         rewrite = lattice.rewrite(from, to)
+        proof count_chars(rewrite.intended)
         if can_be_rule(rewrite) {
           found.get_or_insert(rewrite, []).push(Run { example, first, end })
         }
@@ -83,6 +93,10 @@ fn find_runs(alignments: [Alignment], max_length: Int) -> Map<Rewrite, List<Run>
   }
 
   found
+}
+
+proof fn count_chars(symbols: [Symbol]) {
+  claim chars_in(symbols).size == symbols.count(symbol => symbol is :char(_))
 }
 
 fn can_be_rule(rewrite: Rewrite) -> Bool {
@@ -100,6 +114,8 @@ fn support_of(runs: [Run]) -> Size { Set.of(runs.map(run => run.example)).size }
 // Takes the best rewrites first. One mistake is part of many runs, such as "rn", "orn" and "rne" in
 // "corner", so once a rule has explained it, it's no longer evidence for the others.
 fn Evidence.choose(self, found: Map<Rewrite, List<Run>>, min_support: Int) -> List<Rule> {
+  claim every rule in result { found.has(rule.rewrite) }
+
   var ranked = found.filter_map((rewrite, runs) => (try @merit(rewrite, runs), rewrite))
   ranked.sort_by(((merit, _)) => -merit)
 

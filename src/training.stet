@@ -13,11 +13,17 @@ pub fn train(pairs: [Pair], options: Options) -> Channel {
     survey.supporters(result, pairs, rule.rewrite) >= options.min_support
   }
 
+  claim every rule in result.rules { promotion.is_within(rule.rewrite, options.max_rule_length) }
+
   var channel = Channel(Singles(Frozen.of(corpus.alphabet_of(pairs)), Map()), [])
 
   // No rewrite is promoted twice, so rules can't keep displacing one another.
   var promoted = Set<Rewrite>()
   loop {
+    invariant every rule in channel.rules {
+      promotion.is_within(rule.rewrite, options.max_rule_length)
+    }
+
     fitting.fit(edit channel, pairs)
     used = survey.changes_used(channel, pairs)
 

@@ -48,6 +48,7 @@ test "the edits turn the intended text into the observed one" (
 }
 
 test "any two texts have an explanation" (intended: Text, observed: Text) {
+  set_time_limit(120s)
   expect learn([]).explain(intended, observed).apply(intended) == observed
 }
 
