@@ -112,7 +112,8 @@ fn both(first: F64, second: F64) -> F64 {
   claim least_chance <= result <= 1.0
 
   product = first * second
-  if product < least_chance { least_chance } else if product > 1.0 { 1.0 } else { product }
+  raised = if product > least_chance { product } else { least_chance }
+  if raised < 1.0 { raised } else { 1.0 }
 }
 
 // Returns the cost of one text coming out as the other, by any alignment.
