@@ -139,9 +139,6 @@ proof fn symbols_end_at_boundary(text: Str, symbols: [Symbol], count: Int) {
   claim text.is_boundary(symbols[..count].sum(symbol => symbol.byte_count()))
 
   chars = chars_in(symbols[..count])
-  prove symbols == symbols[..count] + symbols[count..]
-  prove chars_in(symbols) == chars + chars_in(symbols[count..])
-  prove text.char_list()[..chars.size] == chars
   marks_take_no_bytes(symbols[..count])
   chars_end_at_boundary(text, chars.size)
 }

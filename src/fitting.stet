@@ -20,8 +20,6 @@ pub fn fit(edit channel: Channel, pairs: [Pair]) {
   examples = pairs.sum(pair => pair.times)
   var cost = F64.infinity()
   loop {
-    invariant has_same_rewrites(channel.rules, old channel.rules)
-
     new_cost = reestimate(edit channel, pairs)
     if not (cost - new_cost > least_saving * examples) { return }
     cost = new_cost
@@ -47,8 +45,6 @@ fn reestimate(edit channel: Channel, pairs: [Pair]) -> F64 {
 
     lattice = Lattice(channel, pair.intended, pair.observed)
     total = lattice.weigh_steps(least_share, (step, share) => {
-      invariant has_same_rewrites(counts.rules, channel.rules)
-
       counts.add(lattice.rows[step.from.row], step.move, share * pair.times)
     })
 

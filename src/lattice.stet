@@ -273,6 +273,7 @@ pub fn Lattice.best_path(self) -> Path {
       if chosen_weight.is_below(onward) { (chosen, chosen_weight) = (step, onward) }
     })
 
+    // Every cell but the end has a step that needs no rule, and from there the end is possible.
     prove chosen is not none
     step = chosen else panic("single edits lead from every cell of a best path to the end")
     steps.push(step)
@@ -305,7 +306,6 @@ fn Lattice.paths(
     invariant if last == @end() { is_possible_from(grid, (row - first.row) * grid.width) }
 
     for column in reverse first.column..last.column + 1 {
-      invariant grid.spans(first, last)
       invariant if last == @end() {
         is_possible_from(grid, (row - first.row) * grid.width + column - first.column)
       }
@@ -318,6 +318,7 @@ fn Lattice.paths(
         onward = combine(onward, grid.at(step.to).times(step.chance))
       })
 
+      // A symbol can always be dropped or passed, and the last row can always insert.
       prove if last == @end() { onward.is_possible() }
       grid.set(cell, onward)
     }

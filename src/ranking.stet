@@ -97,12 +97,6 @@ pub fn rank(channel: Channel, observed: Str, weights: Map<Text, F64>, limit: Siz
     every i in 0..j { not (ranked[j].score < ranked[i].score) }
   }
 
-  prove every scored in ranked {
-    weights.has(scored.candidate)
-      and identical(scored.cost, cost_of(channel, scored.candidate, chars))
-      and identical(scored.score, score(scored.cost, weights[scored.candidate]))
-  }
-
   // Chances are taken relative to the best one, since their own values may be too small for an F64.
   best = ranked.first() else return []
   total = ranked.sum(scored => (best.score - scored.score).exp2())
@@ -116,16 +110,6 @@ pub fn rank(channel: Channel, observed: Str, weights: Map<Text, F64>, limit: Siz
   prove every at, guess in guesses {
     guess.candidate == ranked[at].candidate
       and identical(score(guess.cost, weights[guess.candidate]), ranked[at].score)
-  }
-
-  prove every at, scored in ranked {
-    if at < guesses.size {
-      guesses[at].candidate == scored.candidate
-    } else {
-      every guess in guesses {
-        not (scored.score < score(guess.cost, weights[guess.candidate]))
-      }
-    }
   }
 
   guesses

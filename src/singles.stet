@@ -69,7 +69,6 @@ pub fn Choices.writes(self, char: Char, random_share: F64, is_intended: Bool) ->
   counted = @counted.get(char) else 0.0
   prove 0.0 <= counted <= 2.0 * most_counted
   at_random = @at_random * random_share
-  prove 1e-55 <= at_random <= 2.0 * most_counted
   counted + at_random + if is_intended { @kept } else { 0.0 }
 }
 

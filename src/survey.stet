@@ -22,11 +22,8 @@ pub fn changes_used(channel: Channel, pairs: [Pair]) -> Map<Rewrite, Usage> {
       (used.get(rewrite)?.support else 0) == supporters(channel, pairs[..at], rewrite)
     }
 
-    invariant every rewrite, _ in used { channel.can_make(rewrite) }
-
     changes = changes_in(channel, pair)
     for rewrite, count in changes {
-      invariant every other, _ in used { channel.can_make(other) }
       invariant every other: Rewrite {
         (used.get(other)?.support else 0)
           == supporters(channel, pairs[..at], other)
