@@ -35,5 +35,9 @@
   Costs and rankings ignore none.
 - The table lists only the mistakes that some example's likeliest alignment makes. An insertion's
   rate is per gap between characters, so it can be above 100%.
+- If both a rule and single edits can make a mistake, their rows share it. So a rule's rate can be
+  lower than how often its `intended` came out as its `observed`.
+- No rule mentions the edge of a word that's otherwise outside it, so there's none for losing a space
+  only before a word.
 - An explanation lists only changes. A rule's edit includes any letters that the rule keeps, as in
   "ing" → "in".

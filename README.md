@@ -85,21 +85,44 @@ Its made-up scanner misread 50 words. The package put the original first for 49 
 edit distance did for 42.
 
 ## What's proved and what's tested
-These are proved, for every call that returns:
-- Applying an explanation's edits to its candidate gives exactly the observed text, whether it came
-  from `explain` or from a ranking.
-- A ranking holds only candidates that it was given, and leaves none out unless it has reached its
-  limit. `rank_weighted` fails exactly when a weight is bad.
-- Each longer rule in a model is used by the alignments chosen for at least `min_support` training
-  pairs, and there are only as many pairs as distinct examples. Choosing an alignment and listing the
-  rules in it are only tested.
+These are proved:
+- **Explanations.** Applying an explanation's edits to its candidate gives exactly the observed text,
+  whether it came from `explain` or from a ranking. That it's the likeliest one is only tested.
+- **Unseen edits.** In any model, each single edit has a chance above 0, and so does any text coming
+  out as any other, however long they are. A cost is the logarithm of that chance, and that it's
+  finite is only tested.
+- **No panics.** `cost`, `explain`, `rank` and `rank_weighted` don't panic, for any model and texts.
+  The proof leaves out overflow in the size of the alignment grid and in a chance's exponent, which
+  would take texts whose grid is far too large for memory.
+- **Rankings.** A ranking holds only candidates that it was given, each once, with the cost that
+  `model.cost` gives. It stays within its limit, and leaves none out unless it has reached it. No
+  candidate is behind a worse one, or left out in favor of one. For `rank`, worse means costlier, and
+  for `rank_weighted`, it's the cost less the logarithm of the weight. `rank_weighted` fails exactly
+  when a weight is bad. The guesses' probabilities and the order of ties are only tested.
+- **Support.** Each longer rule in a model has a row in `model.confusions`, and each row that isn't
+  a single edit has a `support` of at least `min_support`. That number is how many distinct examples
+  have the row's change in the alignment chosen for them, and each distinct example is counted
+  exactly once. Marking the edges of words, choosing the alignment and listing its changes are only
+  tested, as is that `explain` shows the same changes.
+- **Rule length.** Neither side of a row has more than `max_rule_length` characters.
 
-Everything about probabilities is only tested:
-- Costs and explanations match a plain version that lists every alignment, and the chances of all
-  outputs add up to 1.
-- An edit that was never seen costs more than a learned one, and its cost is finite.
-- Rankings are in order, and follow Bayes' rule.
-- The habits of made-up sources are recovered at their true rates, and edits that only meet by
-  chance aren't promoted.
+No call is proved to end, and `learn` isn't proved free of panics. So what's said of a call's result
+is about the calls that return.
 
-Indexes and the ranges of the options are checked at run time where they aren't proved.
+These are checked at run time, in `learn`:
+- The options are in range.
+- Each time that the chances are fitted, the counts are from 0 to 1e20, and each rule's chance is
+  from 0 to 1. The proof about unseen edits starts from there, so `learn` would panic rather than
+  return a model that broke it.
+- Indexes are in range, where that isn't proved.
+
+These are only tested:
+- Costs and explanations match a plain version that lists every alignment, on a hand-made set of
+  rules. An edit's cost is in bits.
+- The chances of all outputs add up to 1, for those rules and for a model that `learn` returned. In
+  models that are learned from generated examples, the chances at each position add up to 1.
+- An edit that was never seen costs more than a learned one.
+- A ranking's probabilities follow Bayes' rule.
+- The habits of made-up sources are recovered at their true rates. Edits that only meet by chance
+  aren't promoted, and nor is a run that's less than 1.5 times as common as they predict.
+- The table's rates, counts and order, and the defaults of the options and of `limit`.

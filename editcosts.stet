@@ -76,6 +76,8 @@ pub fn Model.confusion_table(self) -> Text { confusions.table_of(@confusions) }
 
 // Returns the cost of the source turning one text into the other, by any edits. It's always finite.
 pub fn Model.cost(self, intended: Str, observed: Str) -> F64 {
+  // Here and below, the exceptions are for a grid's size and a weight's exponent. Only texts whose
+  // grid is far too large for memory could overflow those.
   claim never panics except [
     lattice.Grid.new,
     Weight.times,
@@ -83,6 +85,8 @@ pub fn Model.cost(self, intended: Str, observed: Str) -> F64 {
     Weight.cost,
     weight.carried,
   ]
+
+  // The chance is proved to be above 0, in Lattice.total, but the prover can't follow log2.
   tested claim result.is_finite()
 
   lattice.cost_of(@channel, intended, observed.char_list())
