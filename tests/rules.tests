@@ -25,6 +25,19 @@ test "three examples are enough for a rule, and two aren't" {
   expect learned("modern>modem corner>comer burn") == ""
 }
 
+test "an example supports a rule even if its edits could be lined up in another way" {
+  (examples, rule) = each(
+    // The extra n could be either one.
+    ("column>colurnn time>tirne home>horne", "m/rn"),
+    // The extra v could come after the end of the word.
+    ("now>novv two>tvvo was>vvas", "w/vv"),
+    // The extra e could come after the first one.
+    ("end>eend stop>estop top>etop", "</e"),
+  )
+
+  expect learned("{examples} rain near under turn ten door one tree") == rule
+}
+
 test "repeats are no support, whether of an example or inside one" {
   expect learned("modern>modem corner>comer rain near ".repeat(100)) == ""
   expect learned("barnburner>bambumer cornfern>comfem rain near") == ""
