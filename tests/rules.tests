@@ -38,6 +38,43 @@ test "an example supports a rule even if its edits could be lined up in another 
   expect learned("{examples} rain near under turn ten door one tree") == rule
 }
 
+// With so few letters, a mistake often resembles what's beside it.
+type Initial = a | b | c
+type Piece = List<Initial> where it.size <= 3
+type Position = inside | start | end
+
+fn letters(piece: Piece) -> Text { piece.map(letter => letter.name).join("") }
+
+test "a mistake that three examples share becomes one rule, whatever is beside it" (
+  intended: Piece,
+  observed: Piece,
+  position: Position,
+  before: Piece,
+  after: Piece,
+) {
+  (from, to) = (letters(intended), letters(observed))
+  if from == to or (position == :inside and max(from.size, to.size) < 2) { return }
+
+  // Elsewhere the source gets these letters right, so single edits can't account for the mistake.
+  elsewhere = if position == :inside { "-a-b-c- " } else { "-a-b-c- -{from}- " }
+  var examples = written(elsewhere.repeat(10))
+  for (left, right) in [("1", "1"), ("2", "2"), (letters(before)[..], letters(after)[..])] {
+    (prefix, suffix) =
+      (if position == :start { "" } else { left }, if position == :end { "" } else { right })
+
+    // An empty text has no word to start or end.
+    if position != :inside and prefix + from + suffix == "" { return }
+    examples.push(editcosts.Example {
+      intended: prefix + from + suffix,
+      observed: prefix + to + suffix,
+    })
+  }
+
+  model = learn(examples.flat_map(example => List.filled(20, example)))
+  expect model.confusions.map(row => row.support) == [3]
+  expect rules_of(model).size == 1
+}
+
 test "repeats are no support, whether of an example or inside one" {
   expect learned("modern>modem corner>comer rain near ".repeat(100)) == ""
   expect learned("barnburner>bambumer cornfern>comfem rain near") == ""
