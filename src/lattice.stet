@@ -13,6 +13,8 @@ import ./weight { Weight }
 // The source has read `row` intended symbols, and written `column` observed characters.
 pub data Cell { row: Size, column: Size }
 
+pub Cell is Ordered
+
 pub const origin = Cell { row: 0, column: 0 }
 
 pub type Move = single(Single) | rule(Size) | pass_mark | stop
@@ -128,6 +130,40 @@ pub fn Lattice.end(self) -> Cell { Cell { row: @intended.size, column: @observed
 // Returns what's read and written between two cells.
 pub fn Lattice.rewrite(self, from: Cell, to: Cell) -> Rewrite {
   Rewrite { intended: @intended[from.row..to.row], observed: @observed[from.column..to.column] }
+}
+
+// Lists a cell, then the cells that lead to it with no change, and then those that it leads to in
+// that way. None is before `first`, after `last`, or more than `reach` characters away.
+pub fn Lattice.unchanged_around(
+  self,
+  cell: Cell,
+  first: Cell,
+  last: Cell,
+  reach: Int,
+) -> List<Cell> {
+  var cells: List<Cell> = [cell], column = cell.column
+  for row in reverse first.row..cell.row {
+    if @intended[row] is :char(char) {
+      if column == first.column or cell.column - column == reach { break }
+      if @observed[column - 1] != char { break }
+      column -= 1
+    }
+
+    cells.push(Cell { row, column })
+  }
+
+  column = cell.column
+  for row in cell.row..last.row {
+    if @intended[row] is :char(char) {
+      if column == last.column or column - cell.column == reach { break }
+      if @observed[column] != char { break }
+      column += 1
+    }
+
+    cells.push(Cell { row: row + 1, column })
+  }
+
+  cells
 }
 
 // Visits each step that leaves `from` and doesn't go past `limit`.

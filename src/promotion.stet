@@ -6,7 +6,7 @@
 
 import ./channel { Channel, Rewrite, Rule }
 import ./corpus { Pair }
-import ./lattice { Lattice, Step }
+import ./lattice { Cell, Lattice, Step, origin }
 import ./survey { Usage }
 import ./symbols { Symbol, chars_in }
 
@@ -28,11 +28,16 @@ pub spec fn is_within(rewrite: Rewrite, max_length: Int) -> Bool {
   chars_in(rewrite.intended).size <= max_length and rewrite.observed.size <= max_length
 }
 
-// One pair's likeliest alignment.
-data Alignment { lattice: Lattice, steps: List<Step>, times: F64 }
+// The changes in one pair's likeliest alignment.
+data Alignment { lattice: Lattice, changes: List<Change>, times: F64 }
 
-// The steps from `first` up to `end` in one alignment.
-data Run { example: Size, first: Size, end: Size }
+// A step that changes something. A rule that made the change could begin at any of `starts`, and
+// end at any of `ends`.
+data Change { step: Step, starts: List<Cell>, ends: List<Cell> }
+
+// The changes from `first` up to `end` in one alignment. The cells `from` and `to` enclose both
+// them and the rewrite that they're listed under.
+data Run { example: Size, first: Size, end: Size, from: Cell, to: Cell }
 
 // What runs are judged against.
 data Evidence {
@@ -55,7 +60,7 @@ pub fn propose(
 
   alignments = pairs.map(pair => {
     lattice = Lattice(channel, pair.intended, pair.observed)
-    Alignment { steps: lattice.best_path().steps, lattice, times: pair.times }
+    Alignment { changes: changes_in(lattice, options.max_rule_length), lattice, times: pair.times }
   })
 
   var found = find_runs(alignments, options.max_rule_length)
@@ -69,30 +74,70 @@ pub fn propose(
   evidence.choose(found, options.min_support)
 }
 
-// Groups the runs of two or more steps that change something by what they read and write.
+// A rule can take in unchanged letters beside a change. It can also leave out letters that are only
+// between two changes because of how a tie was broken. If "column" came out as "colurnn" by way of
+// m → r, n kept and n inserted, a rule can end before the kept n, and so be just m → rn.
+fn changes_in(lattice: Lattice, reach: Int) -> List<Change> {
+  steps = lattice.best_path().steps.filter(step => step.is_change())
+  List.filled_by(steps.size, at => {
+    step = steps[at]
+    previous = steps.get(at - 1)?.to else origin
+    next = steps.get(at + 1)?.from else lattice.end()
+    Change {
+      step,
+      starts: lattice.unchanged_around(step.from, previous, lattice.end(), reach),
+      ends: lattice.unchanged_around(step.to, origin, next, reach),
+    }
+  })
+}
+
+// Lists each run of neighboring changes under every rewrite that could be a rule for it.
 fn find_runs(alignments: [Alignment], max_length: Int) -> Map<Rewrite, List<Run>> {
   claim every rewrite, _ in result { is_within(rewrite, max_length) }
 
   var found = Map<Rewrite, List<Run>>()
   for example, alignment in alignments {
-    Alignment { lattice, steps, .. } = alignment
-    for first in 0..steps.size {
-      for end in first + 2..=steps.size {
-        (from, to) = (steps[first].from, steps[end - 1].to)
-        reads = lattice.intended[from.row..to.row].count(symbol => symbol is :char(_))
-        if max(reads, to.column - from.column) > max_length { break }
-        if not steps[first..end].any(step => step.is_change()) { continue }
+    for first in 0..alignment.changes.size {
+      for end in first + 1..=alignment.changes.size {
+        spans = alignment.spans(alignment.changes[first], alignment.changes[end - 1], max_length)
+        if spans.is_empty() { break }
 
-        rewrite = lattice.rewrite(from, to)
-        proof count_chars(rewrite.intended)
-        if can_be_rule(rewrite) {
-          found.get_or_insert(rewrite, []).push(Run { example, first, end })
+        for rewrite, (from, to) in spans {
+          if can_be_rule(rewrite) {
+            found.get_or_insert(rewrite, []).push(Run { example, first, end, from, to })
+          }
         }
       }
     }
   }
 
   found
+}
+
+// Returns each rewrite that does the work of the changes from `first` to `last`, with the cells
+// that enclose it and them. One that fits in two places, as ll → l does in "lll", is there once.
+fn Alignment.spans(
+  self,
+  first: Change,
+  last: Change,
+  max_length: Int,
+) -> Map<Rewrite, (Cell, Cell)> {
+  claim every rewrite, _ in result { is_within(rewrite, max_length) }
+
+  var spans = Map<Rewrite, (Cell, Cell)>()
+  for from in first.starts {
+    for to in last.ends {
+      if from.row > to.row or not (0 <= to.column - from.column <= max_length) { continue }
+      reads = @lattice.intended[from.row..to.row].count(symbol => symbol is :char(_))
+      if reads > max_length { continue }
+
+      rewrite = @lattice.rewrite(from, to)
+      proof count_chars(rewrite.intended)
+      _ = spans.get_or_insert(rewrite, (min(from, first.step.from), max(to, last.step.to)))
+    }
+  }
+
+  spans
 }
 
 proof fn count_chars(symbols: [Symbol]) {
@@ -121,13 +166,10 @@ fn Evidence.choose(self, found: Map<Rewrite, List<Run>>, min_support: Int) -> Li
 
   var rules = List<Rule>(), explained = Set<(Size, Size)>()
   for (_, rewrite) in ranked {
-    runs =
-      found[rewrite].filter(run => not @changes_in(run).any(at => explained.has((run.example, at))))
+    runs = found[rewrite].filter(run => not run.changes().any(change => explained.has(change)))
     if support_of(runs) < min_support or @merit(rewrite, runs) is none { continue }
 
-    for run in runs {
-      explained.extend(@changes_in(run).map(at => (run.example, at)))
-    }
+    for run in runs { explained.extend(run.changes()) }
 
     // A special case of a new rule waits for the next round, when that rule may account for it.
     // Ties can hide this: in "hh", the rule for a first h explains the loss of the second as well.
@@ -149,14 +191,9 @@ fn is_strictly_inside(part: [Symbol], whole: [Symbol]) -> Bool {
   false
 }
 
-// Returns the positions of a run's steps that change something.
-fn Evidence.changes_in(self, run: Run) -> List<Size> {
-  var changes = List<Size>()
-  for at in run.first..run.end {
-    if @alignments[run.example].steps[at].is_change() { changes.push(at) }
-  }
-
-  changes
+// Identifies each of a run's changes, by its example and its position there.
+fn Run.changes(self) -> List<(Size, Size)> {
+  List.filled_by(@end - @first, at => (@example, @first + at))
 }
 
 // Returns how often a rewrite was made, and how often it could have been.
@@ -188,24 +225,23 @@ fn Evidence.merit(self, rewrite: Rewrite, runs: [Run]) -> F64? {
 // Returns the chance that the model gives to a run's outcome. It has to cover all alignments, or
 // "ll" would seem to lose a letter twice as often as it should.
 fn Evidence.chance_so_far(self, run: Run) -> F64 {
-  Alignment { lattice, steps, .. } = @alignments[run.example]
-  (-lattice.between(steps[run.first].from, steps[run.end - 1].to).cost()).exp2()
+  (-@alignments[run.example].lattice.between(run.from, run.to).cost()).exp2()
 }
 
 // The model was fitted to the very runs that are being judged, which hides how much they stand out.
 // This returns a factor of at most 1, for how much rarer the run's changes are outside those runs.
 fn Evidence.rarity_elsewhere(self, run: Run, times: F64, tried: F64) -> F64 {
-  Alignment { lattice, steps, .. } = @alignments[run.example]
-  changes = @changes_in(run)
+  alignment = @alignments[run.example]
+  changes = alignment.changes[run.first..run.end]
 
   // This decides when there's little to go on elsewhere. A lone edit is then taken to be general,
   // and edits that have only been seen together are taken to belong together.
   imagined_uses = if changes.size == 1 { 1.0 } else { 0.25 }
 
   var factor = 1.0
-  for at in changes {
-    change = lattice.rewrite(steps[at].from, steps[at].to)
-    (uses, chances) = (@used[change].times, @opportunities[change.intended])
+  for change in changes {
+    rewrite = alignment.lattice.rewrite(change.step.from, change.step.to)
+    (uses, chances) = (@used[rewrite].times, @opportunities[rewrite.intended])
     rate_elsewhere = (max(uses - times, 0.0) + imagined_uses) / (max(chances - tried, 0.0) + 1.0)
     factor *= min(rate_elsewhere / (uses / chances), 1.0)
   }

@@ -1,4 +1,6 @@
 import ./chances { marked }
+import ./singles { Singles }
+import ./symbols { symbols_of }
 
 fn allows(intended: Str, observed: Str) -> Bool {
   can_be_rule(Rewrite { intended: marked(intended), observed: observed.char_list() })
@@ -22,4 +24,26 @@ test allows {
   // The edge of a word that's outside the rule.
   "> ", ""     => false
   " <", ""     => false
+}
+
+// Counts the runs that one example has under a rewrite, in a model that has learned nothing.
+fn run_count(intended: Str, observed: Str, from: Str, to: Str) -> Size {
+  channel = Channel(Singles(Frozen.of(Set()), Map()), [])
+  (symbols, chars) = (symbols_of(intended), observed.char_list())
+  lattice = Lattice(channel, symbols, chars)
+  found = find_runs([Alignment { changes: changes_in(lattice, 4), lattice, times: 1.0 }], 4)
+  found.get(Rewrite { intended: marked(from), observed: to.char_list() })?.size else 0
+}
+
+test run_count {
+  // Either l could be the one that was lost.
+  "llama", "lama", "<l", ""  => 1
+  "ball", "bal", "l>", ""    => 1
+  "ball", "bal", "al", "a"   => 1
+  "balk", "bak", "l>", ""    => 0
+  // A mistake counts once, however many places it fits.
+  "alllo", "allo", "ll", "l" => 1
+  "llall", "lal", "ll", "l"  => 2
+  // A run stops at the change before it.
+  "a", "aaa", "a", "aa"      => 1
 }

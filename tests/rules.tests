@@ -271,7 +271,7 @@ test "the chances of all outputs add up to 1, however many learned rules match" 
     written("ab>c ab>ba ab cab>cc bca>bc ca>c cac>cac bb>b bcb cbc acc aac ".repeat(50)),
     Options { min_support: 1 },
   )
-  expect rules_of(model) == ["<ab>/ba", "<bb/b", "<cab/cc", "ab/c", "ca>/c"]
+  expect rules_of(model) == ["<ab/ba", "<ab>/c", "<bb/b", "<cab/cc", "ca>/c"]
 
   total = chance_of_outputs(model, each("", "c", "ab", "ca", "bb", "cab"), "", 6)
   expect 0.99999 < total < 1.0 + 1e-12
