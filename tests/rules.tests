@@ -75,6 +75,21 @@ test "a mistake that three examples share becomes one rule, whatever is beside i
   expect rules_of(model).size == 1
 }
 
+test "rules that compete for the same examples aren't all dropped" {
+  // In "cacac", ac → a does as well as cac → a, and takes that example from it.
+  expect learned("1cac1>1a1 2cac2>2a2 cacac>caa ".repeat(20) + "-a-b-c- ".repeat(200)) == "cac/a"
+
+  // This typist doubles an s, and adds one to the end of a word.
+  typed = """
+    license>licensse this>thiss version>versions decision>decission source>ssource released>releascd
+    also instead>insstead copyright output as have modify>modifys those at>ats in>ins scripts
+    multiple>multiples the>tses to list solely software user>usser license>licenssc of no
+    termination>terminations making>makinwg any gnu
+    """
+
+  expect learned(typed, Options { min_support: 5 }) == ">/s s/ss"
+}
+
 test "repeats are no support, whether of an example or inside one" {
   expect learned("modern>modem corner>comer rain near ".repeat(100)) == ""
   expect learned("barnburner>bambumer cornfern>comfem rain near") == ""
