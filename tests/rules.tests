@@ -38,27 +38,17 @@ test "an example supports a rule even if its edits could be lined up in another 
   expect learned("{examples} rain near under turn ten door one tree") == rule
 }
 
-// With so few letters, a mistake often resembles what's beside it.
-type Initial = a | b | c
-type Piece = List<Initial> where it.size <= 3
 type Position = inside | start | end
 
-fn letters(piece: Piece) -> Text { piece.map(letter => letter.name).join("") }
-
-test "a mistake that three examples share becomes one rule, whatever is beside it" (
-  intended: Piece,
-  observed: Piece,
-  position: Position,
-  before: Piece,
-  after: Piece,
-) {
-  (from, to) = (letters(intended), letters(observed))
+// Learns from three examples of one mistake. Two have digits beside it, and one has `before` and
+// `after`. There should be one rule, which explains all three.
+fn expect_one_rule(from: Str, to: Str, position: Position, before: Str, after: Str) {
   if from == to or (position == :inside and max(from.size, to.size) < 2) { return }
 
   // Elsewhere the source gets these letters right, so single edits can't account for the mistake.
   elsewhere = if position == :inside { "-a-b-c- " } else { "-a-b-c- -{from}- " }
   var examples = written(elsewhere.repeat(10))
-  for (left, right) in [("1", "1"), ("2", "2"), (letters(before)[..], letters(after)[..])] {
+  for (left, right) in [("1", "1"), ("2", "2"), (before, after)] {
     (prefix, suffix) =
       (if position == :start { "" } else { left }, if position == :end { "" } else { right })
 
@@ -73,6 +63,32 @@ test "a mistake that three examples share becomes one rule, whatever is beside i
   model = learn(examples.flat_map(example => List.filled(20, example)))
   expect model.confusions.map(row => row.support) == [3]
   expect rules_of(model).size == 1
+}
+
+// With so few letters, a mistake often resembles what's beside it.
+type Initial = a | b | c
+type Piece = List<Initial> where it.size <= 3
+
+fn letters(piece: Piece) -> Text { piece.map(letter => letter.name).join("") }
+
+test "a mistake that three examples share becomes one rule, whatever is beside it" (
+  intended: Piece,
+  observed: Piece,
+  position: Position,
+  before: Piece,
+  after: Piece,
+) {
+  expect_one_rule(letters(intended), letters(observed), position, letters(before), letters(after))
+}
+
+// Rules compete where a word repeats itself. Drawn words seldom do, so this tries them all.
+test "a shared mistake becomes one rule in a word that repeats part of it" {
+  set_time_limit(120s)
+  from = each("a", "aa", "ab", "aaa", "aab", "aba", "abb", "abc")
+  to = each("", "a", "b", "c", "aa", "ab", "ba", "bb", "aba", "bab")
+  before = from.first_bytes(each(0..=from.size))
+  after = from.last_bytes(each(0..=from.size))
+  expect_one_rule(from, to, each(Position.all), before, after)
 }
 
 test "rules that compete for the same examples aren't all dropped" {
