@@ -1,12 +1,12 @@
 // Alternates between fitting the chances and changing the set of rules, until neither has more to
 // do.
 
-import ./channel { Channel, Rewrite }
+import ./channel { Channel, Rewrite, Rule }
 import ./corpus { Pair }
 import ./fitting
 import ./promotion { Options }
 import ./singles { Singles }
-import ./survey
+import ./survey { Usage }
 
 pub fn train(pairs: [Pair], options: Options) -> Channel {
   claim every rule in result.rules {
@@ -28,10 +28,13 @@ pub fn train(pairs: [Pair], options: Options) -> Channel {
     used = survey.changes_used(channel, pairs)
 
     // A rule can lose its examples to a better one, so support is counted again after each fit.
-    supported =
-      channel.rules.filter(rule => (used.get(rule.rewrite)?.support else 0) >= options.min_support)
-    if supported.size < channel.rules.size {
-      channel = Channel(channel.singles, supported)
+    // Rules that are in use go one at a time, since a rival may have enough once it has the
+    // examples of the weakest.
+    if channel.rules.min_by(rule => support(rule, used)) is some(weakest)
+        and support(weakest, used) < options.min_support {
+      rest =
+        channel.rules.filter(rule => rule.rewrite != weakest.rewrite and support(rule, used) > 0)
+      channel = Channel(channel.singles, rest)
       continue
     }
 
@@ -41,3 +44,5 @@ pub fn train(pairs: [Pair], options: Options) -> Channel {
     channel = Channel(channel.singles, channel.rules + proposed)
   }
 }
+
+fn support(rule: Rule, used: Map<Rewrite, Usage>) -> Int { used.get(rule.rewrite)?.support else 0 }
