@@ -24,6 +24,18 @@ test "passes settle an alignment that one pair leaves open" {
   expect chance(model, "a", "x") > 0.6 and chance(model, "b", "x") < 0.05
 }
 
+test "the chances settle however many examples came out right" {
+  var examples = written("modern>modem corner>comer burn>bum barn rain")
+    + written("hat>at hen>en hill>ill house>ouse the she chat")
+  examples.grow_by(each(1000, 100_000), editcosts.Example { intended: "zz", observed: "zz" })
+  model = learn(examples)
+
+  // Once rn → m is a rule, nothing is left to suggest n → m. And n was read right, unlike p.
+  expect model.rank("tom", ["ton", "top", "torn"]).map(guess => guess.candidate)
+    == ["torn", "top", "ton"]
+  expect model.confusions[0].intended == "h" and model.confusions[0].rate.is_near(1.0, 0.005)
+}
+
 test "an edit that was never seen is costly, but possible" {
   model = learn(sample(200, [habit("a", "o", 0.3)]))
   unseen = model.cost("hat", each("hit", "ht", "haat", "hжt", "", "xyz"))
