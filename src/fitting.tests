@@ -1,7 +1,7 @@
 import ./channel { Rewrite }
 import ./corpus { Example }
 import ./singles { Singles }
-import ./symbols { Symbol }
+import ./symbols { Symbol, symbols_of }
 
 fn rule_for(intended: Str, observed: Str) -> Rule {
   symbols = intended.char_list().map(char => Symbol.char(char))
@@ -31,4 +31,29 @@ test "a rule's chance is fitted to the times that it's tried" {
   expect channel.rules[0].chance().is_near(0.5, 0.01)
   expect channel.rules[1].chance().is_near(0.2, 0.01)
   expect channel.rules[2].chance() == 0.0
+}
+
+type Letter = a | b | c
+type Word = List<Letter> where it.size <= 4
+type Zeros = Int where 0 <= it <= 9
+
+fn spelled(word: Word) -> Text { word.map(letter => letter.name).join("") }
+
+test "once fitting has ended, another pass saves next to nothing" (
+  words: [(Word, Word)],
+  zeros: Zeros,
+) {
+  examples = words.first_items(12)
+    .map(((from, to)) => Example { intended: spelled(from), observed: spelled(to) })
+
+  // From one to a billion other examples came out right.
+  var pairs = corpus.distinct_pairs(examples)
+  pairs.push(Pair { intended: symbols_of("z"), observed: ['z'], times: F64(10).powi(zeros) })
+
+  var channel = Channel(Singles(Frozen.of(corpus.alphabet_of(pairs)), Map()), [])
+  fit(edit channel, pairs)
+  fitted = reestimate(edit channel, pairs)
+
+  // With no mistakes the cost can round to 0, so a hundredth of a bit is allowed too.
+  expect reestimate(edit channel, pairs) > 0.99 * fitted - 0.01
 }
