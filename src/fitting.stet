@@ -7,7 +7,8 @@ import ./corpus { Pair }
 import ./lattice { Lattice, Move, Row }
 import ./singles { Single, Singles, no_insertion }
 
-// Fitting ends with the first pass that saves fewer bits than this for each example.
+// Fitting ends with the first pass that saves less than this share of what the examples cost. Their
+// number would be a poor measure, since those that came out right cost next to nothing.
 const least_saving = 1e-4
 
 // A step with a smaller share isn't counted. Otherwise, with a large alphabet, the counts would
@@ -17,11 +18,12 @@ const least_share = 1e-9
 pub fn fit(edit channel: Channel, pairs: [Pair]) {
   claim has_same_rewrites(channel.rules, old channel.rules)
 
-  examples = pairs.sum(pair => pair.times)
   var cost = F64.infinity()
   loop {
     new_cost = reestimate(edit channel, pairs)
-    if not (cost - new_cost > least_saving * examples) { return }
+
+    // Rounding can take a cost to 0 or just below it, and then saving nothing would be enough.
+    if not (cost - new_cost > least_saving * max(new_cost, 1.0)) { return }
     cost = new_cost
   }
 }
