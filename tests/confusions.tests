@@ -13,6 +13,15 @@ test "the table lists the mistakes that were made, the commonest first" {
     """
 }
 
+test "an accent that's lost can be seen in the table" {
+  model = learn(written("cafe\u{301}>cafe ne\u{301}e>nee"))
+  expect model.confusion_table() == """
+    intended   observed  where       rate  count  examples
+    "\\u\{301}"  ""        anywhere  99.98%    2.0         2
+
+    """
+}
+
 test "a source that makes no mistakes has no confusions" {
   expect learn(written(each("", "cat dog"))).confusions.is_empty()
 }
