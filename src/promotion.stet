@@ -172,7 +172,7 @@ fn Evidence.choose(self, found: Map<Rewrite, List<Run>>, min_support: Int) -> Li
     for run in runs { explained.extend(run.changes()) }
 
     // A special case of a new rule waits for the next round, when that rule may account for it.
-    // Ties can hide this: in "hh", the rule for a first h explains the loss of the second as well.
+    // The two needn't share a change: until m → rn is a rule, "em" → "rn" is two substitutions.
     if rules.any(rule => is_strictly_inside(rule.rewrite.intended, rewrite.intended)) { continue }
 
     (times, tried) = @frequency(rewrite, runs)

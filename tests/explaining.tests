@@ -10,6 +10,9 @@ test explained {
   "cat", "at"          => `"c" → "" at 0`
   "cat", "cats"        => `"" → "s" at 3`
   "", "a"              => `"" → "a" at 0`
+  // Of alignments that tie, it takes the one that keeps a letter first.
+  "ball", "bal"        => `"l" → "" at 3`
+  "bal", "ball"        => `"" → "l" at 3`
   "né là", "nélá"      => `" " → "" at 3, "à" → "á" at 5`
   "a\\b", "a\u{3164}b" => `"\\" → "\u{3164}" at 1`
   "a\tb", "a\"b"       => `"\u{9}" → "\"" at 1`

@@ -183,6 +183,22 @@ test "edits that only meet by chance aren't promoted" {
   expect rules_of(learn(sample(800, habits))).is_empty()
 }
 
+test "a rule that meets another edit by chance doesn't become a second rule" {
+  set_time_limit(120s)
+
+  // Until m → rn is a rule, "em" → "rn" looks like a pair of substitutions that nothing explains.
+  model = learn(sample(300, [habit("m", "rn", 0.5), habit("e", "", 0.3)], seed: each(1..=8)))
+  expect rules_of(model) == ["m/rn"]
+}
+
+test "an insertion can be made more often than there are gaps" {
+  [row] = learn(written(">ababab >abababab >ababababab ".repeat(20)), Options {
+    max_rule_length: 2,
+  }).confusions else panic("there is one mistake")
+
+  expect (row.intended, row.observed) == ("", "ab") and row.rate.is_near(4.0, 0.001)
+}
+
 test "a rule is cheap as a whole, and its parts stay costly" {
   model = learn(sample(800, [habit("rn", "m", 0.5)]))
   expect model.explain("corner", "comer").text() == `"rn" → "m" at 2`
