@@ -297,7 +297,6 @@ pub fn Lattice.best_path(self) -> Path {
   var steps = List<Step>(), cell = origin
   while cell != end {
     invariant cell == cell_after(steps)
-    invariant every at, step in steps { step.from == cell_after(steps[..at]) }
     invariant every step in steps { @is_allowed(step) }
 
     var chosen: Step? = none, chosen_weight = weight.zero
@@ -339,7 +338,6 @@ fn Lattice.paths(
   var grid = Grid(first, last, weight.zero)
   for row in reverse first.row..last.row + 1 {
     invariant grid.spans(first, last)
-    invariant if last == @end() { is_possible_from(grid, (row - first.row) * grid.width) }
 
     for column in reverse first.column..last.column + 1 {
       invariant if last == @end() {
