@@ -49,8 +49,10 @@ more mistakes than the source makes. demo/main.stet is a longer example, which
 A cost is in bits, so an outcome that costs one more is half as likely. A guess's probability
 supposes that the original is among the candidates. To notice that it isn't, look at the best cost.
 
-In the table, the rate is the share of the times that `intended` came up in which the mistake was
-made. `where` is anywhere, word start, word end or whole word.
+In the table, the count is how many mistakes are put down to that row, and the rate is the count
+divided by the times that `intended` came up. A mistake that two rows could have made is shared
+between them, so for the whole chance of an outcome, use `model.cost`. `where` is anywhere, word
+start, word end or whole word.
 
 | Option | Default | Meaning |
 |-|-|-|
@@ -64,22 +66,25 @@ made. `where` is anywhere, word start, word end or whole word.
 2. It looks for runs of neighboring steps that happen clearly more often than those chances predict,
    and makes them rules (src/promotion.stet). A word's start and end count as steps, so a rule can
    be tied to them.
-3. It fits the chances again, drops any rule that has lost its support, and repeats until there's
-   nothing to add.
+3. It fits the chances again, drops the rules that have lost their support, the weakest first, and
+   repeats until there's nothing to add.
 
 ## Speed
 Aligning two texts takes time and memory in proportion to the product of their lengths, so the
 package suits words and lines. Split a long document first. Ranking aligns every candidate, so for
 a large dictionary and many queries, narrow the candidates first.
 
+Check that each example's two texts belong together. Unrelated ones are learned as mistakes, and
+slowly: 1,000 lines took 2 s, and nearly a minute when a tenth of them were paired wrongly.
+
 bench/main.stet measured these on one core, with words of 4 to 10 letters:
 
 | Job | Time |
 |-|-|
-| Learn from 100,000 words | 6 to 9 s |
-| Learn from 2,000 lines of 10 words | 7 to 11 s |
-| Learn from 3 texts of 2,000 characters | 8 to 13 s |
-| Rank 100,000 candidates | 0.2 to 0.3 s |
+| Learn from 100,000 words | about 4 s |
+| Learn from 2,000 lines of 10 words | about 6 s |
+| Learn from 3 texts of 2,000 characters | about 7 s |
+| Rank 100,000 candidates | about 0.2 s |
 
 Its made-up scanner misread 50 words. The package put the original first for 49 of them, and plain
 edit distance did for 42.
@@ -91,9 +96,9 @@ These are proved:
 - **Unseen edits.** In any model, each single edit has a chance above 0, and so does any text coming
   out as any other, however long they are. A cost is the logarithm of that chance, and that it's
   finite is only tested.
-- **No panics.** `cost`, `explain`, `rank` and `rank_weighted` don't panic, for any model and texts.
-  The proof leaves out overflow in the size of the alignment grid and in a chance's exponent, which
-  would take texts whose grid is far too large for memory.
+- **No panics.** `cost`, `explain`, `rank` and `rank_weighted` don't panic, for any model, as long as
+  the alignment fits in memory. It takes 16 bytes or so for each pair of the two texts' characters,
+  and nothing refuses texts that need more than there is.
 - **Rankings.** A ranking holds only candidates that it was given, each once, with the cost that
   `model.cost` gives. It stays within its limit, and leaves none out unless it has reached it. No
   candidate is behind a worse one, or left out in favor of one. For `rank`, worse means costlier, and
@@ -103,7 +108,8 @@ These are proved:
   a single edit has a `support` of at least `min_support`. That number is how many distinct examples
   have the row's change in the alignment chosen for them, and each distinct example is counted
   exactly once. Marking the edges of words, choosing the alignment and listing its changes are only
-  tested, as is that `explain` shows the same changes.
+  tested, as is that `explain` shows the same changes, and that a rule with enough examples does get
+  adopted.
 - **Rule length.** Neither side of a row has more than `max_rule_length` characters.
 
 No call is proved to end, and `learn` isn't proved free of panics. So what's said of a call's result
@@ -121,8 +127,11 @@ These are only tested:
   rules. An edit's cost is in bits.
 - The chances of all outputs add up to 1, for those rules and for a model that `learn` returned. In
   models that are learned from generated examples, the chances at each position add up to 1.
-- An edit that was never seen costs more than a learned one.
+- An edit that was never seen costs more than a learned edit to the same character. If the character
+  itself was seldom seen, that can still be only a few bits.
+- A mistake that three examples share becomes one rule, whatever letters are beside it.
+- The chances settle, however many of the examples came out right.
 - A ranking's probabilities follow Bayes' rule.
 - The habits of made-up sources are recovered at their true rates. Edits that only meet by chance
   aren't promoted, and nor is a run that's less than 1.5 times as common as they predict.
-- The table's rates, counts and order, and the defaults of the options and of `limit`.
+- The table's rates, counts, order and quoting, and the defaults of the options and of `limit`.
