@@ -1,26 +1,7 @@
 # Notes
 
 ## Open questions
-- **What is a symbol?** SPEC.md speaks of sequences. Here they're texts, and a symbol is one Unicode
-  code point. Case and accents aren't normalized, since they may be what the source gets wrong.
-- **What makes two examples distinct?** Here, a different intended text or a different observed
-  text. So one word that was misread in three ways is three examples.
-- **How many examples are enough?** Three, unless the caller says otherwise.
-- **What is a word?** Here, a run of symbols in the intended text that has no white space in it.
-  Punctuation is part of the word that it touches.
-- **Should a word's edge be able to make a mistake rarer?** Here a rule only adds a mistake. If a
-  source writes a for half of its e's but never at the start of a word, "end" → "and" costs as
-  little as "bed" → "bad". The alternative is rules that keep their letters, listed in the table.
-- **Should a row's rate be how often its `intended` came out as its `observed`?** Here, rows that
-  can make the same mistake share it. If h is dropped anywhere, and more often after t, the row for
-  "th" → "t" can say 21% when that happened in 37% of cases. The alternative counts a mistake in
-  each row that fits it, and then the counts add up to more than the mistakes.
-- **Should a repeated example count toward whether a run is more than luck?** Here it does, as it
-  does toward rates. That's right for real repeats, but ten copies of one noisy data set made 56
-  rules where one copy made 5. The alternative counts it once, and needs more data to find a rule.
-- **Should there be a rule for a space before a word, or after one?** Here no rule mentions the edge
-  of a word that's otherwise outside it, since the table has no way to show that. So a source that
-  loses only leading spaces gets a rule for each first letter, such as " a" → "a".
+None.
 
 ## Rules that must always hold
 1. Applying an explanation's edits to its candidate gives exactly what was observed.
@@ -32,8 +13,28 @@
 5. The chances of all that an original could turn into add up to 1, so no candidate is favored just
    because more rules match it.
 6. The likeliest candidate comes first.
+7. Making a correction's changes to the observed text gives exactly the corrected text. Each
+   replacement is one or two listed words, and its explanation turns it back into what was there.
+8. No allowed reading of a text is cheaper than the one returned, but for rounding.
+9. A lookup never misses a word that the full ranking would return, whatever edits it needs.
 
 ## Other rules
+### Learning and explaining
+- A sequence is a text, and a symbol is one Unicode code point. Case and accents aren't normalized,
+  since they may be what the source gets wrong.
+- Two examples are distinct if their intended texts or their observed texts differ. So one word that
+  was misread in three ways is three examples.
+- Three distinct examples are enough for a longer rule, unless the caller says otherwise.
+- A word is a run of symbols in the intended text that has no white space in it. Punctuation is part
+  of the word that it touches.
+- A rule only adds a mistake, so a word's edge can't make one rarer. If a source writes a for half
+  of its e's but never at the start of a word, "end" → "and" costs as little as "bed" → "bad".
+- Rows of the table that can make the same mistake share it. If h is dropped anywhere, and more
+  often after t, the row for "th" → "t" can say 21% when that happened in 37% of cases.
+- A repeated example counts toward whether a run is more than luck, as it does toward rates. So ten
+  copies of a data set can make more rules than one copy does.
+- No rule mentions the edge of a word that's otherwise outside it. So a source that loses only
+  leading spaces gets a rule for each first letter, such as " a" → "a".
 - Enough support doesn't get a rule adopted by itself. Its run also has to be at least 1.5 times as
   common as the shorter edits predict, by more than luck would explain. They're judged by how often
   they happen outside the run, so a source that writes capitals can get a rule for "qu" → "QU".
@@ -52,3 +53,17 @@
   to sit on, as in "\u{301}".
 - An explanation lists only changes. A rule's edit includes any letters that the rule keeps, as in
   "ing" → "in".
+
+### Word lists, lookups and corrections
+- A word list refuses an empty word, a word with white space in it, and a weight that a weighted
+  ranking would refuse. If several words are bad, the failure names the first.
+- White space is Unicode's, so a no-break space ends a run. Only U+0020 can be read as part of a
+  split word.
+- A lookup's probabilities are within 0.01 of the ranking's, so they can differ a little from one
+  limit to another.
+- A run of more than 64 characters costs what an unknown run does, even if it's listed, and is never
+  joined to its neighbor. Two shorter runs can be joined however long they are together.
+- Parting two words is one change, and so is joining two runs.
+- Costs that are within 1e-11 bits of each other are tied, so that rounding doesn't make a change.
+- If the numbers for an unknown run are so large that a text's cost is too much for an F64, its cost
+  is infinite. The rest of the text is corrected as usual.
