@@ -17,6 +17,7 @@ import ./src/survey
 import ./src/symbols
 import ./src/training
 import ./src/weight { Weight }
+import ./src/word_list
 
 pub type Count = promotion.Count
 
@@ -28,6 +29,9 @@ pub type Guess = ranking.Guess
 pub type BadWeight = ranking.BadWeight
 pub type Confusion = confusions.Confusion
 pub type Place = symbols.Place
+pub type WordList = word_list.WordList
+pub type BadWord = word_list.BadWord
+pub type WordProblem = word_list.WordProblem
 
 // What was learned about one source.
 pub type Model {
