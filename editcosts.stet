@@ -9,10 +9,12 @@ pub module
 import ./src/channel { Channel }
 import ./src/confusions
 import ./src/corpus
+import ./src/correcting
 import ./src/explanations
 import ./src/lattice
 import ./src/promotion
 import ./src/ranking { beats }
+import ./src/readings { Reader }
 import ./src/survey
 import ./src/symbols
 import ./src/training
@@ -32,6 +34,10 @@ pub type Place = symbols.Place
 pub type WordList = word_list.WordList
 pub type BadWord = word_list.BadWord
 pub type WordProblem = word_list.WordProblem
+pub type Correction = correcting.Correction
+pub type Change = correcting.Change
+pub type UnknownCost = readings.UnknownCost
+pub type BadUnknownCost = correcting.BadUnknownCost
 
 // What was learned about one source.
 pub type Model {
@@ -208,4 +214,19 @@ pub fn Model.rank_weighted(
   }
 
   ranking.rank(@channel, observed, weights, limit)
+}
+
+// Returns the cheapest reading of a text of any length, as listed words and runs that are left as
+// they are. White space is kept, and so is punctuation that isn't read as part of a word.
+pub fn Model.correct(
+  self,
+  observed: Str,
+  words: WordList,
+  unknown: UnknownCost = UnknownCost {},
+) -> Correction fails BadUnknownCost {
+  for cost in [unknown.per_run, unknown.per_char] {
+    if not (cost.is_finite() and cost >= 0.0) { fail BadUnknownCost { given: unknown } }
+  }
+
+  correcting.correct(Reader { channel: @channel, words, unknown }, observed)
 }

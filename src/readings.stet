@@ -1,0 +1,86 @@
+// The ways to read one run of a text, and what each costs.
+
+import unicode
+import ./channel { Channel }
+import ./search { Match, Search }
+import ./word_list { WordList }
+
+// What it costs, in bits, to leave a run as it is without taking it for a listed word.
+pub data UnknownCost {
+  per_run: F64 = 10.0,
+  // The punctuation at the run's ends isn't counted.
+  per_char: F64 = 2.0,
+}
+
+// A run with more characters than this is always left as it is.
+const longest_run = 64
+
+// Costs that are this close are tied. Sums that should be equal differ by their rounding.
+const rounding = 1e-11
+
+// A longest stretch with no white space, which begins at the byte `at` of the whole text.
+pub data Run { at: Size, text: Str }
+
+// What a reading is judged by.
+pub data Tally { cost: F64, changes: Int }
+
+pub fn Tally.beats(self, other: Tally) -> Bool {
+  @cost < other.cost - rounding or (@cost <= other.budget() and @changes < other.changes)
+}
+
+// Nothing that costs more than this can beat the tally.
+fn Tally.budget(self) -> F64 { @cost + rounding }
+
+// The bytes from `start` up to `end` of the whole text stand for `replacement`.
+pub data Mend { start: Size, end: Size, replacement: Text }
+
+pub data Reading { cost: F64, mend: Mend? }
+
+pub fn Reading.tally(self) -> Tally { Tally { cost: @cost, changes: Int(@mend is not none) } }
+
+pub data Reader { channel: read Channel, words: read WordList, unknown: UnknownCost }
+
+// Returns the best reading of a run by itself.
+pub fn Reader.read_alone(self, run: Run) -> Reading {
+  var best = Reading { cost: @unknown.of(run.text), mend: none }
+  if run.text.char_count() > longest_run { return best }
+
+  chars = run.text.char_list()
+  search = Search(@channel, @words, chars)
+  search.each_match(starts_in(chars), ends_in(chars), best.tally().budget(), found => {
+    reading = as_word(search, run.at, found)
+    if reading.tally().beats(best.tally()) { best = reading }
+    best.tally().budget()
+  })
+
+  best
+}
+
+fn UnknownCost.of(self, run: Str) -> F64 {
+  counted = unicode.trim_where(run, unicode.is_punctuation_or_symbol).char_count()
+  if counted == 0 { 0.0 } else { @per_run + @per_char * F64(counted) }
+}
+
+// Lists where a word may begin in a run, if only punctuation is kept before it and something is
+// read.
+fn starts_in(run: [Char]) -> List<Size> {
+  last = run.find_where(char => not unicode.is_punctuation_or_symbol(char)) else run.size - 1
+  List.filled_by(last + 1, start => start)
+}
+
+// Does the same for where a word may end.
+fn ends_in(run: [Char]) -> List<Size> { starts_in(run.reversed()).map(kept => run.size - kept) }
+
+// The searched characters begin at the byte `at` of the whole text.
+fn as_word(search: Search, at: Size, found: Match) -> Reading {
+  word = search.words.entries[found.entry].word
+  if word.char_list() == search.observed[found.start..found.end] {
+    return Reading { cost: found.cost, mend: none }
+  }
+
+  start = at + byte_count(search.observed[..found.start])
+  end = at + byte_count(search.observed[..found.end])
+  Reading { cost: found.cost, mend: Mend { start, end, replacement: word } }
+}
+
+fn byte_count(chars: [Char]) -> Size { chars.sum(char => char.utf8_size()) }

@@ -1,0 +1,74 @@
+import editcosts { BadUnknownCost, Correction, UnknownCost, WordList }
+import ./scanner { nine_words, scanner }
+
+fn summary(correction: Correction) -> (Text, Text, Text) {
+  changes = correction.changes.map(change => change.text()).join(", ")
+  (correction.text, correction.cost.to_fixed(2), changes)
+}
+
+// Returns the corrected text, its cost and its changes.
+fn corrected(observed: Str) -> (Text, Text, Text) {
+  summary(scanner().correct(observed, nine_words()))
+}
+
+test corrected {
+  "the Zxqvk, 1984 --" => ("the Zxqvk, 1984 --", "39.36", "")
+  "to  gether"         => ("to  gether", "24.35", "")
+  "to\ngether"         => ("to\ngether", "24.35", "")
+  "ofthecomer"         => ("ofthecomer", "30.00", "")
+  ""                   => ("", "0.00", "")
+  "  \n"               => ("  \n", "0.00", "")
+  "«comer»"            => ("«corner»", "7.53", `"comer" to "corner" at 2`)
+  "\u{a0}$comer+"      => ("\u{a0}$corner+", "7.53", `"comer" to "corner" at 3`)
+}
+
+test "punctuation may be a misread letter" {
+  correction = scanner().correct("(wil!)", nine_words())
+  expect correction.text == "(will)"
+  expect correction.changes.map(change => "{change}: {change.explanation}")
+    == [`"wil!" to "will" at 1: "l" → "!" at 3`]
+}
+
+test "a run of more than 64 characters is left as it is" {
+  dots = each(".", "…").repeat(59)
+  expect corrected("comer{dots}") == ("corner{dots}", "7.53", `"comer" to "corner" at 0`)
+  expect corrected("comer{dots}.") == ("comer{dots}.", "20.00", "")
+}
+
+test "with an empty list, every run is unknown" {
+  expect summary(scanner().correct("the comer", WordList(Map()))) == ("the comer", "36.00", "")
+}
+
+test "the caller can say what an unknown run costs" {
+  text = "the comer ofthe modem"
+  free = UnknownCost { per_run: 0.0, per_char: 0.0 }
+  expect scanner().correct(text, nine_words(), free) == Correction { text, cost: 0.0, changes: [] }
+
+  unknown = UnknownCost { per_run: 1.0, per_char: 0.25 }
+  expect scanner().correct("(it's)", nine_words(), unknown).cost == 2.0
+}
+
+test "an unknown run's costs can't be negative or infinite" {
+  bad = each(-1.0, F64.infinity(), F64.nan())
+  unknown = each(UnknownCost { per_run: bad }, UnknownCost { per_char: bad })
+  expect scanner().correct("", nine_words(), unknown) fails BadUnknownCost { .. }
+  expect BadUnknownCost { given: UnknownCost { per_run: -1.0 } }.text()
+    == "an unknown run's costs have to be finite and at least 0, but are -1 and 2 a character"
+}
+
+test "a change that only ties with leaving the run isn't made" {
+  (model, words) = (scanner(), nine_words())
+  cost = model.correct("comer", words).cost
+  tied = UnknownCost { per_run: cost + each(0.0, 1e-13), per_char: 0.0 }
+  expect model.correct("comer", words, tied).text == "comer"
+
+  dearer = UnknownCost { per_run: cost + 1e-9, per_char: 0.0 }
+  expect model.correct("comer", words, dearer).text == "corner"
+}
+
+test "a listed word isn't changed to another that only ties with it" {
+  model = scanner()
+  odds = (model.cost("modern", "modem") - model.cost("modem", "modem")).exp2()
+  tied = WordList(Map.of_pairs([("modern", odds * (1.0 + 1e-13)), ("modem", 1.0)]))
+  expect model.correct("modem", tied).changes.is_empty()
+}
