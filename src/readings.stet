@@ -2,6 +2,7 @@
 
 import unicode
 import ./channel { Channel }
+import ./lattice { cost_of }
 import ./search { Match, Search }
 import ./word_list { WordList }
 
@@ -38,6 +39,10 @@ pub data Reading { cost: F64, mend: Mend? }
 
 pub fn Reading.tally(self) -> Tally { Tally { cost: @cost, changes: Int(@mend is not none) } }
 
+fn Reading.improve(edit self, take other: Reading) {
+  if other.tally().beats(@tally()) { self = other }
+}
+
 pub data Reader { channel: read Channel, words: read WordList, unknown: UnknownCost }
 
 // Returns the best reading of a run by itself.
@@ -47,11 +52,24 @@ pub fn Reader.read_alone(self, run: Run) -> Reading {
 
   chars = run.text.char_list()
   search = Search(@channel, @words, chars)
-  search.each_match(starts_in(chars), ends_in(chars), best.tally().budget(), found => {
-    reading = as_word(search, run.at, found)
-    if reading.tally().beats(best.tally()) { best = reading }
+  (starts, ends) = (starts_in(chars), ends_in(chars))
+  search.each_match(starts, ends, best.tally().budget(), found => {
+    best.improve(as_word(search, run.at, found))
     best.tally().budget()
   })
+
+  // The parts of two words that lost their space don't affect each other's cost.
+  lost_space = cost_of(@channel, " ", [])
+  for cut in 1..chars.size {
+    budget = best.tally().budget() - lost_space
+    first = search.cheapest(starts.filter(start => start < cut), [cut], budget) else continue
+    second =
+      search.cheapest([cut], ends.filter(end => end > cut), budget - first.cost) else continue
+    best.improve(Reading {
+      cost: first.cost + lost_space + second.cost,
+      mend: mend(search, run.at, first, second, "{search.word(first)} {search.word(second)}"),
+    })
+  }
 
   best
 }
@@ -71,16 +89,23 @@ fn starts_in(run: [Char]) -> List<Size> {
 // Does the same for where a word may end.
 fn ends_in(run: [Char]) -> List<Size> { starts_in(run.reversed()).map(kept => run.size - kept) }
 
-// The searched characters begin at the byte `at` of the whole text.
+// Here and below, the searched characters begin at the byte `at` of the whole text.
 fn as_word(search: Search, at: Size, found: Match) -> Reading {
-  word = search.words.entries[found.entry].word
-  if word.char_list() == search.observed[found.start..found.end] {
-    return Reading { cost: found.cost, mend: none }
+  word = search.word(found)
+  is_same = word.char_list() == search.observed[found.start..found.end]
+  Reading {
+    cost: found.cost,
+    mend: if is_same { none } else { mend(search, at, found, found, word) },
   }
+}
 
-  start = at + byte_count(search.observed[..found.start])
-  end = at + byte_count(search.observed[..found.end])
-  Reading { cost: found.cost, mend: Mend { start, end, replacement: word } }
+// Replaces all from the start of one match to the end of another.
+fn mend(search: Search, at: Size, first: Match, last: Match, take replacement: Text) -> Mend {
+  Mend {
+    start: at + byte_count(search.observed[..first.start]),
+    end: at + byte_count(search.observed[..last.end]),
+    replacement,
+  }
 }
 
 fn byte_count(chars: [Char]) -> Size { chars.sum(char => char.utf8_size()) }

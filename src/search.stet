@@ -31,3 +31,16 @@ pub fn Search.each_match(self, starts: [Size], ends: [Size], budget: F64, visit:
     }
   }
 }
+
+// Returns the cheapest of those matches, or none if they all cost more than the budget.
+pub fn Search.cheapest(self, starts: [Size], ends: [Size], budget: F64) -> Match? {
+  var best: Match? = none, most = budget
+  @each_match(starts, ends, budget, found => {
+    if found.cost <= most { (best, most) = (found, found.cost) }
+    most
+  })
+
+  best
+}
+
+pub fn Search.word(self, found: Match) -> Str { @words.entries[found.entry].word }

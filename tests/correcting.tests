@@ -22,6 +22,24 @@ test corrected {
   "\u{a0}$comer+"      => ("\u{a0}$corner+", "7.53", `"comer" to "corner" at 3`)
 }
 
+test "two words that lost their space are parted" {
+  correction = scanner().correct("the comer ofthe modem", nine_words())
+  expect summary(correction)
+    == (
+      "the corner of the modern",
+      "22.37",
+      `"comer" to "corner" at 4, "ofthe" to "of the" at 10, "modem" to "modern" at 16`,
+    )
+
+  expect correction.changes.map(change => change.explanation.text())
+    == [`"rn" → "m" at 2`, `" " → "" at 2`, `"rn" → "m" at 4`]
+}
+
+test "each of two parted words may be misread, and have punctuation outside it" {
+  (text, _, changes) = corrected("“wil!comer?”")
+  expect text == "“will corner?”" and changes == `"wil!comer" to "will corner" at 3`
+}
+
 test "punctuation may be a misread letter" {
   correction = scanner().correct("(wil!)", nine_words())
   expect correction.text == "(will)"
