@@ -2,7 +2,7 @@
 
 import unicode
 import ./explanations { Explanation, quoted }
-import ./readings { Reader, Reading, Run, UnknownCost }
+import ./readings { Reader, Reading, Run, Tally, UnknownCost }
 
 // The part `observed`, which starts at the byte `at` of the observed text, was meant to be
 // `replacement`. The explanation is of the replacement coming out as that part.
@@ -47,8 +47,36 @@ pub fn correct(reader: Reader, observed: Str) -> Correction {
   Correction { text, cost, changes }
 }
 
+// How the best reading of a text would end, if the text stopped after one of its runs.
+data Ending { reading: Reading, run_count: Size }
+
+// Returns readings that cover each run once, from left to right.
 fn cheapest_readings(reader: Reader, observed: Str) -> List<Reading> {
-  runs_in(observed).map(run => reader.read_alone(run))
+  runs = runs_in(observed)
+
+  // `added` is what the previous run added to the best tally. Comparing whole tallies would lose
+  // small differences to rounding, once they had grown large.
+  var endings = List<Ending>(), added = Tally { cost: 0.0, changes: 0 }
+  for at, run in runs {
+    alone = reader.read_alone(run)
+    apart = added.plus(alone.tally())
+    if at > 0 and reader.read_joined(observed, runs[at - 1], run, apart) is some(joined) {
+      added = joined.tally().minus(added)
+      endings.push(Ending { reading: joined, run_count: 2 })
+    } else {
+      added = alone.tally()
+      endings.push(Ending { reading: alone, run_count: 1 })
+    }
+  }
+
+  var chosen = List<Reading>(), left = runs.size
+  while left > 0 {
+    chosen.push(endings[left - 1].reading)
+    left -= endings[left - 1].run_count
+  }
+
+  chosen.reverse()
+  chosen
 }
 
 fn runs_in(text: Str) -> List<Run> {

@@ -1,4 +1,4 @@
-// The ways to read one run of a text, and what each costs.
+// The ways to read a run of a text, and what each costs.
 
 import unicode
 import ./channel { Channel }
@@ -22,11 +22,21 @@ const rounding = 1e-11
 // A longest stretch with no white space, which begins at the byte `at` of the whole text.
 pub data Run { at: Size, text: Str }
 
+fn Run.is_too_long(self) -> Bool { @text.char_count() > longest_run }
+
 // What a reading is judged by.
 pub data Tally { cost: F64, changes: Int }
 
 pub fn Tally.beats(self, other: Tally) -> Bool {
   @cost < other.cost - rounding or (@cost <= other.budget() and @changes < other.changes)
+}
+
+pub fn Tally.plus(self, other: Tally) -> Tally {
+  Tally { cost: @cost + other.cost, changes: @changes + other.changes }
+}
+
+pub fn Tally.minus(self, other: Tally) -> Tally {
+  Tally { cost: @cost - other.cost, changes: @changes - other.changes }
 }
 
 // Nothing that costs more than this can beat the tally.
@@ -48,7 +58,7 @@ pub data Reader { channel: read Channel, words: read WordList, unknown: UnknownC
 // Returns the best reading of a run by itself.
 pub fn Reader.read_alone(self, run: Run) -> Reading {
   var best = Reading { cost: @unknown.of(run.text), mend: none }
-  if run.text.char_count() > longest_run { return best }
+  if run.is_too_long() { return best }
 
   chars = run.text.char_list()
   search = Search(@channel, @words, chars)
@@ -62,9 +72,8 @@ pub fn Reader.read_alone(self, run: Run) -> Reading {
   lost_space = cost_of(@channel, " ", [])
   for cut in 1..chars.size {
     budget = best.tally().budget() - lost_space
-    first = search.cheapest(starts.filter(start => start < cut), [cut], budget) else continue
-    second =
-      search.cheapest([cut], ends.filter(end => end > cut), budget - first.cost) else continue
+    first = search.cheapest(starts, [cut], budget) else continue
+    second = search.cheapest([cut], ends, budget - first.cost) else continue
     best.improve(Reading {
       cost: first.cost + lost_space + second.cost,
       mend: mend(search, run.at, first, second, "{search.word(first)} {search.word(second)}"),
@@ -72,6 +81,20 @@ pub fn Reader.read_alone(self, run: Run) -> Reading {
   }
 
   best
+}
+
+// Returns the best reading of a text's two runs as one word, if that's allowed and beats `apart`.
+pub fn Reader.read_joined(self, text: Str, first: Run, second: Run, apart: Tally) -> Reading? {
+  gap = text[first.at + first.text.size..second.at]
+  if gap != " " or first.is_too_long() or second.is_too_long() { return none }
+
+  (before, after) = (first.text.char_list(), second.text.char_list())
+  chars = before + [' '] + after
+  search = Search(@channel, @words, chars)
+  ends: List<Size> = ends_in(after).map(end => before.size + 1 + end)
+  found = try search.cheapest(starts_in(before), ends, apart.budget())
+  reading = as_word(search, first.at, found)
+  if reading.tally().beats(apart) { reading } else { none }
 }
 
 fn UnknownCost.of(self, run: Str) -> F64 {

@@ -18,12 +18,13 @@ pub fn Search.new(channel: Channel, words: WordList, observed: [Char]) -> Search
   Search { channel, words, observed }
 }
 
-// Visits every match from one of `starts` to one of `ends` that costs no more than the budget, and
-// perhaps others. `visit` returns the budget for the rest of the search.
+// Visits every match from one of `starts` to a later one of `ends` that costs no more than the
+// budget. `visit` returns the budget for the rest of the search.
 pub fn Search.each_match(self, starts: [Size], ends: [Size], budget: F64, visit: fn(Match) -> F64) {
   var most = budget
   for end in ends {
     for start in starts {
+      if start >= end { continue }
       for entry, listed in @words.entries {
         cost = listed.price + cost_of(@channel, listed.word, @observed[start..end])
         if cost <= most { most = visit(Match { entry, start, end, cost }) }

@@ -17,6 +17,7 @@ test corrected {
   "to\ngether"         => ("to\ngether", "24.35", "")
   "ofthecomer"         => ("ofthecomer", "30.00", "")
   ""                   => ("", "0.00", "")
+  "* ...)"             => ("* ...)", "0.00", "")
   "  \n"               => ("  \n", "0.00", "")
   "«comer»"            => ("«corner»", "7.53", `"comer" to "corner" at 2`)
   "\u{a0}$comer+"      => ("\u{a0}$corner+", "7.53", `"comer" to "corner" at 3`)
@@ -38,6 +39,70 @@ test "two words that lost their space are parted" {
 test "each of two parted words may be misread, and have punctuation outside it" {
   (text, _, changes) = corrected("“wil!comer?”")
   expect text == "“will corner?”" and changes == `"wil!comer" to "will corner" at 3`
+}
+
+test "a word that was split is joined" {
+  expect corrected("(café)  wil!,\n\tto gether.")
+    == (
+      "(café)  will,\n\ttogether.",
+      "28.02",
+      `"wil!" to "will" at 9, "to gether" to "together" at 16`,
+    )
+}
+
+test "only one ordinary space can be inside a word" {
+  expect corrected("to{each("\t", "\u{a0}", "\u{2009}", " \n")}gether").2 == ""
+}
+
+test "a run that's all punctuation can be part of a split word" {
+  unknown = UnknownCost { per_run: 100.0 }
+  words = WordList(Map.of_pairs([("etc...", 1.0)]))
+  expect summary(scanner().correct("etc ...)", words, unknown)).2 == `"etc ..." to "etc..." at 0`
+}
+
+test "a run is joined to the neighbor that makes the whole text cheaper" {
+  (model, text) = (scanner(), "to get her")
+  for (toget, gether, expected) in [(9.0, 1.0, "toget her"), (1.0, 9.0, "to gether")] {
+    words =
+      WordList(Map.of_pairs([("toget", toget), ("gether", gether), ("to", 1.0), ("her", 1.0)]))
+    expect model.correct(text, words).text == expected
+  }
+}
+
+test "only runs of up to 64 characters are joined" {
+  (before, after) = ("(".repeat(62), ")".repeat(58))
+  together = WordList(Map.of_pairs([("together", 1.0)]))
+  expect scanner().correct("{before}to gether", together).text == "{before}together"
+  expect scanner().correct("to gether{after}", together).text == "together{after}"
+  for text in ["{before}(to gether", "to gether){after}"] {
+    expect scanner().correct(text, together).changes.all(change => not change.observed.has(' '))
+  }
+}
+
+test "of tied readings, the one with the fewest changes is taken" {
+  model = scanner()
+
+  // At this share of the weight for each part, changing both runs ties with joining them.
+  apart = model.cost("corner", "comer") + model.cost("burn", "bum")
+  odds = (model.cost("cornerburn", "comer bum") - apart).exp2()
+  share = (-1.0 + (1.0 + odds).sqrt()) / odds
+  for (nudge, expected) in [(1e-13, "cornerburn"), (1e-6, "corner burn")] {
+    weights: Map<Text, F64> = Map.of_pairs([
+      ("corner", share * (1.0 + nudge)),
+      ("burn", share * (1.0 + nudge)),
+      ("cornerburn", 1.0 - 2.0 * share),
+    ])
+
+    expect model.correct("comer bum", WordList(weights), UnknownCost { per_run: 99.0 }).text
+      == expected
+  }
+}
+
+test "a huge cost doesn't hide the differences that follow it" {
+  long = "x".repeat(65)
+  unknown = UnknownCost { per_char: each(1e30, F64.max_value()) }
+  expect scanner().correct("{long} to gether comer", nine_words(), unknown).text
+    == "{long} together corner"
 }
 
 test "punctuation may be a misread letter" {
