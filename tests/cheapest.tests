@@ -1,0 +1,133 @@
+// Compares corrections with a plain version that tries every reading.
+
+import editcosts { Correction, Model, UnknownCost, WordList }
+import random
+import ./noise { letters, random_model, random_text, random_weights }
+
+data Rules { model: Model, weights: Map<Text, F64>, unknown: UnknownCost }
+
+// Each is a reading's corrected text, its cost and its number of changes.
+type Readings = List<(Text, F64, Int)>
+
+fn is_punctuation(char: Char) -> Bool { char is '!' | '🙂' }
+fn spelled(chars: [Char]) -> Text { Text.from_chars(chars) }
+
+// Lists each word with what it costs for it to be chosen and come out as these characters.
+fn Rules.as_words(self, chars: [Char]) -> List<(Text, F64)> {
+  total = @weights.values().sum()
+  @weights.map(
+    (word, weight) => (word, @model.cost(word, spelled(chars)) - (weight / total).log2())
+  )
+}
+
+fn Rules.as_unknown(self, run: [Char]) -> F64 {
+  first = run.find_where(char => not is_punctuation(char)) else return 0.0
+  last = run.find_last_where(char => not is_punctuation(char)) else return 0.0
+  @unknown.per_run + @unknown.per_char * F64(last + 1 - first)
+}
+
+fn Rules.as_two_words(self, chars: [Char]) -> List<(Text, F64)> {
+  var options = List<(Text, F64)>()
+  space = @model.cost(" ", "")
+  for cut in 1..chars.size {
+    seconds = @as_words(chars[cut..])
+    for (first, first_cost) in @as_words(chars[..cut]) {
+      for (second, second_cost) in seconds {
+        options.push(("{first} {second}", first_cost + second_cost + space))
+      }
+    }
+  }
+
+  options
+}
+
+// Lists the readings of one run, or of two with a space between them, as listed words.
+fn Rules.as_listed(self, chars: [Char]) -> Readings {
+  var readings = Readings()
+  for start in 0..chars.size {
+    for end in start + 1..=chars.size {
+      (before, inside, after) = (chars[..start], chars[start..end], chars[end..])
+      if not (before.all(is_punctuation) and after.all(is_punctuation)) { continue }
+      if inside[0] == ' ' or inside[inside.size - 1] == ' ' { continue }
+
+      var options = @as_words(inside)
+      if not chars.has(' ') { options.append(@as_two_words(inside)) }
+      for (words, cost) in options {
+        text = spelled(before) + words + spelled(after)
+        readings.push((text, cost, Int(words != spelled(inside))))
+      }
+    }
+  }
+
+  readings
+}
+
+fn run_end(chars: [Char], start: Int) -> Int {
+  start + (chars[start..].find_where(char => char.is_space()) else (chars.size - start))
+}
+
+// Lists the readings of a text that cost least, but for rounding.
+fn Rules.cheapest(self, chars: [Char]) -> Readings {
+  if chars.is_empty() { return [("", 0.0, 0)] }
+
+  end = run_end(chars, 0)
+  if end == 0 {
+    return @followed_by([(spelled(chars[..1]), 0.0, 0)], chars[1..])
+  }
+
+  var alone = @as_listed(chars[..end])
+  alone.push((spelled(chars[..end]), @as_unknown(chars[..end]), 0))
+  var readings = @followed_by(alone, chars[end..])
+  if chars.get(end) == ' ' and run_end(chars, end + 1) > end + 1 {
+    next_end = run_end(chars, end + 1)
+    readings.append(@followed_by(@as_listed(chars[..next_end]), chars[next_end..]))
+  }
+
+  least = readings.map(reading => reading.1).min() else panic("a run can always be left")
+  readings.filter(reading => reading.1 <= least + 1e-12)
+}
+
+fn Rules.followed_by(self, starts: Readings, rest: [Char]) -> Readings {
+  @cheapest(rest).flat_map(((rest_text, rest_cost, rest_changes)) => {
+    starts.map(
+      ((text, cost, changes)) => (text + rest_text, cost + rest_cost, changes + rest_changes)
+    )
+  })
+}
+
+// Makes the changes from right to left, so that their offsets stay true.
+fn with_changes(observed: Str, correction: Correction) -> Text? {
+  var text = copy observed
+  for change in reverse correction.changes {
+    end = change.at + change.observed.size
+    if text.slice(change.at, end) != change.observed { return none }
+    text = text[..change.at] + change.replacement + text[end..]
+  }
+
+  text
+}
+
+test "a correction is the cheapest of all readings" (seed: Int) {
+  set_time_limit(120s)
+  var rng = random.new(seed)
+  model = random_model(edit rng)
+  weights = random_weights(6, edit rng)
+  unknown = UnknownCost { per_run: F64(rng.below(20)), per_char: F64(rng.below(8)) }
+  observed = random_text("{letters}{letters}   \n", 0, 10, edit rng)
+  correction = model.correct(observed, WordList(weights), unknown)
+
+  cheapest = Rules { model, weights, unknown }.cheapest(observed.char_list())
+  expect correction.cost.is_near(cheapest[0].1, 1e-9)
+  expect correction.changes.size == cheapest.map(reading => reading.2).min()
+  expect cheapest.any(
+    reading => reading.0 == correction.text and reading.2 == correction.changes.size
+  )
+
+  expect with_changes(observed, correction) == correction.text
+  for change in correction.changes {
+    words = change.replacement.split(' ').list()
+    expect words.size <= 2 and words.all(word => weights.has(word))
+    expect change.replacement != change.observed
+    expect change.explanation == model.explain(change.replacement, change.observed)
+  }
+}

@@ -1,0 +1,32 @@
+// Random models, word lists and texts, with so few characters that they often overlap.
+
+import editcosts { Example, Model, Options }
+import random
+
+// Two are punctuation, and they have 1 to 4 bytes.
+pub const letters = "abé!🙂"
+
+pub fn random_text(chars: Str, least: Int, most: Int, edit rng: random.Rng) -> Text {
+  choices = chars.char_list()
+  Text.from_chars(List.filled_by(rng.between(least, most), _ => choices[rng.below(choices.size)]))
+}
+
+// The repeats make runs look significant, so that most models have rules.
+pub fn random_model(edit rng: random.Rng) -> Model {
+  var examples = List<Example>()
+  for _ in 0..rng.below(8) {
+    intended = random_text("{letters} ", 0, 3, edit rng)
+    observed = random_text("{letters} ", 0, 3, edit rng)
+    examples.grow_by(10, Example { intended, observed })
+    examples.grow_by(10, Example { intended, observed: intended })
+  }
+
+  editcosts.learn(examples, Options { min_support: 1 })
+}
+
+// The weights are often equal, so that words tie.
+pub fn random_weights(most: Int, edit rng: random.Rng) -> Map<Text, F64> {
+  Map.of_pairs(List.filled_by(rng.between(0, most), _ => {
+    (random_text(letters, 1, 4, edit rng), F64(10).powi(rng.below(3)))
+  }))
+}
