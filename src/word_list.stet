@@ -1,6 +1,7 @@
 // The words that a text may be made of, with how common each is. Nothing here depends on a model.
 
 import ./explanations { quoted }
+import ./trie { Leaf, Trie }
 
 pub table WordProblem | label: Str {
   empty               | "is empty"
@@ -18,7 +19,7 @@ pub BadWord is Shown {
 pub data Entry { word: Text, weight: F64, price: F64 }
 
 // The entries are in the order that they were given, which breaks ties in a ranking.
-pub type WordList { internal readonly entries: List<Entry> }
+pub type WordList { internal readonly entries: List<Entry>, internal readonly trie: Trie }
 
 // Prepares a list for lookups and corrections, with any model. A weight can be a count, a frequency
 // or any other number above 0, since only the ratios matter.
@@ -27,16 +28,20 @@ pub fn WordList.new(weights: Map<Text, F64>) -> WordList fails BadWord {
     if problem_with(word, weight) is some(problem) { fail BadWord { word, problem } }
   }
 
+  entries = priced(weights)
+  leaves = entries.map(entry => Leaf { word: entry.word, share: (-entry.price).exp2() })
+  WordList { trie: Trie(leaves), entries }
+}
+
+fn priced(weights: Map<Text, F64>) -> List<Entry> {
   // The weights' own total may be too large for an F64, and a weight's share of it too small.
-  largest = weights.values().max() else return WordList { entries: [] }
+  largest = weights.values().max() else return []
   price_of_largest = weights.values().sum(weight => weight / largest).log2()
-  entries = weights.map((word, weight) => Entry {
+  weights.map((word, weight) => Entry {
     word,
     weight,
     price: price_of_largest + (largest.log2() - weight.log2()),
   })
-
-  WordList { entries }
 }
 
 fn problem_with(word: Str, weight: F64) -> WordProblem? {
