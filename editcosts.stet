@@ -12,6 +12,7 @@ import ./src/corpus
 import ./src/correcting
 import ./src/explanations
 import ./src/lattice
+import ./src/lookup
 import ./src/promotion
 import ./src/ranking { beats }
 import ./src/readings { Reader }
@@ -214,6 +215,12 @@ pub fn Model.rank_weighted(
   }
 
   ranking.rank(@channel, observed, weights, limit)
+}
+
+// Returns what `rank_weighted` would for the list's weights, but much sooner. Only the
+// probabilities can differ, and by less than 0.01.
+pub fn Model.look_up(self, observed: Str, words: WordList, limit: Size = 10) -> List<Guess> {
+  ranking.rank(@channel, observed, lookup.shortlist(@channel, words, observed, limit), limit)
 }
 
 // Returns the cheapest reading of a text of any length, as listed words and runs that are left as

@@ -59,7 +59,8 @@ pub fn Search.each_match(
   for end in ends {
     rests = @bounds.rests(end, nodes[root_count - 1].letters_left)
     for start in starts {
-      if start >= end { continue }
+      // An empty part is only searched if it's the whole text.
+      if start >= end and not @observed.is_empty() { continue }
 
       @bounds.begin(start, edit walk.rows[0])
       @add_branches(edit walk, rests, 0, root_count, 0)
