@@ -1,5 +1,5 @@
-// Upper bounds on the chance that a word came out as some part of an observed text, given only how
-// the word begins and how long it is.
+// Upper bounds on the chance that a listed word came out as some part of an observed text. They're
+// far quicker to work out than a Lattice is, and most words are ruled out before their last letter.
 //
 // A word is read a symbol at a time, and a row of chances says where the source may be by then. Its
 // states are the columns of a Lattice, and then one for each place partway through a rule. Every
@@ -7,147 +7,156 @@
 // decisions that come before it, which depend on letters that haven't been read, and every gap is
 // open to insertions.
 
-import ./channel { Channel, Rule }
+import ./channel { Channel }
+import ./shelves { Block, Code, Lanes, end_code, lanes, start_code }
 import ./symbols { Symbol }
+
+// The chance of one outcome for each symbol of the alphabet, and the highest for any letter.
+data Outcome { by_code: List<F64>, highest: F64 }
+
+// The chances of writing one observed character.
+data Column { written: Outcome, inserted: F64 }
+
+// A rule whose observed side is the characters from `start` up to `end`.
+data Fit { start: Size, end: Size, intended: List<Code>, chance: F64 }
+
+// All the edits by which an alphabet's symbols can come out as an observed text.
+pub type Edits { columns: List<Column>, dropped: Outcome, fits: List<Fit> }
+
+pub fn Edits.new(channel: Channel, alphabet: Map<Symbol, Code>, observed: [Char]) -> Edits {
+  singles = channel.singles
+  letters = alphabet.filter_map((symbol, _) => symbol.as_char())
+  choices = letters.map(letter => singles.at_char(letter))
+  columns = observed.map(char => {
+    share = singles.random_share(char)
+    writes =
+      List.filled_by(letters.size, at => choices[at].writes(char, share, letters[at] == char))
+    Column { written: Outcome(0.0, writes), inserted: singles.at_gap.writes(char, share, false) }
+  })
+
+  var fits = List<Fit>()
+  for rule in channel.rules {
+    written = rule.rewrite.observed
+    intended = rule.rewrite.intended.filter_map(symbol => alphabet.get(symbol))
+    if intended.size < rule.rewrite.intended.size { continue }
+
+    for start in 0..=observed.size - written.size {
+      end = start + written.size
+      if observed[start..end] == written {
+        fits.push(Fit { start, end, intended, chance: rule.chance() })
+      }
+    }
+  }
+
+  Edits { columns, dropped: Outcome(1.0, choices.map(it => it.nothing)), fits }
+}
+
+// The alphabet's two marks come before its letters.
+fn Outcome.new(for_marks: F64, for_letters: [F64]) -> Outcome {
+  Outcome { by_code: List.filled(2, for_marks) + for_letters, highest: for_letters.max() else 0.0 }
+}
 
 data Arc { from: Size, to: Size, chance: F64 }
 
-// What reading one symbol can do: write the character at each column, write nothing, or go on with
-// a rule.
-data Effect { writes: List<F64>, nothing: F64, arcs: List<Arc> }
-
+// The bounds for one part of the observed text.
 pub type Bounds {
-  pub readonly state_count: Size,
-  // These are in the alphabet's order.
-  effects: List<Effect>,
-  word_end: Effect,
-  // This does all that any letter of the alphabet can.
-  any_letter: Effect,
-  // These go from left to right, so one pass follows any number of them in a row.
-  insertions: List<Arc>,
+  columns: [Column],
+  dropped: read Outcome,
+  // Each reads one symbol of a rule.
+  rule_arcs: List<(Code, Arc)> = [],
+  // These read nothing. They go from left to right, so one pass follows any number of them in a
+  // row.
+  insertions: List<Arc> = [],
+  state_count: Size,
+  // The row after the mark for a word's start.
+  opening: List<Lanes> = [],
+  // For each number of letters that a word may have left, and each state, a bound on the chance of
+  // going on from there to the end, whatever the letters are.
+  rests: List<List<F64>> = [],
 }
 
-pub fn Bounds.new(channel: Channel, alphabet: [Symbol], observed: [Char]) -> Bounds {
-  singles = channel.singles
-  shares = observed.map(char => singles.random_share(char))
+pub fn Bounds.new(edits: Edits, start: Size, end: Size, most_letters: Size) -> Bounds {
+  var bounds = Bounds {
+    columns: edits.columns[start..end],
+    dropped: edits.dropped,
+    state_count: end - start + 1,
+  }
 
-  var rules = RuleArcs { state_count: observed.size + 1 }
-  for column in 0..=observed.size {
-    for rule in channel.rules {
-      written = rule.rewrite.observed
-      if observed[column..].first_items(written.size) == written { rules.add(rule, column) }
+  for from in 0..end - start {
+    bounds.insertions.push(Arc { from, to: from + 1, chance: edits.columns[start + from].inserted })
+  }
+
+  for fit in edits.fits {
+    if start <= fit.start and fit.end <= end {
+      bounds.add_rule(fit.intended, Arc {
+        from: fit.start - start,
+        to: fit.end - start,
+        chance: fit.chance,
+      })
     }
   }
 
-  var insertions = rules.reading(none) + List.filled_by(observed.size, column => Arc {
-    from: column,
-    to: column + 1,
-    chance: singles.at_gap.writes(observed[column], shares[column], false),
-  })
+  bounds.insertions.sort_by(arc => arc.from)
+  bounds.rests = bounds.find_rests(most_letters)
 
-  insertions.sort_by(arc => arc.from)
-
-  no_writes = List.filled(observed.size, 0.0)
-  var effects = List<Effect>(), any_letter = Effect { writes: no_writes, nothing: 0.0, arcs: [] }
-  for symbol in alphabet {
-    :char(char) = symbol else {
-      effects.push(Effect { writes: no_writes, nothing: 1.0, arcs: rules.reading(symbol) })
-      continue
-    }
-
-    choices = singles.at_char(char)
-    writes = List.filled_by(observed.size, column => {
-      choices.writes(observed[column], shares[column], observed[column] == char)
-    })
-
-    effect = Effect { writes, nothing: choices.nothing, arcs: rules.reading(symbol) }
-    any_letter.cover(effect)
-    effects.push(effect)
-  }
-
-  word_end = Effect { writes: no_writes, nothing: 1.0, arcs: rules.reading(Symbol.word_end) }
-  Bounds { state_count: rules.state_count, effects, word_end, any_letter, insertions }
+  var row = List.filled(bounds.state_count, [0.0; lanes]), opening = copy row
+  row[0] = [1.0; lanes]
+  bounds.advance(edit row, [start_code; lanes], edit opening)
+  bounds.opening = opening
+  bounds
 }
 
-// The arcs of the rules, under the symbol that each reads. Those that only insert are under none.
-type RuleArcs { state_count: Size, by_symbol: Map<Symbol?, List<Arc>> = Map() }
+// Divides an arc into a chain that reads one symbol at a time.
+fn Bounds.add_rule(edit self, intended: [Code], whole: Arc) {
+  last = intended.last() else {
+    @insertions.push(whole)
+    return
+  }
 
-// Adds a chain of arcs that reads a rule's symbols, and writes its characters from `column` on.
-fn RuleArcs.add(edit self, rule: Rule, column: Size) {
-  intended = rule.rewrite.intended
-  var from = column, chance = rule.chance()
-  for at in 0..intended.size - 1 {
-    @by_symbol.get_or_insert(intended[at], []).push(Arc { from, to: @state_count, chance })
-    (from, chance) = (@state_count, 1.0)
+  var arc = whole
+  for code in intended[..intended.size - 1] {
+    @rule_arcs.push((code, Arc { ..arc, to: @state_count }))
+    arc = Arc { from: @state_count, to: whole.to, chance: 1.0 }
     @state_count += 1
   }
 
-  to = column + rule.rewrite.observed.size
-  @by_symbol.get_or_insert(intended.last(), []).push(Arc { from, to, chance })
+  @rule_arcs.push((last, arc))
 }
 
-fn RuleArcs.reading(self, symbol: Symbol?) -> List<Arc> { @by_symbol.get(symbol) else [] }
-
-fn Effect.cover(edit self, other: Effect) {
-  for column, chance in other.writes { @writes[column] = max(@writes[column], chance) }
-  @nothing = max(@nothing, other.nothing)
-  @arcs.extend(other.arcs)
-}
-
-// Fills in the row for a word that begins at the column `start`, before any of it is read.
-pub fn Bounds.begin(self, start: Size, edit row: [F64]) {
-  row.fill(0.0)
-  row[start] = 1.0
-  @insert(edit row)
-}
-
-// Fills in the row that follows another, when the alphabet's symbol at that position is read.
-pub fn Bounds.advance(self, row: [F64], symbol: Size, edit next: [F64]) {
-  Effect { writes, nothing, arcs } = @effects[symbol]
-  next[0] = row[0] * nothing
-  for column, chance in writes {
-    next[column + 1] = row[column] * chance + row[column + 1] * nothing
-  }
-
-  next[writes.size + 1..].fill(0.0)
-  for arc in arcs { next[arc.to] += row[arc.from] * arc.chance }
-  @insert(edit next)
-}
-
-fn Bounds.insert(self, edit row: [F64]) {
-  for arc in @insertions { row[arc.to] += row[arc.from] * arc.chance }
-}
-
-// For each number of letters that a word may have left, and each state, a bound on the chance of
-// going on from there to one column, whatever the letters are.
-pub type Rests { by_letters_left: List<List<F64>> }
-
-pub fn Bounds.rests(self, end: Size, most_letters: Size) -> Rests {
+fn Bounds.find_rests(self, most_letters: Size) -> List<List<F64>> {
   var finished = List.filled(@state_count, 0.0)
-  finished[end] = 1.0
+  finished[@columns.size] = 1.0
   @insert_before(edit finished)
 
-  var rests: List<List<F64>> = [@before(@word_end, finished)]
+  var rests: List<List<F64>> = [@before(finished, is_word_end: true)]
   while rests.size <= most_letters {
     // The chances soon sink to 0 and stay there, so one very long word doesn't slow every search.
-    longer = @before(@any_letter, rests[rests.size - 1])
+    longer = @before(rests[rests.size - 1], is_word_end: false)
     if longer == rests[rests.size - 1] { break }
     rests.push(longer)
   }
 
-  Rests { by_letters_left: rests }
+  rests
 }
 
-pub fn Rests.with_letters(self, count: Size) -> [F64] {
-  @by_letters_left[min(count, @by_letters_left.size - 1)]
-}
-
-// Returns the bounds for a rest that has one more symbol at its start.
-fn Bounds.before(self, effect: Effect, rest: [F64]) -> List<F64> {
+// Returns the bounds for a rest with one more symbol at its start, which is any letter or else the
+// mark for a word's end.
+fn Bounds.before(self, rest: [F64], is_word_end: Bool) -> List<F64> {
   var longer = List.filled(@state_count, 0.0)
-  for column in 0..=effect.writes.size { longer[column] = effect.nothing * rest[column] }
-  for column, chance in effect.writes { longer[column] += chance * rest[column + 1] }
-  for arc in effect.arcs { longer[arc.from] += arc.chance * rest[arc.to] }
+  for at in 0..=@columns.size {
+    longer[at] = if is_word_end { rest[at] } else { @dropped.highest * rest[at] }
+  }
+
+  if not is_word_end {
+    for at, column in @columns { longer[at] += column.written.highest * rest[at + 1] }
+  }
+
+  for (code, arc) in @rule_arcs {
+    if code != start_code and (code == end_code) == is_word_end {
+      longer[arc.from] += arc.chance * rest[arc.to]
+    }
+  }
+
   @insert_before(edit longer)
 
   // A sum over many rules can pass 1, but the true chance can't.
@@ -159,14 +168,79 @@ fn Bounds.insert_before(self, edit rest: [F64]) {
   for arc in reverse @insertions { rest[arc.from] += arc.chance * rest[arc.to] }
 }
 
-// Returns the bound for any word that has got to `row`, has this symbol next, and then has `rest`.
-pub fn Bounds.through(self, row: [F64], symbol: Size, rest: [F64]) -> F64 {
-  Effect { writes, nothing, arcs } = @effects[symbol]
-  var total = row[writes.size] * nothing * rest[writes.size]
-  for column, chance in writes {
-    total += row[column] * (chance * rest[column + 1] + nothing * rest[column])
+fn Bounds.rest(self, letters_left: Size) -> [F64] { @rests[min(letters_left, @rests.size - 1)] }
+
+// Returns the bound for any word of so many letters.
+pub fn Bounds.of_length(self, length: Size) -> F64 {
+  var total = 0.0
+  for state, chance in @rest(length) { total += @opening[state][0] * chance }
+  total
+}
+
+// Room for two rows, which one block after another can use.
+pub type Rows { row: List<Lanes>, next: List<Lanes> }
+
+pub fn Bounds.rows(self) -> Rows { Rows { row: @opening, next: @opening } }
+
+// Returns a bound on the chance of each of a block's words being chosen, and coming out as
+// observed. Returns none as soon as they're all known to be below `least`.
+pub simd fn Bounds.of_block(self, block: Block, least: F64, edit rows: Rows) -> Lanes? {
+  rows.row.copy_from(@opening)
+  var chances = [0.0; lanes]
+  for at, codes in block.letters {
+    @advance(edit rows.row, codes, edit rows.next)
+    swap(edit rows.row, edit rows.next)
+
+    chances = [0.0; lanes]
+    for state, onward in @rest(block.letters.size - at - 1) {
+      here = rows.row[state]
+      for lane in 0..lanes { chances[lane] += here[lane] * onward }
+    }
+
+    var ruled_out = 0
+    for lane in 0..lanes {
+      chances[lane] *= block.shares[lane]
+      ruled_out += Int(chances[lane] < least)
+    }
+
+    if ruled_out == lanes { return none }
   }
 
-  for arc in arcs { total += row[arc.from] * arc.chance * rest[arc.to] }
-  total
+  chances
+}
+
+// Adds the insertions to a row, and then fills in the next one by reading a symbol in each lane.
+inline fn Bounds.advance(self, edit row: [Lanes], codes: [Code; lanes], edit next: [Lanes]) {
+  for arc in @insertions {
+    var (from, to) = (row[arc.from], row[arc.to])
+    for lane in 0..lanes { to[lane] += from[lane] * arc.chance }
+    row[arc.to] = to
+  }
+
+  var dropped = [0.0; lanes], written = [0.0; lanes], sum = [0.0; lanes]
+  drops = @dropped.by_code
+  for lane in 0..lanes { dropped[lane] = drops[codes[lane]] }
+  for at, column in @columns {
+    here = row[at]
+    for lane in 0..lanes { sum[lane] = written[lane] + here[lane] * dropped[lane] }
+    next[at] = sum
+
+    // With the size that `drops` has, the codes needn't be checked again.
+    writes = column.written.by_code[..drops.size]
+    for lane in 0..lanes { written[lane] = writes[codes[lane]] * here[lane] }
+  }
+
+  here = row[@columns.size]
+  for lane in 0..lanes { sum[lane] = written[lane] + here[lane] * dropped[lane] }
+  next[@columns.size] = sum
+
+  next[@columns.size + 1..].fill([0.0; lanes])
+  for (code, arc) in @rule_arcs {
+    var (from, to) = (row[arc.from], next[arc.to])
+    for lane in 0..lanes {
+      to[lane] += from[lane] * if codes[lane] == code { arc.chance } else { 0.0 }
+    }
+
+    next[arc.to] = to
+  }
 }

@@ -1,7 +1,8 @@
 import random
 import ./chances { marked }
-import ./channel { Rewrite }
+import ./channel { Rewrite, Rule }
 import ./lattice { cost_of }
+import ./shelves { Item, Shelves }
 import ./singles { Single, Singles }
 
 fn random_text(chars: Str, least: Int, most: Int, edit rng: random.Rng) -> Text {
@@ -32,51 +33,59 @@ fn random_channel(rule_count: Size, edit rng: random.Rng) -> Channel {
   Channel(Singles(Frozen.of(Set.of("ab ".char_list())), counts), rules)
 }
 
-// Returns the bound for each prefix of a word, from the shortest to the whole word.
-fn bounds_for(channel: Channel, word: Str, observed: [Char], start: Size, end: Size) -> List<F64> {
-  alphabet = marked("ab<c")
-  bounds = Bounds(channel, alphabet, observed)
-  rests = bounds.rests(end, word.size)
-  var row = List.filled(bounds.state_count, 9.0), found = List<F64>()
-  bounds.begin(start, edit row)
-  for at, symbol in marked("<{word}") {
-    position = alphabet.find(symbol) else panic("the word's letters are in the alphabet")
-    found.push(bounds.through(row, position, rests.with_letters(word.size - at)))
-
-    var next = List.filled(bounds.state_count, 9.0)
-    bounds.advance(row, position, edit next)
-    row = next
-  }
-
-  found
+fn shelves_of(words: [Text]) -> Shelves {
+  Shelves(List.filled_by(words.size, entry => Item {
+    entry,
+    letters: words[entry].char_list(),
+    share: 1.0,
+  }))
 }
 
-test "no prefix of a word has a bound below the word's true chance" (seed: Int) {
+test "no bound is below a word's true chance, however little of the word has been read" (
+  seed: Int,
+) {
   var rng = random.new(seed)
   channel = random_channel(rng.below(12), edit rng)
-  word = random_text("aabbc", 1, 5, edit rng)
+  words = List.filled_by(rng.between(1, 4), _ => random_text("aabbc", 1, 5, edit rng))
   observed = random_text("aabbc ", 0, 6, edit rng).char_list()
   start = rng.below(observed.size + 1)
   end = rng.between(start, observed.size)
 
-  chance = (-cost_of(channel, word, observed[start..end])).exp2()
-  expect bounds_for(channel, word, observed, start, end)
-    .all(bound => bound >= chance * (1.0 - 1e-12))
+  Shelves { alphabet, shelves } = shelves_of(words)
+  edits = Edits(channel, alphabet, observed)
+  bounds = Bounds(edits, start, end, 5)
+  var rows = bounds.rows()
+  for shelf in shelves {
+    block = shelf.blocks[0]
+    for lane, entry in block.entries {
+      chance = (-cost_of(channel, words[entry], observed[start..end])).exp2() * (1.0 - 1e-12)
+      expect bounds.of_length(shelf.length) >= chance
+      expect bounds.of_block(block, chance, edit rows) is some(chances) and chances[lane] >= chance
+    }
+  }
+}
+
+fn plain_channel() -> Channel {
+  Channel(Singles(Frozen.of(Set.of("abc".char_list())), Map()), [])
 }
 
 test "a whole word's bound is near its true chance, if the source has no rules" {
-  channel = Channel(Singles(Frozen.of(Set.of("abc".char_list())), Map()), [])
+  channel = plain_channel()
   (word, observed) = (each("a", "abc", "cab"), each("", "abc", "bbcac").char_list())
-  bound = bounds_for(channel, word, observed, 0, observed.size)[word.size]
+  Shelves { alphabet, shelves } = shelves_of([word])
+  edits = Edits(channel, alphabet, observed)
+  bounds = Bounds(edits, 0, observed.size, word.size)
+  var rows = bounds.rows()
 
   // It leaves out the chance of no more insertions at each gap. And it counts n insertions at an
   // edge of the word n + 1 times, since they can be on either side of the mark.
   slack = F64(observed.size + 1).powi(2) / channel.singles.at_gap.nothing.powi(word.size + 1)
-  expect bound <= slack * (-cost_of(channel, word, observed)).exp2() * (1.0 + 1e-12)
+  too_high = slack * (-cost_of(channel, word, observed)).exp2() * (1.0 + 1e-12)
+  expect bounds.of_block(shelves[0].blocks[0], too_high, edit rows) is none
 }
 
 test "the bounds for a very long word take little room" {
-  channel = Channel(Singles(Frozen.of(Set.of("ab".char_list())), Map()), [])
-  rests = Bounds(channel, marked("<ab"), "ab".char_list()).rests(2, 1_000_000)
-  expect rests.by_letters_left.size < 400 and rests.with_letters(1_000_000) == [0.0, 0.0, 0.0]
+  edits = Edits(plain_channel(), shelves_of(["ab"]).alphabet, "ab".char_list())
+  bounds = Bounds(edits, 0, 2, 1_000_000)
+  expect bounds.rests.size < 400 and bounds.of_length(1_000_000) == 0.0
 }

@@ -103,10 +103,10 @@ fn UnknownCost.of(self, run: Str) -> F64 {
 }
 
 // Lists where a word may begin in a run, if only punctuation is kept before it and something is
-// read.
+// read. The likeliest place comes first, so that a search's budget shrinks early.
 fn starts_in(run: [Char]) -> List<Size> {
   last = run.find_where(char => not unicode.is_punctuation_or_symbol(char)) else run.size - 1
-  List.filled_by(last + 1, start => start)
+  List.filled_by(last + 1, more_read => last - more_read)
 }
 
 // Does the same for where a word may end.

@@ -2,10 +2,9 @@
 //
 // Bounds only decide which words aren't worth trying. Each word that's found has its true cost.
 
-import ./bounds { Bounds, Rests }
+import ./bounds { Bounds, Edits }
 import ./channel { Channel }
 import ./lattice { cost_of }
-import ./trie { Node, Trie }
 import ./word_list { Entry, WordList }
 
 // The word at position `entry` of the list came out as the characters from `start` up to `end`. The
@@ -16,113 +15,76 @@ pub type Search {
   pub readonly channel: read Channel,
   pub readonly words: read WordList,
   pub readonly observed: [Char],
-  bounds: Bounds,
+  edits: Edits,
 }
 
 pub fn Search.new(channel: Channel, words: WordList, observed: [Char]) -> Search {
-  Search { channel, words, observed, bounds: Bounds(channel, words.trie.alphabet, observed) }
+  Search { channel, words, observed, edits: Edits(channel, words.shelves.alphabet, observed) }
 }
 
-// A node that's still to be tried. `chance` is a bound on that of its likeliest word being chosen
-// and coming out as observed, and `total` is one on the sum for all of its words.
-data Branch { node: Size, depth: Size, chance: F64, total: F64 }
-
-// The state of a search, which carries over from one part of the text to the next.
-type Walk {
-  // A branch whose chance is below this can't be within the budget.
-  least_chance: F64,
-  // The sum of the totals of those branches.
-  passed_over: F64 = 0.0,
-  // For each depth, the row before the symbol at that depth of the current branch.
-  rows: List<List<F64>>,
-  pending: List<Branch> = [],
-}
-
-// Visits every match from one of `starts` to a later one of `ends` that costs no more than the
-// budget, and perhaps some others. `visit` returns the budget for the rest of the search. Returns a
-// bound on the total chance of the matches that weren't visited.
-pub fn Search.each_match(
+// Visits every word whose match with the characters from `start` up to `end` may be within the
+// budget. `visit` gets its position in the list and the least that the match can cost, and returns
+// the budget for the rest of the search.
+pub fn Search.each_candidate(
   self,
-  starts: [Size],
-  ends: [Size],
+  start: Size,
+  end: Size,
   budget: F64,
-  visit: fn(Match) -> F64,
-) -> ignorable F64 {
-  Trie { nodes, root_count, .. } = @words.trie
-  if root_count == 0 { return 0.0 }
+  visit: fn(Size, F64) -> F64,
+) {
+  shelves = @words.shelves.shelves
+  longest = shelves.last() else return
+  bounds = Bounds(@edits, start, end, longest.length)
+  var least = least_chance(budget), rows = bounds.rows()
 
-  var walk = Walk {
-    least_chance: least_chance(budget),
-    rows: [List.filled(@bounds.state_count, 0.0)],
-  }
+  // The likeliest lengths come first, so that the budget shrinks early.
+  var order = List.filled_by(shelves.size, at => (bounds.of_length(shelves[at].length), at))
+  order.sort_by(((bound, _)) => -bound)
+  for (bound, at) in order {
+    for block in shelves[at].blocks {
+      if bound * block.shares[0] < least { break }
 
-  for end in ends {
-    rests = @bounds.rests(end, nodes[root_count - 1].letters_left)
-    for start in starts {
-      // An empty part is only searched if it's the whole text.
-      if start >= end and not @observed.is_empty() { continue }
-
-      @bounds.begin(start, edit walk.rows[0])
-      @add_branches(edit walk, rests, 0, root_count, 0)
-      while @next_entry(edit walk, rests) is some(entry) {
-        Entry { word, price, .. } = @words.entries[entry]
-        cost = price + cost_of(@channel, word, @observed[start..end])
-        walk.least_chance = least_chance(visit(Match { entry, start, end, cost }))
+      chances = bounds.of_block(block, least, edit rows) else continue
+      for lane, entry in block.entries {
+        if not (chances[lane] < least) {
+          least = least_chance(visit(entry, least_cost(chances[lane])))
+        }
       }
     }
   }
-
-  walk.passed_over
 }
 
-// The margin is for rounding. A bound that's near the smallest F64 may have lost any part of itself
-// to underflow, so a budget that's as large as that rules nothing out.
+// A bound may be a little low by rounding, and one that's near the smallest F64 may have lost any
+// part of itself to underflow. So a budget that's as large as that rules nothing out.
+pub const rounding = 1e-6
+const highest_bound = 960.0
+
 fn least_chance(budget: F64) -> F64 {
-  if budget < 960.0 { (-budget - 1e-6).exp2() } else { 0.0 }
+  if budget < highest_bound { (-budget - rounding).exp2() } else { 0.0 }
 }
 
-// Goes depth first to the next word that can't be ruled out, and returns its position in the list.
-fn Search.next_entry(self, edit walk: Walk, rests: Rests) -> Size? {
-  while walk.pending.pop() is some(branch) {
-    // The budget may have shrunk while the branch waited.
-    if walk.passes_over(branch) { continue }
-
-    Node { symbol, letters_left, first, end, .. } = @words.trie.nodes[branch.node]
-    if letters_left == 0 { return first }
-
-    depth = branch.depth + 1
-    if depth == walk.rows.size { walk.rows.push(List.filled(@bounds.state_count, 0.0)) }
-    @bounds.advance(walk.rows[depth - 1], symbol, edit walk.rows[depth])
-    @add_branches(edit walk, rests, first, end, depth)
-  }
-
-  none
+fn least_cost(chance: F64) -> F64 {
+  if chance <= 1.0 { min(-chance.log2() - rounding, highest_bound) } else { 0.0 }
 }
 
-// Adds the nodes from `first` up to `end`. The likeliest is tried first, so that the budget shrinks
-// early.
-fn Search.add_branches(self, edit walk: Walk, rests: Rests, first: Size, end: Size, depth: Size) {
-  waiting = walk.pending.size
-  for at in first..end {
-    node = @words.trie.nodes[at]
-    bound = @bounds.through(walk.rows[depth], node.symbol, rests.with_letters(node.letters_left))
-    branch = Branch {
-      node: at,
-      depth,
-      chance: bound * node.largest_share,
-      total: bound * node.total_share,
+pub fn Search.match_of(self, entry: Size, start: Size, end: Size) -> Match {
+  Entry { word, price, .. } = @words.entries[entry]
+  Match { entry, start, end, cost: price + cost_of(@channel, word, @observed[start..end]) }
+}
+
+// Visits every match from one of `starts` to a later one of `ends` that costs no more than the
+// budget, and perhaps some others. `visit` returns the budget for the rest of the search.
+pub fn Search.each_match(self, starts: [Size], ends: [Size], budget: F64, visit: fn(Match) -> F64) {
+  var most = budget
+  for end in ends {
+    for start in starts {
+      if start >= end { continue }
+      @each_candidate(start, end, most, (entry, _) => {
+        most = visit(@match_of(entry, start, end))
+        most
+      })
     }
-
-    if not walk.passes_over(branch) { walk.pending.push(branch) }
   }
-
-  walk.pending[waiting..].sort_by(branch => branch.chance)
-}
-
-fn Walk.passes_over(edit self, branch: Branch) -> Bool {
-  is_ruled_out = branch.chance < @least_chance
-  if is_ruled_out { @passed_over += branch.total }
-  is_ruled_out
 }
 
 // Returns the cheapest of those matches, or none if they all cost more than the budget.

@@ -1,7 +1,7 @@
 // The words that a text may be made of, with how common each is. Nothing here depends on a model.
 
 import ./explanations { quoted }
-import ./trie { Leaf, Trie }
+import ./shelves { Item, Shelves }
 
 pub table WordProblem | label: Str {
   empty               | "is empty"
@@ -19,7 +19,7 @@ pub BadWord is Shown {
 pub data Entry { word: Text, weight: F64, price: F64 }
 
 // The entries are in the order that they were given, which breaks ties in a ranking.
-pub type WordList { internal readonly entries: List<Entry>, internal readonly trie: Trie }
+pub type WordList { internal readonly entries: List<Entry>, internal readonly shelves: Shelves }
 
 // Prepares a list for lookups and corrections, with any model. A weight can be a count, a frequency
 // or any other number above 0, since only the ratios matter.
@@ -29,8 +29,13 @@ pub fn WordList.new(weights: Map<Text, F64>) -> WordList fails BadWord {
   }
 
   entries = priced(weights)
-  leaves = entries.map(entry => Leaf { word: entry.word, share: (-entry.price).exp2() })
-  WordList { trie: Trie(leaves), entries }
+  items = List.filled_by(entries.size, entry => Item {
+    entry,
+    letters: entries[entry].word.char_list(),
+    share: (-entries[entry].price).exp2(),
+  })
+
+  WordList { entries, shelves: Shelves(items) }
 }
 
 fn priced(weights: Map<Text, F64>) -> List<Entry> {

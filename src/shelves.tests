@@ -1,0 +1,30 @@
+import random
+
+fn random_item(entry: Size, edit rng: random.Rng) -> Item {
+  letters = List.filled_by(rng.between(1, 3), _ => "abé".char_list()[rng.below(3)])
+  Item { entry, letters, share: F64(rng.between(1, 9)) / 1024.0 }
+}
+
+test "each word is on the shelf for its length once, and none is behind a rarer one" (seed: Int) {
+  var rng = random.new(seed)
+  items = List.filled_by(rng.below(100), entry => random_item(entry, edit rng))
+  Shelves { alphabet, shelves } = Shelves(items)
+  symbols = alphabet.keys()
+  expect symbols[start_code] == :word_start and symbols[end_code] == :word_end
+  expect shelves.map(shelf => shelf.length)
+    == Set.of(items.map(it => it.letters.size)).keys().sorted()
+
+  var found = List<Item>()
+  for shelf in shelves {
+    expect shelf.blocks.flat_map(block => copy block.shares[..]).reversed().is_sorted()
+    for block in shelf.blocks {
+      expect block.letters.size == shelf.length
+      for lane, entry in block.entries {
+        letters = block.letters.filter_map(codes => symbols[codes[lane]].as_char())
+        found.push(Item { entry, letters, share: block.shares[lane] })
+      }
+    }
+  }
+
+  expect found.sorted_by(item => item.entry) == items
+}
