@@ -3,47 +3,7 @@
 
 import editcosts { Example, Model }
 import random
-
-const letters = "eeeettaaooiinnnssrrrhhllddccummwfgypbvk"
-
-const habits: List<(Text, Text, F64)> = [
-  ("rn", "m", 0.5),
-  ("m", "rn", 0.2),
-  ("cl", "d", 0.4),
-  ("li", "h", 0.3),
-  ("w", "vv", 0.3),
-  ("e", "c", 0.1),
-]
-
-fn random_letter(edit rng: random.Rng) -> Char { Char(letters[rng.below(letters.size)]) }
-
-fn random_word(edit rng: random.Rng) -> Text {
-  Text.from_chars(List.filled_by(rng.between(4, 10), _ => random_letter(edit rng)))
-}
-
-// Beside its habits, the scanner gets one letter in a hundred wrong at random.
-fn scanned(intended: Str, edit rng: random.Rng) -> Example {
-  var observed = "", at = 0
-  while at < intended.size {
-    habit =
-      habits.first_where(((from, _, rate)) => intended[at..].starts_with(from) and rng.chance(rate))
-    if habit is some((from, to, _)) {
-      observed.add(to)
-      at += from.size
-    } else {
-      observed.push_char(
-        if rng.chance(0.01) { random_letter(edit rng) } else { Char(intended[at]) }
-      )
-      at += 1
-    }
-  }
-
-  Example { intended, observed }
-}
-
-fn random_line(words: Size, edit rng: random.Rng) -> Text {
-  List.filled_by(words, _ => random_word(edit rng)).join(" ")
-}
+import ./scanner { random_line, random_word, scanned }
 
 fn timed_learn(count: Size, words: Size, edit rng: random.Rng) -> Model {
   examples = List.filled_by(count, _ => scanned(random_line(words, edit rng), edit rng))

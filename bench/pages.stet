@@ -1,0 +1,94 @@
+// Times lookups and corrections with 100,000 words. Fails if either is slower than the README
+// promises, if a lookup differs from the full ranking, or if correcting doesn't help.
+
+import editcosts { Example, Model, WordList }
+import random
+import ./scanner { random_line, random_word, scanned }
+
+const time_limit = 3s
+
+type Failed { why: Text }
+
+Failed is Shown {
+  fn text(self) -> Text { @why }
+}
+
+// The scanner also loses a space now and then, and puts one inside a word.
+fn scanned_page(intended: Str, edit rng: random.Rng) -> Example {
+  var observed = ""
+  for char in scanned(intended, edit rng).observed.chars {
+    if char != ' ' or not rng.chance(0.03) { observed.push_char(char) }
+    if rng.chance(0.003) { observed.push(' ') }
+  }
+
+  Example { intended, observed }
+}
+
+fn time_lookups(model: Model, weights: Map<Text, F64>, words: WordList, edit rng: random.Rng) {
+  listed = weights.keys()
+  var queries = List<Text>()
+  while queries.size < 300 {
+    query = scanned(listed[rng.below(listed.size)], edit rng)
+    if query.observed != query.intended { queries.push(query.observed) }
+  }
+
+  start = Clock.monotonic()
+  found = queries.map(query => model.look_up(query, words))
+  took = Clock.monotonic() - start
+  Console.print("  300 lookups: {took}")
+  if took > time_limit { fail Failed { why: "the lookups were too slow" } }
+
+  for at, query in queries[..10] {
+    for place, guess in model.rank_weighted(query, weights) {
+      near = found[at][place]
+      if near.candidate != guess.candidate
+          or not near.probability.is_near(guess.probability, 0.01) {
+        fail Failed { why: "the lookup of {query} differs from the ranking" }
+      }
+    }
+  }
+}
+
+// Counts the intended words that a text doesn't have.
+fn missing_words(intended: Str, text: Str) -> Int {
+  present = Set.of(text.words().list())
+  intended.words().list().count(word => not present.has(word))
+}
+
+// Rare words are drawn as often as common ones, which is the slower case.
+fn time_pages(model: Model, listed: [Text], words: WordList, pages: Size, edit rng: random.Rng) {
+  intended = List
+    .filled_by(300 * pages, _ => {
+      listed[rng.below(listed.size)] + if rng.chance(0.15) { "," } else { "" }
+    })
+    .join(" ")
+
+  observed = scanned_page(intended, edit rng).observed
+  start = Clock.monotonic()
+  correction = model.correct(observed, words)
+  took = Clock.monotonic() - start
+
+  (before, after) = (missing_words(intended, observed), missing_words(intended, correction.text))
+  Console.print("  correct {300 * pages} words: {took}, and {before} wrong words became {after}")
+  if took > time_limit * pages { fail Failed { why: "correcting was too slow" } }
+  if after >= before { fail Failed { why: "correcting didn't help" } }
+}
+
+fn main() {
+  var rng = random.new(1)
+  model =
+    editcosts.learn(List.filled_by(5000, _ => scanned_page(random_line(2, edit rng), edit rng)))
+
+  for (name, steepness) in [("equal weights", 0.0), ("weights by Zipf's law", 1.0)] {
+    var weights = Map<Text, F64>()
+    while weights.size < 100_000 {
+      _ = weights.get_or_insert(random_word(edit rng), F64(weights.size + 1).pow(-steepness))
+    }
+
+    start = Clock.monotonic()
+    words = WordList(weights)
+    Console.print("{weights.size} words with {name}\n  prepare: {Clock.monotonic() - start}")
+    time_lookups(model, weights, words, edit rng)
+    for pages in [1, 10] { time_pages(model, weights.keys(), words, pages, edit rng) }
+  }
+}
