@@ -78,7 +78,10 @@ pub fn Search.each_match(self, starts: [Size], ends: [Size], budget: F64, visit:
   var most = budget
   for end in ends {
     for start in starts {
+      // A line of dashes has thousands of parts, and nothing to spend on any of them.
+      if most < @words.lowest_price { return }
       if start >= end { continue }
+
       @each_candidate(start, end, most, (entry, _) => {
         most = visit(@match_of(entry, start, end))
         most

@@ -19,7 +19,11 @@ pub BadWord is Shown {
 pub data Entry { word: Text, weight: F64, price: F64 }
 
 // The entries are in the order that they were given, which breaks ties in a ranking.
-pub type WordList { internal readonly entries: List<Entry>, internal readonly shelves: Shelves }
+pub type WordList {
+  internal readonly entries: List<Entry>,
+  internal readonly lowest_price: F64,
+  internal readonly shelves: Shelves,
+}
 
 // Prepares a list for lookups and corrections, with any model. A weight can be a count, a frequency
 // or any other number above 0, since only the ratios matter.
@@ -35,7 +39,8 @@ pub fn WordList.new(weights: Map<Text, F64>) -> WordList fails BadWord {
     share: (-entries[entry].price).exp2(),
   })
 
-  WordList { entries, shelves: Shelves(items) }
+  lowest_price = entries.map(entry => entry.price).min() else F64.infinity()
+  WordList { entries, lowest_price, shelves: Shelves(items) }
 }
 
 fn priced(weights: Map<Text, F64>) -> List<Entry> {
