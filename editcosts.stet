@@ -220,6 +220,13 @@ pub fn Model.rank_weighted(
 // Returns what `rank_weighted` would for the list's weights, but much sooner. Only the
 // probabilities can differ, and by less than 0.01.
 pub fn Model.look_up(self, observed: Str, words: WordList, limit: Size = 10) -> List<Guess> {
+  claim result.size <= limit and result.all_distinct(guess => guess.candidate)
+  claim every guess in result {
+    guess.explanation.apply(guess.candidate) == observed and words.has(guess.candidate)
+  }
+
+  claim every guess in result { identical(guess.cost, @cost(guess.candidate, observed)) }
+
   ranking.rank(@channel, observed, lookup.shortlist(@channel, words, observed, limit), limit)
 }
 
@@ -231,6 +238,19 @@ pub fn Model.correct(
   words: WordList,
   unknown: UnknownCost = UnknownCost {},
 ) -> Correction fails BadUnknownCost {
+  claim succeeds
+    == (unknown.per_run.is_finite()
+      and unknown.per_run >= 0.0
+      and unknown.per_char.is_finite()
+      and unknown.per_char >= 0.0)
+  claim if succeeds { correcting.turns_into(result.changes, observed, result.text) }
+  claim if succeeds {
+    every change in result.changes {
+      words.has_one_or_two(change.replacement)
+        and change.explanation.apply(change.replacement) == change.observed
+    }
+  }
+
   for cost in [unknown.per_run, unknown.per_char] {
     if not (cost.is_finite() and cost >= 0.0) { fail BadUnknownCost { given: unknown } }
   }

@@ -25,9 +25,44 @@ pub BadUnknownCost is Shown {
   }
 }
 
+// The byte of the observed text at which the last change ends.
+pub spec fn end_of(changes: [Change]) -> Int {
+  if changes.last() is some(last) { last.at + last.observed.size } else { 0 }
+}
+
+// The changes are in order, and the text has what each one replaces.
+pub spec fn fit(changes: [Change], text: Str) -> Bool {
+  every index, change in changes {
+    end_of(changes[..index]) <= change.at
+      and text.slice(change.at, change.at + change.observed.size) == change.observed
+  }
+}
+
+// What the changes make of the text, up to the end of the last one.
+pub spec fn changed(changes: [Change], text: Str) -> [u8] {
+  last = changes.last() else return []
+  earlier = changes[..changes.size - 1]
+  if not (end_of(earlier) <= last.at <= text.size) { return [] }
+  changed(earlier, text) + text.bytes[end_of(earlier)..last.at] + last.replacement.bytes
+}
+
+pub spec fn turns_into(changes: [Change], observed: Str, corrected: Str) -> Bool {
+  fit(changes, observed)
+    and changed(changes, observed) + observed.bytes[end_of(changes)..] == corrected.bytes
+}
+
 pub fn correct(reader: Reader, observed: Str) -> Correction {
+  claim turns_into(result.changes, observed, result.text)
+  claim every change in result.changes {
+    reader.words.has_one_or_two(change.replacement)
+      and explanations.turns_into(change.explanation.edits, change.replacement, change.observed)
+  }
+
   var text = "", done = 0, cost = 0.0, changes = List<Change>()
   for reading in cheapest_readings(reader, observed) {
+    invariant fit(changes, observed) and done == end_of(changes)
+    invariant text.bytes == changed(changes, observed)
+
     cost += reading.cost
     mend = reading.mend else continue
     replaced = observed[mend.start..mend.end]
@@ -52,6 +87,8 @@ data Ending { reading: Reading, run_count: Size }
 
 // Returns readings that cover each run once, from left to right.
 fn cheapest_readings(reader: Reader, observed: Str) -> List<Reading> {
+  claim every reading in result { reading.is_from(reader.words) }
+
   runs = runs_in(observed)
 
   // `added` is what the previous run added to the best tally. Comparing whole tallies would lose

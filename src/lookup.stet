@@ -11,6 +11,8 @@ const most_left_out = 0.0045
 // Returns the weights, in the list's order, of the `limit` likeliest originals of a text, of any
 // that tie with them, and of enough others that their probabilities hardly change.
 pub fn shortlist(channel: Channel, words: WordList, observed: Str, limit: Size) -> Map<Text, F64> {
+  claim every word, _ in result { words.has(word) }
+
   if limit == 0 { return Map() }
 
   chars = observed.char_list()

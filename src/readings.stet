@@ -49,6 +49,10 @@ pub data Reading { cost: F64, mend: Mend? }
 
 pub fn Reading.tally(self) -> Tally { Tally { cost: @cost, changes: Int(@mend is not none) } }
 
+pub spec fn Reading.is_from(self, words: WordList) -> Bool {
+  if @mend is some(mend) { words.has_one_or_two(mend.replacement) } else { true }
+}
+
 fn Reading.improve(edit self, take other: Reading) {
   if other.tally().beats(@tally()) { self = other }
 }
@@ -57,6 +61,8 @@ pub data Reader { channel: read Channel, words: read WordList, unknown: UnknownC
 
 // Returns the best reading of a run by itself.
 pub fn Reader.read_alone(self, run: Run) -> Reading {
+  claim result.is_from(@words)
+
   var best = Reading { cost: @unknown.of(run.text), mend: none }
   if run.is_too_long() { return best }
 
@@ -64,6 +70,8 @@ pub fn Reader.read_alone(self, run: Run) -> Reading {
   search = Search(@channel, @words, chars)
   (starts, ends) = (starts_in(chars), ends_in(chars))
   search.each_match(starts, ends, best.tally().budget(), found => {
+    invariant best.is_from(@words)
+
     best.improve(as_word(search, run.at, found))
     best.tally().budget()
   })
@@ -71,12 +79,14 @@ pub fn Reader.read_alone(self, run: Run) -> Reading {
   // The parts of two words that lost their space don't affect each other's cost.
   lost_space = cost_of(@channel, " ", [])
   for cut in 1..chars.size {
+    invariant best.is_from(@words)
+
     budget = best.tally().budget() - lost_space
     first = search.cheapest(starts, [cut], budget) else continue
     second = search.cheapest([cut], ends, budget - first.cost) else continue
     best.improve(Reading {
       cost: first.cost + lost_space + second.cost,
-      mend: mend(search, run.at, first, second, "{search.word(first)} {search.word(second)}"),
+      mend: mend(search, run.at, first, second, @words.pair(first.entry, second.entry)),
     })
   }
 
@@ -85,6 +95,8 @@ pub fn Reader.read_alone(self, run: Run) -> Reading {
 
 // Returns the best reading of a text's two runs as one word, if that's allowed and beats `apart`.
 pub fn Reader.read_joined(self, text: Str, first: Run, second: Run, apart: Tally) -> Reading? {
+  claim if result is some(reading) { reading.is_from(@words) }
+
   gap = text[first.at + first.text.size..second.at]
   if gap != " " or first.is_too_long() or second.is_too_long() { return none }
 
@@ -114,7 +126,9 @@ fn ends_in(run: [Char]) -> List<Size> { starts_in(run.reversed()).map(kept => ru
 
 // Here and below, the searched characters begin at the byte `at` of the whole text.
 fn as_word(search: Search, at: Size, found: Match) -> Reading {
-  word = search.word(found)
+  claim result.is_from(search.words)
+
+  word = search.words.entries[found.entry].word
   is_same = word.char_list() == search.observed[found.start..found.end]
   Reading {
     cost: found.cost,

@@ -100,5 +100,3 @@ pub fn Search.cheapest(self, starts: [Size], ends: [Size], budget: F64) -> Match
 
   best
 }
-
-pub fn Search.word(self, found: Match) -> Str { @words.entries[found.entry].word }

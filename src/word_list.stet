@@ -25,9 +25,32 @@ pub type WordList {
   internal readonly shelves: Shelves,
 }
 
+pub spec fn WordList.has(self, word: Str) -> Bool {
+  any entry in @entries { entry.word == word }
+}
+
+// The text is one listed word, or two with a space between them.
+pub spec fn WordList.has_one_or_two(self, text: Str) -> Bool {
+  @has(text) or any first in @entries {
+    any second in @entries { text.bytes == first.word.bytes + [' '] + second.word.bytes }
+  }
+}
+
+pub spec fn can_be_listed(word: Str, weight: F64) -> Bool {
+  word.size > 0
+    and weight.is_finite()
+    and weight > 0.0
+    and every char in word.char_list() { not char.is_space() }
+}
+
 // Prepares a list for lookups and corrections, with any model. A weight can be a count, a frequency
 // or any other number above 0, since only the ratios matter.
 pub fn WordList.new(weights: Map<Text, F64>) -> WordList fails BadWord {
+  claim succeeds == every word, weight in weights { can_be_listed(word, weight) }
+  claim if succeeds {
+    every word: Text { result.has(word) == weights.has(word) }
+  }
+
   for word, weight in weights {
     if problem_with(word, weight) is some(problem) { fail BadWord { word, problem } }
   }
@@ -41,6 +64,13 @@ pub fn WordList.new(weights: Map<Text, F64>) -> WordList fails BadWord {
 
   lowest_price = entries.map(entry => entry.price).min() else F64.infinity()
   WordList { entries, lowest_price, shelves: Shelves(items) }
+}
+
+// Returns the words at two positions, with a space between them.
+internal fn WordList.pair(self, first: Size, second: Size) -> Text {
+  claim @has_one_or_two(result)
+
+  "{@entries[first].word} {@entries[second].word}"
 }
 
 fn priced(weights: Map<Text, F64>) -> List<Entry> {
