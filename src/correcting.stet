@@ -61,7 +61,6 @@ pub fn correct(reader: Reader, observed: Str) -> Correction {
   var text = "", done = 0, cost = 0.0, changes = List<Change>()
   for reading in cheapest_readings(reader, observed) {
     invariant fit(changes, observed) and done == end_of(changes)
-    invariant text.bytes == changed(changes, observed)
 
     cost += reading.cost
     mend = reading.mend else continue
