@@ -84,6 +84,20 @@ test "a whole word's bound is near its true chance, if the source has no rules" 
   expect bounds.of_block(shelves[0].blocks[0], too_high, edit rows) is none
 }
 
+test "a bound allows for inserted letters and inserting rules in turn" {
+  inserting = Rule {
+    rewrite: Rewrite { intended: [], observed: ['a', 'b'] },
+    used: 5.0,
+    tried: 9.0,
+  }
+
+  channel = Channel(plain_channel().singles, [inserting])
+  observed = "abc".repeat(10).char_list()
+  edits = Edits(channel, shelves_of(["c"]).alphabet, observed)
+  expect Bounds(edits, 0, observed.size, 1).of_length(1)
+    >= (-cost_of(channel, "c", observed)).exp2()
+}
+
 test "the bounds for a very long word take little room" {
   edits = Edits(plain_channel(), shelves_of(["ab"]).alphabet, "ab".char_list())
   bounds = Bounds(edits, 0, 2, 1_000_000)

@@ -149,6 +149,15 @@ test "a change that only ties with leaving the run isn't made" {
   expect model.correct("comer", words, dearer).text == "corner"
 }
 
+test "two runs aren't joined if that only ties with leaving them" {
+  (model, words) = (scanner(), WordList(Map.of_pairs([("together", 1.0)])))
+  half = model.cost("together", "to gether") / 2.0
+  for (nudge, expected) in [(1e-13, "to gether"), (1e-9, "together")] {
+    unknown = UnknownCost { per_run: half + nudge, per_char: 0.0 }
+    expect model.correct("to gether", words, unknown).text == expected
+  }
+}
+
 test "a listed word isn't changed to another that only ties with it" {
   model = scanner()
   odds = (model.cost("modern", "modem") - model.cost("modem", "modem")).exp2()
