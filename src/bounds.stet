@@ -1,160 +1,102 @@
 // Upper bounds on the chance that a listed word came out as some part of an observed text. They're
 // far quicker to work out than a Lattice is, and most words are ruled out before their last letter.
 //
-// A word is read a symbol at a time, and a row of chances says where the source may be by then. Its
-// states are the columns of a Lattice, and then one for each place partway through a rule. Every
-// step of a Lattice is here too, with at least as high a chance: nothing is taken off for the
-// decisions that come before it, which depend on letters that haven't been read, and every gap is
-// open to insertions.
+// A word is read a symbol at a time, and a row has the chance of being at each column by then.
+// Every step of a Lattice is here too, with at least as high a chance: nothing is taken off for the
+// decisions that come before it, and every gap is open to insertions.
 
-import ./channel { Channel }
-import ./shelves { Block, Code, Lanes, end_code, lanes, start_code }
-import ./symbols { Symbol }
+import ./edits { Column, Edits, Family, Outcome }
+import ./shelves { Block, Codes, Lanes, lanes }
 
-// The chance of one outcome for each symbol of the alphabet, and the highest for any letter.
-data Outcome { by_code: List<F64>, highest: F64 }
+data Insertion { from: Size, to: Size, chance: F64 }
 
-// The chances of writing one observed character.
-data Column { written: Outcome, inserted: F64 }
-
-// A rule whose observed side is the characters from `start` up to `end`.
-data Fit { start: Size, end: Size, intended: List<Code>, chance: F64 }
-
-// All the edits by which an alphabet's symbols can come out as an observed text.
-pub type Edits { columns: List<Column>, dropped: Outcome, fits: List<Fit> }
-
-pub fn Edits.new(channel: Channel, alphabet: Map<Symbol, Code>, observed: [Char]) -> Edits {
-  singles = channel.singles
-  letters = alphabet.filter_map((symbol, _) => symbol.as_char())
-  choices = letters.map(letter => singles.at_char(letter))
-  columns = observed.map(char => {
-    share = singles.random_share(char)
-    writes =
-      List.filled_by(letters.size, at => choices[at].writes(char, share, letters[at] == char))
-    Column { written: Outcome(0.0, writes), inserted: singles.at_gap.writes(char, share, false) }
-  })
-
-  var fits = List<Fit>()
-  for rule in channel.rules {
-    written = rule.rewrite.observed
-    intended = rule.rewrite.intended.filter_map(symbol => alphabet.get(symbol))
-    if intended.size < rule.rewrite.intended.size { continue }
-
-    for start in 0..=observed.size - written.size {
-      end = start + written.size
-      if observed[start..end] == written {
-        fits.push(Fit { start, end, intended, chance: rule.chance() })
-      }
-    }
-  }
-
-  Edits { columns, dropped: Outcome(1.0, choices.map(it => it.nothing)), fits }
-}
-
-// The alphabet's two marks come before its letters.
-fn Outcome.new(for_marks: F64, for_letters: [F64]) -> Outcome {
-  Outcome { by_code: List.filled(2, for_marks) + for_letters, highest: for_letters.max() else 0.0 }
-}
-
-data Arc { from: Size, to: Size, chance: F64 }
+// The columns of the part at which a family's rules can begin.
+data Fit { family: read Family, starts: List<Size> }
 
 // The bounds for one part of the observed text.
 pub type Bounds {
   columns: [Column],
   dropped: read Outcome,
-  // Each reads one symbol of a rule.
-  rule_arcs: List<(Code, Arc)> = [],
-  // These read nothing. They go from left to right, so one pass follows any number of them in a
-  // row.
-  insertions: List<Arc> = [],
-  state_count: Size,
-  // The row after the mark for a word's start.
+  fits: List<Fit> = [],
+  // These go from left to right, so one pass follows any number of them in a row.
+  insertions: List<Insertion> = [],
+  // The row for a word's start. Passing the mark there doesn't change it.
   opening: List<Lanes> = [],
-  // For each number of letters that a word may have left, and each state, a bound on the chance of
+  // For each number of symbols that a word may have left, and each column, a bound on the chance of
   // going on from there to the end, whatever the letters are.
   rests: List<List<F64>> = [],
 }
 
 pub fn Bounds.new(edits: Edits, start: Size, end: Size, most_letters: Size) -> Bounds {
-  var bounds = Bounds {
-    columns: edits.columns[start..end],
-    dropped: edits.dropped,
-    state_count: end - start + 1,
-  }
-
+  var bounds = Bounds { columns: edits.columns[start..end], dropped: edits.dropped }
   for from in 0..end - start {
-    bounds.insertions.push(Arc { from, to: from + 1, chance: edits.columns[start + from].inserted })
+    bounds.insertions.push(Insertion {
+      from,
+      to: from + 1,
+      chance: edits.columns[start + from].inserted,
+    })
   }
 
-  for fit in edits.fits {
-    if start <= fit.start and fit.end <= end {
-      bounds.add_rule(fit.intended, Arc {
-        from: fit.start - start,
-        to: fit.end - start,
-        chance: fit.chance,
-      })
+  for family in edits.families {
+    width = family.shape.written.size
+    starts: List<Size> =
+      family.starts.filter(at => start <= at <= end - width).map(at => at - start)
+    if family.shape.reads == 0 {
+      for from in starts {
+        bounds.insertions.push(Insertion { from, to: from + width, chance: family.highest })
+      }
+    } else if not starts.is_empty() {
+      bounds.fits.push(Fit { family, starts })
     }
   }
 
-  bounds.insertions.sort_by(arc => arc.from)
-  bounds.rests = bounds.find_rests(most_letters)
+  bounds.insertions.sort_by(insertion => insertion.from)
+  bounds.find_rests(most_letters + 1)
 
-  var row = List.filled(bounds.state_count, [0.0; lanes]), opening = copy row
-  row[0] = [1.0; lanes]
-  bounds.advance(edit row, [start_code; lanes], edit opening)
+  var opening = List.filled(end - start + 1, [0.0; lanes])
+  opening[0] = [1.0; lanes]
+  bounds.insert(edit opening)
   bounds.opening = opening
   bounds
 }
 
-// Divides an arc into a chain that reads one symbol at a time.
-fn Bounds.add_rule(edit self, intended: [Code], whole: Arc) {
-  last = intended.last() else {
-    @insertions.push(whole)
-    return
-  }
-
-  var arc = whole
-  for code in intended[..intended.size - 1] {
-    @rule_arcs.push((code, Arc { ..arc, to: @state_count }))
-    arc = Arc { from: @state_count, to: whole.to, chance: 1.0 }
-    @state_count += 1
-  }
-
-  @rule_arcs.push((last, arc))
-}
-
-fn Bounds.find_rests(self, most_letters: Size) -> List<List<F64>> {
-  var finished = List.filled(@state_count, 0.0)
+fn Bounds.find_rests(edit self, most_symbols: Size) {
+  var finished = List.filled(@columns.size + 1, 0.0)
   finished[@columns.size] = 1.0
   @insert_before(edit finished)
+  @rests.push(finished)
 
-  var rests: List<List<F64>> = [@before(finished, is_word_end: true)]
-  while rests.size <= most_letters {
+  reach = @fits.map(fit => fit.family.shape.reads).max() else 1
+  for left in 1..=most_symbols {
     // The chances soon sink to 0 and stay there, so one very long word doesn't slow every search.
-    longer = @before(rests[rests.size - 1], is_word_end: false)
-    if longer == rests[rests.size - 1] { break }
-    rests.push(longer)
+    longer = @rest_from(left, is_start: false)
+    if left > reach + 1 and @rests.last_items(reach).all(rest => rest == longer) { return }
+    @rests.push(longer)
   }
-
-  rests
 }
 
-// Returns the bounds for a rest with one more symbol at its start, which is any letter or else the
-// mark for a word's end.
-fn Bounds.before(self, rest: [F64], is_word_end: Bool) -> List<F64> {
-  var longer = List.filled(@state_count, 0.0)
-  for at in 0..=@columns.size {
-    longer[at] = if is_word_end { rest[at] } else { @dropped.highest * rest[at] }
+fn Bounds.rest(self, left: Size) -> [F64] { @rests[min(left, @rests.size - 1)] }
+
+// Works out the bounds for so many symbols from those for fewer. The last is the mark for a word's
+// end, and the others are letters, unless the first is the mark for its start.
+fn Bounds.rest_from(self, left: Size, is_start: Bool) -> List<F64> {
+  shorter = @rest(left - 1)
+  var longer = copy shorter
+  if not is_start and left > 1 {
+    for edit chance in longer { chance *= @dropped.highest }
+    for at, column in @columns { longer[at] += column.written.highest * shorter[at + 1] }
   }
 
-  if not is_word_end {
-    for at, column in @columns { longer[at] += column.written.highest * rest[at + 1] }
-  }
-
-  for (code, arc) in @rule_arcs {
-    if code != start_code and (code == end_code) == is_word_end {
-      longer[arc.from] += arc.chance * rest[arc.to]
+  for fit in @fits {
+    Family { shape, highest, .. } = fit.family
+    if shape.reads > left
+        or (shape.place is :start | :whole_word) != is_start
+        or (shape.place is :end | :whole_word) != (shape.reads == left) {
+      continue
     }
+
+    after = @rest(left - shape.reads)
+    for from in fit.starts { longer[from] += highest * after[from + shape.written.size] }
   }
 
   @insert_before(edit longer)
@@ -165,37 +107,38 @@ fn Bounds.before(self, rest: [F64], is_word_end: Bool) -> List<F64> {
 }
 
 fn Bounds.insert_before(self, edit rest: [F64]) {
-  for arc in reverse @insertions { rest[arc.from] += arc.chance * rest[arc.to] }
+  for step in reverse @insertions { rest[step.from] += step.chance * rest[step.to] }
 }
-
-fn Bounds.rest(self, letters_left: Size) -> [F64] { @rests[min(letters_left, @rests.size - 1)] }
 
 // Returns the bound for any word of so many letters.
-pub fn Bounds.of_length(self, length: Size) -> F64 {
-  var total = 0.0
-  for state, chance in @rest(length) { total += @opening[state][0] * chance }
-  total
-}
+pub fn Bounds.of_length(self, length: Size) -> F64 { @rest_from(length + 2, is_start: true)[0] }
 
-// Room for two rows, which one block after another can use.
-pub type Rows { row: List<Lanes>, next: List<Lanes> }
+// A rule that's under way, and will be at `column` when the word has `left` symbols left.
+data Jump { left: Size, column: Size, chances: Lanes }
 
-pub fn Bounds.rows(self) -> Rows { Rows { row: @opening, next: @opening } }
+// Room that one block after another can use.
+pub type Scratch { row: List<Lanes>, jumps: List<Jump> }
+
+pub fn Bounds.scratch(self) -> Scratch { Scratch { row: @opening, jumps: [] } }
 
 // Returns a bound on the chance of each of a block's words being chosen, and coming out as
 // observed. Returns none as soon as they're all known to be below `least`.
-pub simd fn Bounds.of_block(self, block: Block, least: F64, edit rows: Rows) -> Lanes? {
-  rows.row.copy_from(@opening)
-  var chances = [0.0; lanes]
-  for at, codes in block.letters {
-    @advance(edit rows.row, codes, edit rows.next)
-    swap(edit rows.row, edit rows.next)
+pub simd fn Bounds.of_block(self, block: Block, least: F64, edit scratch: Scratch) -> Lanes? {
+  edit row = scratch.row
+  edit jumps = scratch.jumps
+  row.copy_from(@opening)
+  jumps.clear()
+  @start_rules(row, block.symbols, edit jumps)
+  land(edit jumps, block.symbols.size - 1, edit row)
 
-    chances = [0.0; lanes]
-    for state, onward in @rest(block.letters.size - at - 1) {
-      here = rows.row[state]
-      for lane in 0..lanes { chances[lane] += here[lane] * onward }
-    }
+  var chances = [0.0; lanes]
+  for at in 1..block.symbols.size - 1 {
+    left = block.symbols.size - at - 1
+    @insert(edit row)
+    @start_rules(row, block.symbols[at..], edit jumps)
+    @read_letter(edit row, block.symbols[at])
+    land(edit jumps, left, edit row)
+    chances = @onward(row, jumps, left)
 
     var ruled_out = 0
     for lane in 0..lanes {
@@ -209,21 +152,61 @@ pub simd fn Bounds.of_block(self, block: Block, least: F64, edit rows: Rows) -> 
   chances
 }
 
-// Adds the insertions to a row, and then fills in the next one by reading a symbol in each lane.
-inline fn Bounds.advance(self, edit row: [Lanes], codes: [Code; lanes], edit next: [Lanes]) {
-  for arc in @insertions {
-    var (from, to) = (row[arc.from], row[arc.to])
-    for lane in 0..lanes { to[lane] += from[lane] * arc.chance }
-    row[arc.to] = to
+inline fn Bounds.insert(self, edit row: [Lanes]) {
+  for step in @insertions {
+    var (from, to) = (row[step.from], row[step.to])
+    for lane in 0..lanes { to[lane] += from[lane] * step.chance }
+    row[step.to] = to
   }
+}
 
+// Adds a jump for each use of a rule that fits the first of the symbols, in any lane.
+inline fn Bounds.start_rules(self, row: [Lanes], symbols: [Codes], edit jumps: List<Jump>) {
+  for fit in @fits {
+    shape = fit.family.shape
+    if shape.reads > symbols.size { continue }
+
+    for (intended, chance) in fit.family.chances {
+      var differs: Codes = [0; lanes]
+      for at, code in intended {
+        codes = symbols[at]
+        for lane in 0..lanes { differs[lane] |= codes[lane] ^ code }
+      }
+
+      var fitting: u32 = 0
+      for lane in 0..lanes {
+        fitting |= if differs[lane] == 0 { u32(1) << lane } else { 0 }
+      }
+
+      if fitting == 0 { continue }
+
+      var used = [0.0; lanes]
+      for lane in 0..lanes {
+        used[lane] = if differs[lane] == 0 { chance } else { 0.0 }
+      }
+
+      for from in fit.starts {
+        var chances = row[from]
+        for lane in 0..lanes { chances[lane] *= used[lane] }
+        jumps.push(Jump {
+          left: symbols.size - shape.reads,
+          column: from + shape.written.size,
+          chances,
+        })
+      }
+    }
+  }
+}
+
+// Keeps, replaces or drops one letter in each lane.
+inline fn Bounds.read_letter(self, edit row: [Lanes], codes: Codes) {
   var dropped = [0.0; lanes], written = [0.0; lanes], sum = [0.0; lanes]
   drops = @dropped.by_code
   for lane in 0..lanes { dropped[lane] = drops[codes[lane]] }
   for at, column in @columns {
-    here = row[at]
+    here = copy row[at]
     for lane in 0..lanes { sum[lane] = written[lane] + here[lane] * dropped[lane] }
-    next[at] = sum
+    row[at] = sum
 
     // With the size that `drops` has, the codes needn't be checked again.
     writes = column.written.by_code[..drops.size]
@@ -232,15 +215,34 @@ inline fn Bounds.advance(self, edit row: [Lanes], codes: [Code; lanes], edit nex
 
   here = row[@columns.size]
   for lane in 0..lanes { sum[lane] = written[lane] + here[lane] * dropped[lane] }
-  next[@columns.size] = sum
+  row[@columns.size] = sum
+}
 
-  next[@columns.size + 1..].fill([0.0; lanes])
-  for (code, arc) in @rule_arcs {
-    var (from, to) = (row[arc.from], next[arc.to])
-    for lane in 0..lanes {
-      to[lane] += from[lane] * if codes[lane] == code { arc.chance } else { 0.0 }
-    }
+// Moves the rules that end here into the row.
+inline fn land(edit jumps: List<Jump>, left: Size, edit row: [Lanes]) {
+  for jump in jumps {
+    if jump.left != left { continue }
 
-    next[arc.to] = to
+    var sum = row[jump.column]
+    for lane in 0..lanes { sum[lane] += jump.chances[lane] }
+    row[jump.column] = sum
   }
+
+  jumps.retain(jump => jump.left < left)
+}
+
+// Returns the bounds for going on to the end, from the row or by a rule that's still under way.
+inline fn Bounds.onward(self, row: [Lanes], jumps: [Jump], left: Size) -> Lanes {
+  var chances = [0.0; lanes]
+  for column, rest in @rest(left) {
+    here = row[column]
+    for lane in 0..lanes { chances[lane] += here[lane] * rest }
+  }
+
+  for jump in jumps {
+    rest = @rest(jump.left)[jump.column]
+    for lane in 0..lanes { chances[lane] += jump.chances[lane] * rest }
+  }
+
+  chances
 }

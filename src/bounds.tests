@@ -1,6 +1,6 @@
 import random
 import ./chances { marked }
-import ./channel { Rewrite, Rule }
+import ./channel { Channel, Rewrite, Rule }
 import ./lattice { cost_of }
 import ./shelves { Item, Shelves }
 import ./singles { Single, Singles }
@@ -54,13 +54,14 @@ test "no bound is below a word's true chance, however little of the word has bee
   Shelves { alphabet, shelves } = shelves_of(words)
   edits = Edits(channel, alphabet, observed)
   bounds = Bounds(edits, start, end, 5)
-  var rows = bounds.rows()
+  var scratch = bounds.scratch()
   for shelf in shelves {
     block = shelf.blocks[0]
     for lane, entry in block.entries {
       chance = (-cost_of(channel, words[entry], observed[start..end])).exp2() * (1.0 - 1e-12)
       expect bounds.of_length(shelf.length) >= chance
-      expect bounds.of_block(block, chance, edit rows) is some(chances) and chances[lane] >= chance
+      expect bounds.of_block(block, chance, edit scratch) is some(chances)
+        and chances[lane] >= chance
     }
   }
 }
@@ -75,13 +76,13 @@ test "a whole word's bound is near its true chance, if the source has no rules" 
   Shelves { alphabet, shelves } = shelves_of([word])
   edits = Edits(channel, alphabet, observed)
   bounds = Bounds(edits, 0, observed.size, word.size)
-  var rows = bounds.rows()
+  var scratch = bounds.scratch()
 
   // It leaves out the chance of no more insertions at each gap. And it counts n insertions at an
   // edge of the word n + 1 times, since they can be on either side of the mark.
   slack = F64(observed.size + 1).powi(2) / channel.singles.at_gap.nothing.powi(word.size + 1)
   too_high = slack * (-cost_of(channel, word, observed)).exp2() * (1.0 + 1e-12)
-  expect bounds.of_block(shelves[0].blocks[0], too_high, edit rows) is none
+  expect bounds.of_block(shelves[0].blocks[0], too_high, edit scratch) is none
 }
 
 test "a bound allows for inserted letters and inserting rules in turn" {

@@ -2,8 +2,9 @@
 //
 // Bounds only decide which words aren't worth trying. Each word that's found has its true cost.
 
-import ./bounds { Bounds, Edits }
+import ./bounds { Bounds }
 import ./channel { Channel }
+import ./edits { Edits }
 import ./lattice { cost_of }
 import ./word_list { Entry, WordList }
 
@@ -35,7 +36,7 @@ pub fn Search.each_candidate(
   shelves = @words.shelves.shelves
   longest = shelves.last() else return
   bounds = Bounds(@edits, start, end, longest.length)
-  var least = least_chance(budget), rows = bounds.rows()
+  var least = least_chance(budget), scratch = bounds.scratch()
 
   // The likeliest lengths come first, so that the budget shrinks early.
   var order = List.filled_by(shelves.size, at => (bounds.of_length(shelves[at].length), at))
@@ -44,7 +45,7 @@ pub fn Search.each_candidate(
     for block in shelves[at].blocks {
       if bound * block.shares[0] < least { break }
 
-      chances = bounds.of_block(block, least, edit rows) else continue
+      chances = bounds.of_block(block, least, edit scratch) else continue
       for lane, entry in block.entries {
         if not (chances[lane] < least) {
           least = least_chance(visit(entry, least_cost(chances[lane])))

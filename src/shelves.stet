@@ -9,17 +9,18 @@ pub type Lanes = [F64; lanes]
 
 // A symbol's position in the alphabet.
 pub type Code = u32
+pub type Codes = [Code; lanes]
 
-pub const start_code: Code = 0
-pub const end_code: Code = 1
+const start_code: Code = 0
+const end_code: Code = 1
 
 // Up to `lanes` words of one length, the commonest first. A lane with no word has a share of 0.
 pub data Block {
   // Each word's position in the list, and its share of the list's weight.
   entries: List<Size>,
   shares: Lanes,
-  // The words' first letters, then their second letters, and so on.
-  letters: List<[Code; lanes]>,
+  // The marks for the words' starts, their first letters, and so on to the marks for their ends.
+  symbols: List<Codes>,
 }
 
 // All the words of one length, the commonest first.
@@ -45,13 +46,14 @@ pub fn Shelves.new(take items: List<Item>) -> Shelves {
       var block = Block {
         entries: some_items.map(item => item.entry),
         shares: [0.0; lanes],
-        letters: List.filled(length, [start_code; lanes]),
+        symbols: List.filled(length + 2, [end_code; lanes]),
       }
 
+      block.symbols[0] = [start_code; lanes]
       for lane, item in some_items {
         block.shares[lane] = item.share
         for at, letter in item.letters {
-          block.letters[at][lane] = alphabet.get_or_insert(:char(letter), Code(alphabet.size))
+          block.symbols[at + 1][lane] = alphabet.get_or_insert(:char(letter), Code(alphabet.size))
         }
       }
 

@@ -18,9 +18,10 @@ test "each word is on the shelf for its length once, and none is behind a rarer 
   for shelf in shelves {
     expect shelf.blocks.flat_map(block => copy block.shares[..]).reversed().is_sorted()
     for block in shelf.blocks {
-      expect block.letters.size == shelf.length
+      expect block.symbols.size == shelf.length + 2
+      expect block.symbols[0] == [start_code; lanes] and block.symbols.last() == [end_code; lanes]
       for lane, entry in block.entries {
-        letters = block.letters.filter_map(codes => symbols[codes[lane]].as_char())
+        letters = block.symbols.filter_map(codes => symbols[codes[lane]].as_char())
         found.push(Item { entry, letters, share: block.shares[lane] })
       }
     }
