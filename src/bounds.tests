@@ -85,18 +85,38 @@ test "a whole word's bound is near its true chance, if the source has no rules" 
   expect bounds.of_block(shelves[0].blocks[0], too_high, edit scratch) is none
 }
 
-test "a bound allows for inserted letters and inserting rules in turn" {
-  inserting = Rule {
-    rewrite: Rewrite { intended: [], observed: ['a', 'b'] },
-    used: 5.0,
-    tried: 9.0,
-  }
+fn rule(intended: Str, observed: Str, chance: F64) -> Rule {
+  rewrite = Rewrite { intended: marked(intended), observed: observed.char_list() }
+  Rule { rewrite, used: chance * 100.0, tried: 99.0 }
+}
 
-  channel = Channel(plain_channel().singles, [inserting])
-  observed = "abc".repeat(10).char_list()
-  edits = Edits(channel, shelves_of(["c"]).alphabet, observed)
-  expect Bounds(edits, 0, observed.size, 1).of_length(1)
-    >= (-cost_of(channel, "c", observed)).exp2()
+// Random rules seldom matter enough to show through a bound's slack, and these do.
+test "a bound allows for the rule that makes a word likely" {
+  rules: List<Rule> = [
+    rule("", "ab", 0.5),
+    rule("<", "xyz", 0.9),
+    rule(">", "zyx", 0.9),
+    rule("bb", "x", 0.01),
+    rule("cc", "x", 0.9),
+  ]
+
+  channel = Channel(plain_channel().singles, rules)
+  cases: List<(Text, Text)> = [
+    ("c", "abc".repeat(10)),
+    ("c", "xyzc"),
+    ("c", "czyx"),
+    ("bcccc", "bxx"),
+  ]
+  (word, text) = each(cases)
+  observed = text.char_list()
+  Shelves { alphabet, shelves } = shelves_of([word])
+  edits = Edits(channel, alphabet, observed)
+  bounds = Bounds(edits, 0, observed.size, word.size)
+  var scratch = bounds.scratch()
+
+  chance = (-cost_of(channel, word, observed)).exp2()
+  expect bounds.of_length(word.size) >= chance
+  expect bounds.of_block(shelves[0].blocks[0], chance, edit scratch) is not none
 }
 
 test "the bounds for a very long word take little room" {
