@@ -1,7 +1,7 @@
 # editcosts
 A Stet package that learns which mistakes a noisy source really makes, such as a scanner that reads
 "rn" as "m" or a typist who drops the g of "-ing", and uses them to rank the likely originals of new
-input.
+input, or to correct whole texts against a word list.
 
 Add it to a project with `stet add PATH/TO/THIS/FOLDER local/editcosts`, and then:
 
@@ -35,12 +35,48 @@ Train on the examples that came out right too, in their true proportion, or the 
 more mistakes than the source makes. demo/main.stet is a longer example, which
 `stet build demo/main.stet -o tmp/demo && tmp/demo` builds and runs.
 
+## Correcting a text
+Prepare a word list once, and use it with any model. With the model above, and `WordList` imported:
+
+```stet
+words = WordList(Map.of_pairs([("the", 60.0), ("of", 30.0), ("corner", 5.0), ("barn", 5.0)]))
+correction = model.correct("the comer ofthe bam, Ann!", words)
+Console.print(correction.text)
+for change in correction.changes { Console.print("{change}: {change.explanation}") }
+```
+```text
+the corner of the barn, Ann!
+"comer" to "corner" at 4: "rn" → "m" at 2
+"ofthe" to "of the" at 10: " " → "" at 2
+"bam" to "barn" at 16: "rn" → "m" at 2
+```
+
+A run is a longest stretch with no white space. `correct` returns the cheapest way to read all the
+runs, and of ways that tie, one with the fewest changes. Each run is read in one of four ways:
+
+| A run is read as | Which costs |
+|-|-|
+| Unknown, and left as it is | 10 bits, and 2 for each character but the punctuation at its ends. Nothing if it's all punctuation. |
+| One listed word, perhaps itself | The word's price, and the cost of its coming out as the run. |
+| Two listed words that lost their space | The same for each part, and the cost of a lone space coming out as nothing. |
+| One listed word, with one ordinary space and the next run | The word's price, and the cost of its coming out as all three. |
+
+A word's price is −log2(its weight ÷ the total weight), and case matters. Punctuation is Unicode's
+punctuation and symbols. Any of it at the outer ends can be kept in place for free, or be read as
+part of the word, as in "wil!". A run of more than 64 characters is always left as it is.
+
+To make more changes or fewer, raise or lower the cost of an unknown run, as in
+`model.correct(text, words, UnknownCost { per_run: 14.0, per_char: 2.0 })`.
+
 ## Calls
 | Call | What it returns |
 |-|-|
 | `learn(examples, options)` | A `Model`. The options can be left out. |
 | `model.rank(observed, candidates, limit)` | The best `limit` guesses (10 by default), best first. Each has its `candidate`, `probability`, `cost` and `explanation`. |
 | `model.rank_weighted(observed, weights, limit)` | The same, for a Map from each candidate to how common it is. It fails with `BadWeight` unless each weight is finite and above 0. |
+| `WordList(weights)` | A prepared list, from a Map like that one. It fails with a `BadWord` that names the `word`, if that's empty, has white space in it or has a bad weight. |
+| `model.look_up(observed, words, limit)` | What `rank_weighted` would for that list, but much sooner. Each probability is within 0.01 of the ranking's. |
+| `model.correct(observed, words, unknown)` | The corrected `text`, its `cost` and its `changes`. A change has `at` (a byte offset in the observed text), `observed`, `replacement` and `explanation`. `unknown` can be left out. It fails with `BadUnknownCost` if either number there is negative or not finite. |
 | `model.cost(intended, observed)` | The cost of one text coming out as the other, over all alignments. |
 | `model.explain(intended, observed)` | The likeliest alignment's `edits`, and its `cost`. An edit has `at` (a byte offset in the intended text), `intended`, `observed`, `place` and `cost`. |
 | `explanation.apply(intended)` | The text with the edits made, or none if they don't fit it. |
@@ -71,8 +107,8 @@ start, word end or whole word.
 
 ## Speed
 Aligning two texts takes time and memory in proportion to the product of their lengths, so the
-package suits words and lines. Split a long document first. Ranking aligns every candidate, so for
-a large dictionary and many queries, narrow the candidates first.
+package learns from words and lines. Split a long document first, except to correct it. Ranking
+aligns every candidate, so for a large dictionary and many queries, prepare a `WordList`.
 
 Check that each example's two texts belong together. Unrelated ones are learned as mistakes, and
 slowly: 1,000 lines took 2 s, and nearly a minute when a tenth of them were paired wrongly.
@@ -89,6 +125,23 @@ bench/main.stet measured these on one core, with words of 4 to 10 letters:
 Its made-up scanner misread 50 words. The package put the original first for 49 of them, and plain
 edit distance did for 42.
 
+Lookups and corrections rule out most of a list by quick upper bounds on each word's chance
+(src/bounds.stet), and align only the words that remain. bench/pages.stet measured these on one
+core, with 100,000 words, whether their weights were equal or followed Zipf's law:
+
+| Job | Time |
+|-|-|
+| Prepare the list | about 0.05 s |
+| 300 lookups of misread words | about 0.9 s |
+| Correct a page of 300 words | about 0.13 s |
+| Correct 3,000 words | about 1.5 s |
+
+Correcting takes time and memory in step with the text's length. Harder cases take longer: 300
+lookups took 2.5 s with a model of 55 longer rules, and 2 to 3.5 s when every word had 8 to 14
+letters. With a cost of a million bits for an unknown run, a page took 0.4 to 2 s, and up to 7 s with
+those long words. The bounds rule nothing out beyond 960 bits, so looking up a whole line that's
+like no listed word is no quicker than ranking it.
+
 ## What's proved and what's tested
 These are proved:
 - **Explanations.** Applying an explanation's edits to its candidate gives exactly the observed text,
@@ -104,6 +157,16 @@ These are proved:
   candidate is behind a worse one, or left out in favor of one. For `rank`, worse means costlier, and
   for `rank_weighted`, it's the cost less the logarithm of the weight. `rank_weighted` fails exactly
   when a weight is bad. The guesses' probabilities and the order of ties are only tested.
+- **Word lists.** Preparing fails exactly when a word is empty, has white space or has a bad weight.
+  Otherwise the list has just the words that it was given. The prices, and which word a failure
+  names, are only tested.
+- **Lookups.** A lookup holds only listed words, each once, with the cost that `model.cost` gives and
+  an explanation that gives the observed text. It stays within its limit. That it misses no word of
+  the full ranking is only tested, as are its order and its probabilities.
+- **Corrections.** Making the changes to the observed text gives exactly the corrected text. Each
+  replacement is one listed word, or two with a space between, and its explanation turns it back
+  into what was there. `correct` fails exactly when an unknown run's costs are bad. That the reading
+  is allowed, is the cheapest and has the cost that's given is only tested.
 - **Support.** Each longer rule in a model has a row in `model.confusions`, and each row that isn't
   a single edit has a `support` of at least `min_support`. That number is how many distinct examples
   have the row's change in the alignment chosen for them, and each distinct example is counted
@@ -112,8 +175,8 @@ These are proved:
   adopted.
 - **Rule length.** Neither side of a row has more than `max_rule_length` characters.
 
-No call is proved to end, and `learn` isn't proved free of panics. So what's said of a call's result
-is about the calls that return.
+No call is proved to end, and `learn`, `WordList`, `look_up` and `correct` aren't proved free of
+panics. So what's said of a call's result is about the calls that return.
 
 These are checked at run time, in `learn`:
 - The options are in range.
@@ -122,7 +185,13 @@ These are checked at run time, in `learn`:
   return a model that broke it.
 - Indexes are in range, where that isn't proved.
 
+`correct` checks on every call that its changes are in order, don't overlap and cut no character in
+two. The proof about corrections starts from there.
+
 These are only tested:
+- Corrections match a plain version that tries every reading, and lookups match the full ranking,
+  for random models, lists and texts. No bound is below a word's true chance.
+- With 100,000 words, 300 lookups take at most 3 seconds, and so does a page (test/pages.sh).
 - Costs and explanations match a plain version that lists every alignment, on a hand-made set of
   rules. An edit's cost is in bits.
 - The chances of all outputs add up to 1, for those rules and for a model that `learn` returned. In

@@ -1,5 +1,6 @@
 import editcosts { BadUnknownCost, Correction, UnknownCost, WordList }
 import ./scanner { nine_words, scanner }
+import ./sources { written }
 
 fn summary(correction: Correction) -> (Text, Text, Text) {
   changes = correction.changes.map(change => change.text()).join(", ")
@@ -163,4 +164,16 @@ test "a listed word isn't changed to another that only ties with it" {
   odds = (model.cost("modern", "modem") - model.cost("modem", "modem")).exp2()
   tied = WordList(Map.of_pairs([("modern", odds * (1.0 + 1e-13)), ("modem", 1.0)]))
   expect model.correct("modem", tied).changes.is_empty()
+}
+
+test "the README's example" {
+  model = editcosts.learn(written("modern>modem corner>comer burn>bum barn rain"))
+  words = WordList(Map.of_pairs([("the", 60.0), ("of", 30.0), ("corner", 5.0), ("barn", 5.0)]))
+  correction = model.correct("the comer ofthe bam, Ann!", words)
+  expect correction.text == "the corner of the barn, Ann!"
+  expect correction.changes.map(change => "{change}: {change.explanation}") == [
+    `"comer" to "corner" at 4: "rn" → "m" at 2`,
+    `"ofthe" to "of the" at 10: " " → "" at 2`,
+    `"bam" to "barn" at 16: "rn" → "m" at 2`,
+  ]
 }
