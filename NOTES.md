@@ -15,13 +15,18 @@ None.
 6. The likeliest candidate comes first.
 7. Making a correction's changes to the observed text gives exactly the corrected text. Each
    replacement is one or two listed words, and its explanation turns it back into what was there.
+   With the setting for capitals on, a word whose small first letter was made a capital counts as
+   that listed word.
 8. No allowed reading of a text is cheaper than the one returned, but for rounding.
 9. A lookup never misses a word that the full ranking would return, whatever edits it needs.
+10. With the setting for capitals off, as it is by default, no capital is read as a small letter.
+11. Turning that setting on never makes a text cost more, but for rounding.
 
 ## Other rules
 ### Learning and explaining
 - A sequence is a text, and a symbol is one Unicode code point. Case and accents aren't normalized,
-  since they may be what the source gets wrong.
+  since they may be what the source gets wrong. The one exception is correcting's setting for
+  capitals.
 - Two examples are distinct if their intended texts or their observed texts differ. So one word that
   was misread in three ways is three examples.
 - Three distinct examples are enough for a longer rule, unless the caller says otherwise.
@@ -67,3 +72,17 @@ None.
 - Costs that are within 1e-11 bits of each other are tied, so that rounding doesn't make a change.
 - If the numbers for an unknown run are so large that a text's cost is too much for an F64, its cost
   is infinite. The rest of the text is corrected as usual.
+
+### The setting for capitals
+- A capital and its small letter are two characters that Unicode's simple case mappings turn into
+  each other. So ß, ẞ, İ, ς, ǅ and the Kelvin sign are neither.
+- A piece that starts with a capital may also be read as a listed word that starts with a small
+  letter, at what that would cost if the piece's first letter were small. The word gets a capital.
+  A piece is a run after its kept punctuation, either part of two words that lost their space, or
+  two joined runs.
+- Such a change's explanation has the edits, places and costs that it would in small letters, but
+  is spelled with the capitals, as in "T" → "B".
+- If that wouldn't give what was there (rule 7), since a capital is on a different letter in the two
+  texts, the nearest edit takes that letter in. So "Ill", read as "Will", shows "Wi" → "I".
+- An edit that only writes the capital that the word gets anyway isn't listed, as in "XThe" read as
+  "The". Its cost still counts.
