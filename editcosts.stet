@@ -232,11 +232,15 @@ pub fn Model.look_up(self, observed: Str, words: WordList, limit: Size = 10) -> 
 
 // Returns the cheapest reading of a text of any length, as listed words and runs that are left as
 // they are. White space is kept, and so is punctuation that isn't read as part of a word.
+//
+// With `capitals`, a word that starts with a capital may also be read as a listed word that starts
+// with a small letter, at no extra cost. It keeps a capital, so "Tbe" can become "The".
 pub fn Model.correct(
   self,
   observed: Str,
   words: WordList,
   unknown: UnknownCost = UnknownCost {},
+  capitals: Bool = false,
 ) -> Correction fails BadUnknownCost {
   claim succeeds
     == (unknown.per_run.is_finite()
@@ -246,7 +250,7 @@ pub fn Model.correct(
   claim if succeeds { correcting.turns_into(result.changes, observed, result.text) }
   claim if succeeds {
     every change in result.changes {
-      words.has_one_or_two(change.replacement)
+      words.has_one_or_two(change.replacement, capitals)
         and change.explanation.apply(change.replacement) == change.observed
     }
   }
@@ -255,5 +259,5 @@ pub fn Model.correct(
     if not (cost.is_finite() and cost >= 0.0) { fail BadUnknownCost { given: unknown } }
   }
 
-  correcting.correct(Reader { channel: @channel, words, unknown }, observed)
+  correcting.correct(Reader { channel: @channel, words, unknown, capitals }, observed)
 }

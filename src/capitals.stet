@@ -9,8 +9,22 @@ pub fn small_of(capital: Char) -> Char? {
   if small != capital and upper_char(small) == capital { small } else { none }
 }
 
+// The text is the word, with the capital of its small first letter in place of that letter.
+pub spec fn is_capitalized(text: [u8], word: Str) -> Bool {
+  any capital: Char {
+    small = lower_char(capital)
+    (first, replacement) = ("{small}", "{capital}")
+    small != capital
+      and upper_char(small) == capital
+      and word.starts_with(first)
+      and text == replacement.bytes + word.bytes[first.size..]
+  }
+}
+
 // Returns none unless the word starts with a small letter.
 pub fn capitalized(word: Str) -> Text? {
+  claim if result is some(text) { is_capitalized(text.bytes, word) }
+
   var rest = word
   small = try rest.next_char()
   capital = upper_char(small)

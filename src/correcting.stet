@@ -3,6 +3,7 @@
 import unicode
 import ./explanations { Explanation, quoted }
 import ./readings { Reader, Reading, Run, Tally, UnknownCost }
+import ./recasing { recased }
 
 // The part `observed`, which starts at the byte `at` of the observed text, was meant to be
 // `replacement`. The explanation is of the replacement coming out as that part.
@@ -54,7 +55,7 @@ pub spec fn turns_into(changes: [Change], observed: Str, corrected: Str) -> Bool
 pub fn correct(reader: Reader, observed: Str) -> Correction {
   claim turns_into(result.changes, observed, result.text)
   claim every change in result.changes {
-    reader.words.has_one_or_two(change.replacement)
+    reader.words.has_one_or_two(change.replacement, reader.capitals)
       and explanations.turns_into(change.explanation.edits, change.replacement, change.observed)
   }
 
@@ -65,11 +66,12 @@ pub fn correct(reader: Reader, observed: Str) -> Correction {
     cost += reading.cost
     mend = reading.mend else continue
     replaced = observed[mend.start..mend.end]
+    as_weighed = explanations.explain(reader.channel, mend.listed, mend.read_as)
     changes.push(Change {
       at: mend.start,
       observed: replaced,
       replacement: mend.replacement,
-      explanation: explanations.explain(reader.channel, mend.replacement, replaced),
+      explanation: recased(as_weighed, mend.listed, mend.replacement, replaced),
     })
 
     text.add(observed[done..mend.start])
@@ -86,7 +88,7 @@ data Ending { reading: Reading, run_count: Size }
 
 // Returns readings that cover each run once, from left to right.
 fn cheapest_readings(reader: Reader, observed: Str) -> List<Reading> {
-  claim every reading in result { reading.is_from(reader.words) }
+  claim every reading in result { reading.is_from(reader) }
 
   runs = runs_in(observed)
 

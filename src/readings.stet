@@ -1,6 +1,7 @@
 // The ways to read a run of a text, and what each costs.
 
 import unicode
+import ./capitals { capitalized, small_of }
 import ./channel { Channel }
 import ./lattice { cost_of }
 import ./search { Match, Search }
@@ -42,51 +43,59 @@ pub fn Tally.minus(self, other: Tally) -> Tally {
 // Nothing that costs more than this can beat the tally.
 fn Tally.budget(self) -> F64 { @cost + rounding }
 
-// The bytes from `start` up to `end` of the whole text stand for `replacement`.
-pub data Mend { start: Size, end: Size, replacement: Text }
+// The bytes from `start` up to `end` of the whole text stand for `replacement`. What was weighed is
+// `listed` coming out as `read_as`, which differ from those two only by a word's first capital.
+pub data Mend { start: Size, end: Size, replacement: Text, listed: Text, read_as: Text }
 
 pub data Reading { cost: F64, mend: Mend? }
 
 pub fn Reading.tally(self) -> Tally { Tally { cost: @cost, changes: Int(@mend is not none) } }
 
-pub spec fn Reading.is_from(self, words: WordList) -> Bool {
-  if @mend is some(mend) { words.has_one_or_two(mend.replacement) } else { true }
+pub spec fn Reading.is_from(self, reader: Reader) -> Bool {
+  mend = @mend else return true
+  reader.words.has_one_or_two(mend.replacement, reader.capitals)
 }
 
 fn Reading.improve(edit self, take other: Reading) {
   if other.tally().beats(@tally()) { self = other }
 }
 
-pub data Reader { channel: read Channel, words: read WordList, unknown: UnknownCost }
+pub data Reader {
+  channel: read Channel,
+  words: read WordList,
+  unknown: UnknownCost,
+  capitals: Bool,
+}
 
 // Returns the best reading of a run by itself.
 pub fn Reader.read_alone(self, run: Run) -> Reading {
-  claim result.is_from(@words)
+  claim result.is_from(self)
 
   var best = Reading { cost: @unknown.of(run.text), mend: none }
   if run.is_too_long() { return best }
 
   chars = run.text.char_list()
   search = Search(@channel, @words, chars)
-  (starts, ends) = (starts_in(chars), ends_in(chars))
+  (starts, ends) = (search.starts_at(starts_in(chars), @capitals), ends_in(chars))
   search.each_match(starts, ends, best.tally().budget(), found => {
-    invariant best.is_from(@words)
+    invariant best.is_from(self)
 
-    best.improve(as_word(search, run.at, found))
+    best.improve(@as_word(search, run.at, found))
     best.tally().budget()
   })
 
   // The parts of two words that lost their space don't affect each other's cost.
   lost_space = cost_of(@channel, " ", [])
   for cut in 1..chars.size {
-    invariant best.is_from(@words)
+    invariant best.is_from(self)
 
     budget = best.tally().budget() - lost_space
     first = search.cheapest(starts, [cut], budget) else continue
-    second = search.cheapest([cut], ends, budget - first.cost) else continue
+    second =
+      search.cheapest(search.starts_at([cut], @capitals), ends, budget - first.cost) else continue
     best.improve(Reading {
       cost: first.cost + lost_space + second.cost,
-      mend: mend(search, run.at, first, second, @words.pair(first.entry, second.entry)),
+      mend: @mend(search, run.at, first).and_then(@mend(search, run.at, second)),
     })
   }
 
@@ -95,7 +104,7 @@ pub fn Reader.read_alone(self, run: Run) -> Reading {
 
 // Returns the best reading of a text's two runs as one word, if that's allowed and beats `apart`.
 pub fn Reader.read_joined(self, text: Str, first: Run, second: Run, apart: Tally) -> Reading? {
-  claim if result is some(reading) { reading.is_from(@words) }
+  claim if result is some(reading) { reading.is_from(self) }
 
   gap = text[first.at + first.text.size..second.at]
   if gap != " " or first.is_too_long() or second.is_too_long() { return none }
@@ -104,8 +113,8 @@ pub fn Reader.read_joined(self, text: Str, first: Run, second: Run, apart: Tally
   chars = before + [' '] + after
   search = Search(@channel, @words, chars)
   ends: List<Size> = ends_in(after).map(end => before.size + 1 + end)
-  found = try search.cheapest(starts_in(before), ends, apart.budget())
-  reading = as_word(search, first.at, found)
+  found = try search.cheapest(search.starts_at(starts_in(before), @capitals), ends, apart.budget())
+  reading = @as_word(search, first.at, found)
   if reading.tally().beats(apart) { reading } else { none }
 }
 
@@ -125,23 +134,36 @@ fn starts_in(run: [Char]) -> List<Size> {
 fn ends_in(run: [Char]) -> List<Size> { starts_in(run.reversed()).map(kept => run.size - kept) }
 
 // Here and below, the searched characters begin at the byte `at` of the whole text.
-fn as_word(search: Search, at: Size, found: Match) -> Reading {
-  claim result.is_from(search.words)
+fn Reader.as_word(self, search: Search, at: Size, found: Match) -> Reading {
+  mend = @mend(search, at, found)
+  Reading { cost: found.cost, mend: if mend.listed == mend.read_as { none } else { mend } }
+}
 
-  word = search.words.entries[found.entry].word
-  is_same = word.char_list() == search.observed[found.start..found.end]
-  Reading {
-    cost: found.cost,
-    mend: if is_same { none } else { mend(search, at, found, found, word) },
+fn Reader.mend(self, search: Search, at: Size, found: Match) -> Mend {
+  listed = @words.entries[found.entry].word
+  var replacement = copy listed, read_as = copy search.observed[found.start..found.end]
+  if found.is_lowered {
+    replacement = capitalized(listed) else panic("the word starts with a small letter")
+    read_as[0] = small_of(read_as[0]) else panic("the piece starts with a capital")
+  }
+
+  Mend {
+    start: at + byte_count(search.observed[..found.start]),
+    end: at + byte_count(search.observed[..found.end]),
+    replacement,
+    listed,
+    read_as: Text.from_chars(read_as),
   }
 }
 
-// Replaces all from the start of one match to the end of another.
-fn mend(search: Search, at: Size, first: Match, last: Match, take replacement: Text) -> Mend {
+// Makes one mend of two that touch, with the space that was lost between their words.
+fn Mend.and_then(self, next: Mend) -> Mend {
   Mend {
-    start: at + byte_count(search.observed[..first.start]),
-    end: at + byte_count(search.observed[..last.end]),
-    replacement,
+    start: @start,
+    end: next.end,
+    replacement: "{@replacement} {next.replacement}",
+    listed: "{@listed} {next.listed}",
+    read_as: @read_as + next.read_as,
   }
 }
 

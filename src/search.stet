@@ -3,24 +3,41 @@
 // Bounds only decide which words aren't worth trying. Each word that's found has its true cost.
 
 import ./bounds { Bounds }
+import ./capitals { capitalized, small_of }
 import ./channel { Channel }
 import ./edits { Edits }
 import ./lattice { cost_of }
 import ./word_list { Entry, WordList }
 
 // The word at position `entry` of the list came out as the characters from `start` up to `end`. The
-// cost includes the word's price.
-pub data Match { entry: Size, start: Size, end: Size, cost: F64 }
+// cost includes the word's price. If `is_lowered`, the first of them is a capital that was read as
+// its small letter, and the word starts with a small letter.
+pub data Match { entry: Size, start: Size, end: Size, cost: F64, is_lowered: Bool = false }
 
 pub type Search {
   pub readonly channel: read Channel,
   pub readonly words: read WordList,
-  pub readonly observed: [Char],
+  pub readonly observed: List<Char>,
   edits: Edits,
 }
 
 pub fn Search.new(channel: Channel, words: WordList, observed: [Char]) -> Search {
   Search { channel, words, observed, edits: Edits(channel, words.shelves.alphabet, observed) }
+}
+
+// Where a match may begin. Each place whose capital may be read as a small letter also has a search
+// of the text with that letter in it.
+pub type Starts { places: List<Size>, lowered: List<(Size, Search)> }
+
+pub fn Search.starts_at(self, places: [Size], capitals: Bool) -> Starts {
+  var lowered = List<(Size, Search)>()
+  for at in places {
+    if capitals and small_of(@observed[at]) is some(small) {
+      lowered.push((at, Search(@channel, @words, @observed[..at] + [small] + @observed[at + 1..])))
+    }
+  }
+
+  Starts { places, lowered }
 }
 
 // Visits every word whose match with the characters from `start` up to `end` may be within the
@@ -75,10 +92,10 @@ pub fn Search.match_of(self, entry: Size, start: Size, end: Size) -> Match {
 
 // Visits every match from one of `starts` to a later one of `ends` that costs no more than the
 // budget, and perhaps some others. `visit` returns the budget for the rest of the search.
-pub fn Search.each_match(self, starts: [Size], ends: [Size], budget: F64, visit: fn(Match) -> F64) {
+pub fn Search.each_match(self, starts: Starts, ends: [Size], budget: F64, visit: fn(Match) -> F64) {
   var most = budget
   for end in ends {
-    for start in starts {
+    for start in starts.places {
       // A line of dashes has thousands of parts, and nothing to spend on any of them.
       if most < @words.lowest_price { return }
       if start >= end { continue }
@@ -88,11 +105,24 @@ pub fn Search.each_match(self, starts: [Size], ends: [Size], budget: F64, visit:
         most
       })
     }
+
+    for (start, lowered) in starts.lowered {
+      if most < @words.lowest_price { return }
+      if start >= end { continue }
+
+      lowered.each_candidate(start, end, most, (entry, _) => {
+        if capitalized(@words.entries[entry].word) is not none {
+          most = visit(Match { ..lowered.match_of(entry, start, end), is_lowered: true })
+        }
+
+        most
+      })
+    }
   }
 }
 
 // Returns the cheapest of those matches, or none if they all cost more than the budget.
-pub fn Search.cheapest(self, starts: [Size], ends: [Size], budget: F64) -> Match? {
+pub fn Search.cheapest(self, starts: Starts, ends: [Size], budget: F64) -> Match? {
   var best: Match? = none, most = budget
   @each_match(starts, ends, budget, found => {
     if found.cost <= most { (best, most) = (found, found.cost) }

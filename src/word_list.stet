@@ -1,5 +1,6 @@
 // The words that a text may be made of, with how common each is. Nothing here depends on a model.
 
+import ./capitals { is_capitalized }
 import ./explanations { quoted }
 import ./shelves { Item, Shelves }
 
@@ -29,10 +30,19 @@ pub spec fn WordList.has(self, word: Str) -> Bool {
   any entry in @entries { entry.word == word }
 }
 
-// The text is one listed word, or two with a space between them.
-pub spec fn WordList.has_one_or_two(self, text: Str) -> Bool {
-  @has(text) or any first in @entries {
-    any second in @entries { text.bytes == first.word.bytes + [' '] + second.word.bytes }
+// The text is a listed word, which may have been given a capital if those are allowed.
+pub spec fn WordList.has_one(self, text: [u8], capitals: Bool) -> Bool {
+  any entry in @entries {
+    text == entry.word.bytes or (capitals and is_capitalized(text, entry.word))
+  }
+}
+
+// The text is one such word, or two with a space between them.
+pub spec fn WordList.has_one_or_two(self, text: Str, capitals: Bool) -> Bool {
+  @has_one(text.bytes, capitals) or any at, byte in text.bytes {
+    byte == ' '
+      and @has_one(text.bytes[..at], capitals)
+      and @has_one(text.bytes[at + 1..], capitals)
   }
 }
 
@@ -64,13 +74,6 @@ pub fn WordList.new(weights: Map<Text, F64>) -> WordList fails BadWord {
 
   lowest_price = entries.map(entry => entry.price).min() else F64.infinity()
   WordList { entries, lowest_price, shelves: Shelves(items) }
-}
-
-// Returns the words at two positions, with a space between them.
-internal fn WordList.pair(self, first: Size, second: Size) -> Text {
-  claim @has_one_or_two(result)
-
-  "{@entries[first].word} {@entries[second].word}"
 }
 
 fn priced(weights: Map<Text, F64>) -> List<Entry> {

@@ -1,13 +1,7 @@
 import editcosts { BadUnknownCost, Correction, UnknownCost, WordList }
-import ./scanner { nine_words, scanner }
+import ./scanner { nine_words, scanner, summary }
 import ./sources { written }
 
-fn summary(correction: Correction) -> (Text, Text, Text) {
-  changes = correction.changes.map(change => change.text()).join(", ")
-  (correction.text, correction.cost.to_fixed(2), changes)
-}
-
-// Returns the corrected text, its cost and its changes.
 fn corrected(observed: Str) -> (Text, Text, Text) {
   summary(scanner().correct(observed, nine_words()))
 }

@@ -1,6 +1,6 @@
 // A small scanner and a small word list, for which costs can be worked out by hand.
 
-import editcosts { Example, Model, WordList }
+import editcosts { Correction, Example, Model, WordList }
 
 pub fn scanner() -> Model {
   mistakes = [
@@ -29,4 +29,10 @@ pub fn nine_words() -> WordList {
     ("café", 9.0),
     ("modem", 1.0),
   ]))
+}
+
+// Returns the corrected text, its cost and its changes.
+pub fn summary(correction: Correction) -> (Text, Text, Text) {
+  changes = correction.changes.map(change => change.text()).join(", ")
+  (correction.text, correction.cost.to_fixed(2), changes)
 }
