@@ -2,18 +2,36 @@
 
 import editcosts { Correction, Model, UnknownCost, WordList }
 import random
+import unicode
 import ./noise { letters, random_model, random_text, random_weights }
 
-data Rules { model: Model, weights: Map<Text, F64>, unknown: UnknownCost }
+data Rules { model: Model, weights: Map<Text, F64>, unknown: UnknownCost, capitals: Bool }
 
 // Each is a reading's corrected text, its cost and its number of changes.
 type Readings = List<(Text, F64, Int)>
 
-fn is_punctuation(char: Char) -> Bool { char is '!' | '🙂' }
+// The second pair differ in their bytes, the third are punctuation too, and ß and ẞ aren't a pair.
+const cased_letters = "aAaAⱥȺⓐⒶßẞ!"
+const partners = [('A', 'a'), ('Ⱥ', 'ⱥ'), ('Ⓐ', 'ⓐ')]
+
+fn is_punctuation(char: Char) -> Bool { char is '!' | '🙂' | 'Ⓐ' | 'ⓐ' }
 fn spelled(chars: [Char]) -> Text { Text.from_chars(chars) }
 
 // Lists each word with what it costs for it to be chosen and come out as these characters.
 fn Rules.as_words(self, chars: [Char]) -> List<(Text, F64)> {
+  var options = @as_they_stand(chars)
+  for (capital, small) in partners {
+    if not @capitals or chars[0] != capital { continue }
+
+    for (word, cost) in @as_they_stand([small] + chars[1..]) {
+      if word.strip_prefix("{small}") is some(rest) { options.push(("{capital}{rest}", cost)) }
+    }
+  }
+
+  options
+}
+
+fn Rules.as_they_stand(self, chars: [Char]) -> List<(Text, F64)> {
   total = @weights.values().sum()
   @weights.map(
     (word, weight) => (word, @model.cost(word, spelled(chars)) - (weight / total).log2())
@@ -107,16 +125,10 @@ fn with_changes(observed: Str, correction: Correction) -> Text? {
   text
 }
 
-test "a correction is the cheapest of all readings" (seed: Int) {
-  set_time_limit(120s)
-  var rng = random.new(seed)
-  model = random_model(edit rng)
-  weights = random_weights(6, edit rng)
-  unknown = UnknownCost { per_run: F64(rng.below(20)), per_char: F64(rng.below(8)) }
-  observed = random_text("{letters}{letters}   \n", 0, 10, edit rng)
-  correction = model.correct(observed, WordList(weights), unknown)
-
-  cheapest = Rules { model, weights, unknown }.cheapest(observed.char_list())
+// Returns the correction, having checked it against all the readings.
+fn Rules.checked_correction(self, observed: Str) -> Correction {
+  correction = @model.correct(observed, WordList(@weights), @unknown, @capitals)
+  cheapest = @cheapest(observed.char_list())
   expect correction.cost.is_near(cheapest[0].1, 1e-9)
   expect correction.changes.size == cheapest.map(reading => reading.2).min()
   expect cheapest.any(
@@ -125,9 +137,56 @@ test "a correction is the cheapest of all readings" (seed: Int) {
 
   expect with_changes(observed, correction) == correction.text
   for change in correction.changes {
-    words = change.replacement.split(' ').list()
-    expect words.size <= 2 and words.all(word => weights.has(word))
     expect change.replacement != change.observed
-    expect change.explanation == model.explain(change.replacement, change.observed)
+    expect change.explanation.apply(change.replacement) == change.observed
+    if @capitals { continue }
+
+    words = change.replacement.split(' ').list()
+    expect words.size <= 2 and words.all(word => @weights.has(word))
+    expect change.explanation == @model.explain(change.replacement, change.observed)
+  }
+
+  correction
+}
+
+test "a correction is the cheapest of all readings" (seed: Int) {
+  set_time_limit(120s)
+  var rng = random.new(seed)
+  model = random_model(edit rng)
+  weights = random_weights(6, edit rng)
+  unknown = UnknownCost { per_run: F64(rng.below(20)), per_char: F64(rng.below(8)) }
+  observed = random_text("{letters}{letters}   \n", 0, 10, edit rng)
+  _ = Rules { model, weights, unknown, capitals: false }.checked_correction(observed)
+}
+
+test "so is one of a text with capitals, and the setting never makes it cost more" (seed: Int) {
+  set_time_limit(120s)
+  var rng = random.new(seed)
+  model = random_model(edit rng, cased_letters)
+  weights = random_weights(6, edit rng, cased_letters)
+  unknown = UnknownCost { per_run: F64(rng.below(20)), per_char: F64(rng.below(8)) }
+  observed = random_text("{cased_letters}  ", 0, 8, edit rng)
+  off = Rules { model, weights, unknown, capitals: false }.checked_correction(observed)
+  on = Rules { model, weights, unknown, capitals: true }.checked_correction(observed)
+  expect on.cost <= off.cost + 1e-9
+}
+
+test "a capital that's read as small shows the mistakes that a small letter would" (seed: Int) {
+  set_time_limit(120s)
+  var rng = random.new(seed)
+  model = random_model(edit rng)
+  weights = random_weights(6, edit rng)
+  observed = random_text("{letters}ABÉ ", 0, 8, edit rng)
+  unknown = UnknownCost { per_run: 99.0 }
+  for change in model.correct(observed, WordList(weights), unknown, capitals: true).changes {
+    // Unless each capital became a word's, some were read as they stand.
+    if capital_count(change.observed) != capital_count(change.replacement) { continue }
+
+    small = model.explain(unicode.lower(change.replacement), unicode.lower(change.observed))
+    expect change.explanation.cost == small.cost
+    expect change.explanation.edits.map(it => (it.place, it.cost))
+      == small.edits.map(it => (it.place, it.cost))
   }
 }
+
+fn capital_count(text: Str) -> Int { text.char_list().count(unicode.is_upper) }

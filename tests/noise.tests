@@ -12,11 +12,11 @@ pub fn random_text(chars: Str, least: Int, most: Int, edit rng: random.Rng) -> T
 }
 
 // The repeats make runs look significant, so that most models have rules.
-pub fn random_model(edit rng: random.Rng) -> Model {
+pub fn random_model(edit rng: random.Rng, chars: Str = letters) -> Model {
   var examples = List<Example>()
   for _ in 0..rng.below(8) {
-    intended = random_text("{letters} ", 0, 3, edit rng)
-    observed = random_text("{letters} ", 0, 3, edit rng)
+    intended = random_text("{chars} ", 0, 3, edit rng)
+    observed = random_text("{chars} ", 0, 3, edit rng)
     examples.grow_by(10, Example { intended, observed })
     examples.grow_by(10, Example { intended, observed: intended })
   }
@@ -25,8 +25,8 @@ pub fn random_model(edit rng: random.Rng) -> Model {
 }
 
 // The weights are often equal, so that words tie.
-pub fn random_weights(most: Int, edit rng: random.Rng) -> Map<Text, F64> {
+pub fn random_weights(most: Int, edit rng: random.Rng, chars: Str = letters) -> Map<Text, F64> {
   Map.of_pairs(List.filled_by(rng.between(0, most), _ => {
-    (random_text(letters, 1, 4, edit rng), F64(10).powi(rng.below(3)))
+    (random_text(chars, 1, 4, edit rng), F64(10).powi(rng.below(3)))
   }))
 }
