@@ -64,12 +64,32 @@ fn time_pages(model: Model, listed: [Text], words: WordList, pages: Size, edit r
     .join(" ")
 
   observed = scanned_page(intended, edit rng).observed
+  time_correcting("{300 * pages} words", model, Example { intended, observed }, words, pages, false)
+
+  // With a capital on every word, the setting has far more to do than in ordinary prose.
+  titled = Example { intended: with_capitals(intended), observed: with_capitals(observed) }
+  time_correcting("them with capitals", model, titled, words, pages, true)
+}
+
+fn with_capitals(text: Str) -> Text {
+  text.words().map(word => word[..1].upper_ascii() + word[1..]).join(" ")
+}
+
+fn time_correcting(
+  name: Str,
+  model: Model,
+  text: Example,
+  words: WordList,
+  pages: Size,
+  capitals: Bool,
+) {
+  Example { intended, observed } = text
   start = Clock.monotonic()
-  correction = model.correct(observed, words)
+  correction = model.correct(observed, words, capitals: capitals)
   took = Clock.monotonic() - start
 
   (before, after) = (missing_words(intended, observed), missing_words(intended, correction.text))
-  Console.print("  correct {300 * pages} words: {took}, and {before} wrong words became {after}")
+  Console.print("  correct {name}: {took}, and {before} wrong words became {after}")
   if took > time_limit * pages { fail Failed { why: "correcting was too slow" } }
   if after >= before { fail Failed { why: "correcting didn't help" } }
 }
