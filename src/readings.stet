@@ -95,7 +95,7 @@ pub fn Reader.read_alone(self, run: Run) -> Reading {
       search.cheapest(search.starts_at([cut], @capitals), ends, budget - first.cost) else continue
     best.improve(Reading {
       cost: first.cost + lost_space + second.cost,
-      mend: @mend(search, run.at, first).and_then(@mend(search, run.at, second)),
+      mend: @mend_both(search, run.at, first, second),
     })
   }
 
@@ -135,11 +135,15 @@ fn ends_in(run: [Char]) -> List<Size> { starts_in(run.reversed()).map(kept => ru
 
 // Here and below, the searched characters begin at the byte `at` of the whole text.
 fn Reader.as_word(self, search: Search, at: Size, found: Match) -> Reading {
+  claim if @capitals or not found.is_lowered { result.is_from(self) }
+
   mend = @mend(search, at, found)
   Reading { cost: found.cost, mend: if mend.listed == mend.read_as { none } else { mend } }
 }
 
 fn Reader.mend(self, search: Search, at: Size, found: Match) -> Mend {
+  claim if @capitals or not found.is_lowered { @words.has_one(result.replacement.bytes, @capitals) }
+
   listed = @words.entries[found.entry].word
   var replacement = copy listed, read_as = copy search.observed[found.start..found.end]
   if found.is_lowered {
@@ -156,14 +160,24 @@ fn Reader.mend(self, search: Search, at: Size, found: Match) -> Mend {
   }
 }
 
-// Makes one mend of two that touch, with the space that was lost between their words.
-fn Mend.and_then(self, next: Mend) -> Mend {
+// Makes one mend of two matches that touch, with the space that was lost between their words.
+fn Reader.mend_both(self, search: Search, at: Size, first: Match, second: Match) -> Mend {
+  claim if @capitals or not (first.is_lowered or second.is_lowered) {
+    @words.has_one_or_two(result.replacement, @capitals)
+  }
+
+  (left, right) = (@mend(search, at, first), @mend(search, at, second))
+  replacement = "{left.replacement} {right.replacement}"
+  spec gap = left.replacement.size
+  prove replacement.bytes[gap] == ' '
+  prove replacement.bytes[..gap] == left.replacement.bytes
+  prove replacement.bytes[gap + 1..] == right.replacement.bytes
   Mend {
-    start: @start,
-    end: next.end,
-    replacement: "{@replacement} {next.replacement}",
-    listed: "{@listed} {next.listed}",
-    read_as: @read_as + next.read_as,
+    start: left.start,
+    end: right.end,
+    replacement,
+    listed: "{left.listed} {right.listed}",
+    read_as: left.read_as + right.read_as,
   }
 }
 

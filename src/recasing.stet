@@ -1,6 +1,6 @@
 // Respells an explanation that was found in small letters, for texts that have capitals.
 
-import ./explanations { Edit, Explanation, turns_into }
+import ./explanations { Edit, Explanation, edited, end_of, fit, turns_into }
 
 // `small` explains how `listed` came out as some other text. `intended` and `observed` are those
 // two, with any of their characters made capitals. Returns the same mistakes for them.
@@ -13,6 +13,14 @@ pub fn recased(small: Explanation, listed: Str, intended: Str, observed: Str) ->
 
   var edits = List<Edit>(), read_bytes = 0, written_bytes = 0, kept_before = 0
   for index, mistake in small.edits {
+    invariant fit(edits, intended) and end_of(edits) <= read_bytes <= intended.size
+    invariant 0 <= written_bytes <= observed.size
+    invariant edited(edits, intended) + intended.bytes[end_of(edits)..read_bytes]
+      == observed.bytes[..written_bytes]
+    invariant if index == small.edits.size {
+      read_bytes == intended.size and written_bytes == observed.size
+    }
+
     if index == 0 { kept_before = listed[..mistake.at].char_count() }
 
     var before = intended[read_bytes..], after = observed[written_bytes..]

@@ -27,9 +27,11 @@ pub fn Search.new(channel: Channel, words: WordList, observed: [Char]) -> Search
 
 // Where a match may begin. Each place whose capital may be read as a small letter also has a search
 // of the text with that letter in it.
-pub type Starts { places: List<Size>, lowered: List<(Size, Search)> }
+pub type Starts { places: List<Size>, pub readonly lowered: List<(Size, Search)> }
 
 pub fn Search.starts_at(self, places: [Size], capitals: Bool) -> Starts {
+  claim capitals or result.lowered.is_empty()
+
   var lowered = List<(Size, Search)>()
   for at in places {
     if capitals and small_of(@observed[at]) is some(small) {
@@ -123,6 +125,8 @@ pub fn Search.each_match(self, starts: Starts, ends: [Size], budget: F64, visit:
 
 // Returns the cheapest of those matches, or none if they all cost more than the budget.
 pub fn Search.cheapest(self, starts: Starts, ends: [Size], budget: F64) -> Match? {
+  claim if result is some(found) and found.is_lowered { not starts.lowered.is_empty() }
+
   var best: Match? = none, most = budget
   @each_match(starts, ends, budget, found => {
     if found.cost <= most { (best, most) = (found, found.cost) }
