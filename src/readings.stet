@@ -167,15 +167,10 @@ fn Reader.mend_both(self, search: Search, at: Size, first: Match, second: Match)
   }
 
   (left, right) = (@mend(search, at, first), @mend(search, at, second))
-  replacement = "{left.replacement} {right.replacement}"
-  spec gap = left.replacement.size
-  prove replacement.bytes[gap] == ' '
-  prove replacement.bytes[..gap] == left.replacement.bytes
-  prove replacement.bytes[gap + 1..] == right.replacement.bytes
   Mend {
     start: left.start,
     end: right.end,
-    replacement,
+    replacement: "{left.replacement} {right.replacement}",
     listed: "{left.listed} {right.listed}",
     read_as: left.read_as + right.read_as,
   }

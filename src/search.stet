@@ -27,7 +27,7 @@ pub fn Search.new(channel: Channel, words: WordList, observed: [Char]) -> Search
 
 // Where a match may begin. Each place whose capital may be read as a small letter also has a search
 // of the text with that letter in it.
-pub type Starts { places: List<Size>, pub readonly lowered: List<(Size, Search)> }
+pub type Starts { places: List<Size>, lowered: List<(Size, Search)> }
 
 pub fn Search.starts_at(self, places: [Size], capitals: Bool) -> Starts {
   claim capitals or result.lowered.is_empty()
