@@ -86,3 +86,5 @@ None.
   texts, the nearest edit takes that letter in. So "Ill", read as "Will", shows "Wi" → "I".
 - An edit that only writes the capital that the word gets anyway isn't listed, as in "XThe" read as
   "The". Its cost still counts.
+- A capital doesn't settle a tie. If a first letter is as likely to be misread as a capital as it is
+  as a small letter, "Xthe" can become "the" and not "The".

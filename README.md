@@ -61,12 +61,33 @@ runs, and of ways that tie, one with the fewest changes. Each run is read in one
 | Two listed words that lost their space | The same for each part, and the cost of a lone space coming out as nothing. |
 | One listed word, with one ordinary space and the next run | The word's price, and the cost of its coming out as all three. |
 
-A word's price is −log2(its weight ÷ the total weight), and case matters. Punctuation is Unicode's
-punctuation and symbols. Any of it at the outer ends can be kept in place for free, or be read as
-part of the word, as in "wil!". A run of more than 64 characters is always left as it is.
+A word's price is −log2(its weight ÷ the total weight), and by default case matters. Punctuation is
+Unicode's punctuation and symbols. Any of it at the outer ends can be kept in place for free, or be
+read as part of the word, as in "wil!". A run of more than 64 characters is always left as it is.
 
 To make more changes or fewer, raise or lower the cost of an unknown run, as in
 `model.correct(text, words, UnknownCost { per_run: 14.0, per_char: 2.0 })`.
+
+### Capitals
+If the list is in small letters and the text has sentences, turn `capitals` on. It's off by default,
+since in some texts the case is what the source gets wrong.
+
+```stet
+Console.print(model.correct("The Comer ofthe Bam", words).text)
+Console.print(model.correct("The Comer ofthe Bam", words, capitals: true).text)
+```
+```text
+The Comer of the Bam
+The Corner of the Barn
+```
+
+A word that starts with a capital may then also be read as a listed word that starts with a small
+letter, at what it would cost if its own first letter were small. The corrected word gets a capital.
+That goes for each part of two words that lost their space, and for two runs that are joined. Other
+letters are read as they stand, so "THE" gains nothing, and a listed name is found as before.
+
+An explanation shows the mistakes that it would in small letters, spelled with the capitals. If a
+first letter was lost or added, its edit takes in the letter beside it, as in "Co" → "O".
 
 ## Calls
 | Call | What it returns |
@@ -76,7 +97,7 @@ To make more changes or fewer, raise or lower the cost of an unknown run, as in
 | `model.rank_weighted(observed, weights, limit)` | The same, for a Map from each candidate to how common it is. It fails with `BadWeight` unless each weight is finite and above 0. |
 | `WordList(weights)` | A prepared list, from a Map like that one. It fails with a `BadWord` that names the `word`, if that's empty, has white space in it or has a bad weight. |
 | `model.look_up(observed, words, limit)` | What `rank_weighted` would for that list, but much sooner. Each probability is within 0.01 of the ranking's. |
-| `model.correct(observed, words, unknown)` | The corrected `text`, its `cost` and its `changes`. A change has `at` (a byte offset in the observed text), `observed`, `replacement` and `explanation`. `unknown` can be left out. It fails with `BadUnknownCost` if either number there is negative or not finite. |
+| `model.correct(observed, words, unknown, capitals)` | The corrected `text`, its `cost` and its `changes`. A change has `at` (a byte offset in the observed text), `observed`, `replacement` and `explanation`. `unknown` and `capitals` can be left out. It fails with `BadUnknownCost` if either number in `unknown` is negative or not finite. |
 | `model.cost(intended, observed)` | The cost of one text coming out as the other, over all alignments. |
 | `model.explain(intended, observed)` | The likeliest alignment's `edits`, and its `cost`. An edit has `at` (a byte offset in the intended text), `intended`, `observed`, `place` and `cost`. |
 | `explanation.apply(intended)` | The text with the edits made, or none if they don't fit it. |
@@ -134,6 +155,7 @@ core, with 100,000 words, whether their weights were equal or followed Zipf's la
 | Prepare the list | about 0.05 s |
 | 300 lookups of misread words | about 0.9 s |
 | Correct a page of 300 words | about 0.13 s |
+| The same with `capitals`, and one on every word | about 0.15 s |
 | Correct 3,000 words | about 1.5 s |
 
 Correcting takes time and memory in step with the text's length. Harder cases take longer: 300
@@ -165,8 +187,9 @@ These are proved:
   the full ranking is only tested, as are its order and its probabilities.
 - **Corrections.** Making the changes to the observed text gives exactly the corrected text. Each
   replacement is one listed word, or two with a space between, and its explanation turns it back
-  into what was there. `correct` fails exactly when an unknown run's costs are bad. That the reading
-  is allowed, is the cheapest and has the cost that's given is only tested.
+  into what was there. Only with `capitals` on may such a word have the capital of its small first
+  letter. `correct` fails exactly when an unknown run's costs are bad. That the reading is allowed,
+  is the cheapest and has the cost that's given is only tested.
 - **Support.** Each longer rule in a model has a row in `model.confusions`, and each row that isn't
   a single edit has a `support` of at least `min_support`. That number is how many distinct examples
   have the row's change in the alignment chosen for them, and each distinct example is counted
@@ -191,7 +214,10 @@ two. The proof about corrections starts from there.
 These are only tested:
 - Corrections match a plain version that tries every reading, and lookups match the full ranking,
   for random models, lists and texts. No bound is below a word's true chance.
-- With 100,000 words, 300 lookups take at most 3 seconds, and so does a page (test/pages.sh).
+- Corrections match that version with `capitals` on too, and turning it on never makes a text cost
+  more. An explanation then has the mistakes and costs that it would in small letters.
+- With 100,000 words, 300 lookups take at most 3 seconds, and so does a page, with or without
+  `capitals` (test/pages.sh).
 - Costs and explanations match a plain version that lists every alignment, on a hand-made set of
   rules. An edit's cost is in bits.
 - The chances of all outputs add up to 1, for those rules and for a model that `learn` returned. In

@@ -170,4 +170,8 @@ test "the README's example" {
     `"ofthe" to "of the" at 10: " " → "" at 2`,
     `"bam" to "barn" at 16: "rn" → "m" at 2`,
   ]
+
+  expect model.correct("The Comer ofthe Bam", words).text == "The Comer of the Bam"
+  expect model.correct("The Comer ofthe Bam", words, capitals: true).text
+    == "The Corner of the Barn"
 }
