@@ -20,10 +20,11 @@ fn spelled(chars: [Char]) -> Text { Text.from_chars(chars) }
 // Lists each word with what it costs for it to be chosen and come out as these characters.
 fn Rules.as_words(self, chars: [Char]) -> List<(Text, F64)> {
   var options = @as_they_stand(chars)
-  for (capital, small) in partners {
-    if not @capitals or chars[0] != capital { continue }
+  if not @capitals { return options }
 
-    for (word, cost) in @as_they_stand([small] + chars[1..]) {
+  (_, first) = partners.first_where(pair => pair.0 == chars[0]) else return options
+  for (word, cost) in @as_they_stand([first] + chars[1..]) {
+    for (capital, small) in partners {
       if word.strip_prefix("{small}") is some(rest) { options.push(("{capital}{rest}", cost)) }
     }
   }
@@ -164,7 +165,7 @@ test "so is one of a text with capitals, and the setting never makes it cost mor
   var rng = random.new(seed)
   model = random_model(edit rng, cased_letters)
   weights = random_weights(6, edit rng, cased_letters)
-  unknown = UnknownCost { per_run: F64(rng.below(20)), per_char: F64(rng.below(8)) }
+  unknown = UnknownCost { per_run: F64(rng.below(80)), per_char: F64(rng.below(8)) }
   observed = random_text("{cased_letters}  ", 0, 8, edit rng)
   off = Rules { model, weights, unknown, capitals: false }.checked_correction(observed)
   on = Rules { model, weights, unknown, capitals: true }.checked_correction(observed)
