@@ -9,6 +9,8 @@ import ./explanations { Edit, Explanation, edited, end_of, fit, turns_into }
 // edit has to cover it, so each takes charge of the kept letters that are nearest to it.
 pub fn recased(small: Explanation, listed: Str, intended: Str, observed: Str) -> Explanation {
   require not small.edits.is_empty()
+  require listed.char_count() == intended.char_count()
+  require small.apply(listed) is some(read_as) and read_as.char_count() == observed.char_count()
   claim turns_into(result.edits, intended, observed)
 
   var edits = List<Edit>(), read_bytes = 0, written_bytes = 0, kept_before = 0
