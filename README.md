@@ -162,7 +162,8 @@ Correcting takes time and memory in step with the text's length. Harder cases ta
 lookups took 2.5 s with a model of 55 longer rules, and 2 to 3.5 s when every word had 8 to 14
 letters. With a cost of a million bits for an unknown run, a page took 0.4 to 2 s, and up to 7 s with
 those long words. The bounds rule nothing out beyond 960 bits, so looking up a whole line that's
-like no listed word is no quicker than ranking it.
+like no listed word is no quicker than ranking it. With `capitals` on, 300 runs of 64 letters, each
+some nine capitalized words that had lost their spaces, took 6 s.
 
 ## What's proved and what's tested
 These are proved:
