@@ -103,7 +103,7 @@ fn Rules.cheapest(self, chars: [Char]) -> Readings {
   }
 
   least = readings.map(reading => reading.1).min() else panic("a run can always be left")
-  readings.filter(reading => reading.1 <= least + 1e-12)
+  readings.filter(reading => reading.1 <= least + 1e-11)
 }
 
 fn Rules.followed_by(self, starts: Readings, rest: [Char]) -> Readings {
@@ -162,6 +162,12 @@ test "a correction is the cheapest of all readings" (seed: Int) {
 
 test "so is one of a text with capitals, and the setting never makes it cost more" (seed: Int) {
   set_time_limit(120s)
+  check_with_capitals(seed)
+}
+
+test "two readings that are 2e-12 bits apart are tied" { check_with_capitals(-4643) }
+
+fn check_with_capitals(seed: Int) {
   var rng = random.new(seed)
   model = random_model(edit rng, cased_letters)
   weights = random_weights(6, edit rng, cased_letters)
