@@ -10,7 +10,9 @@ import ./explanations { Edit, Explanation, edited, end_of, fit, turns_into }
 pub fn recased(small: Explanation, listed: Str, intended: Str, observed: Str) -> Explanation {
   require not small.edits.is_empty()
   require listed.char_count() == intended.char_count()
-  require small.apply(listed) is some(read_as) and read_as.char_count() == observed.char_count()
+  require small.edits.all(it => listed.slice(it.at, it.at + it.intended.size) == it.intended)
+  require observed.char_count() - intended.char_count()
+    == small.edits.sum(it => it.observed.char_count() - it.intended.char_count())
   claim turns_into(result.edits, intended, observed)
 
   var edits = List<Edit>(), read_bytes = 0, written_bytes = 0, kept_before = 0
