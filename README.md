@@ -170,33 +170,33 @@ These are proved:
 - **Explanations.** Applying an explanation's edits to its candidate gives exactly the observed text,
   whether it came from `explain` or from a ranking. That it's the likeliest one is only tested.
 - **Unseen edits.** In any model, each single edit has a chance above 0, and so does any text coming
-  out as any other, however long they are. A cost is the logarithm of that chance, and that it's
-  finite is only tested.
-- **No panics.** `cost`, `explain`, `rank` and `rank_weighted` don't panic, for any model, as long as
-  the alignment fits in memory. It takes 16 bytes or so for each pair of the two texts' characters,
-  and nothing refuses texts that need more than there is.
+  out as any other, however long they are. That `model.cost` is finite is only tested.
+- **No panics.** `cost`, `explain`, `rank` and `rank_weighted` don't panic, for any model, except
+  perhaps in making room for an alignment and in the arithmetic on its chances. Those two jobs are
+  only tested. An alignment takes 16 bytes or so for each pair of the two texts' characters, and
+  nothing refuses texts that need more memory than there is.
 - **Rankings.** A ranking holds only candidates that it was given, each once, with the cost that
   `model.cost` gives. It stays within its limit, and leaves none out unless it has reached it. No
-  candidate is behind a worse one, or left out in favor of one. For `rank`, worse means costlier, and
-  for `rank_weighted`, it's the cost less the logarithm of the weight. `rank_weighted` fails exactly
-  when a weight is bad. The guesses' probabilities and the order of ties are only tested.
+  candidate is behind a worse one, or left out in favor of one. Worse means costlier, and in
+  `rank_weighted`, twice the weight makes up for one bit. `rank_weighted` fails exactly when a
+  weight is bad. The guesses' probabilities and the order of ties are only tested.
 - **Word lists.** Preparing fails exactly when a word is empty, has white space or has a bad weight.
-  Otherwise the list has just the words that it was given. The prices, and which word a failure
-  names, are only tested.
+  Otherwise the list has just the words that it was given. That each keeps its weight and gets the
+  right price is only tested, as is which word a failure names.
 - **Lookups.** A lookup holds only listed words, each once, with the cost that `model.cost` gives and
   an explanation that gives the observed text. It stays within its limit. That it misses no word of
   the full ranking is only tested, as are its order and its probabilities.
 - **Corrections.** Making the changes to the observed text gives exactly the corrected text. Each
   replacement is one listed word, or two with a space between, and its explanation turns it back
-  into what was there. Only with `capitals` on may such a word have the capital of its small first
-  letter. `correct` fails exactly when an unknown run's costs are bad. That the reading is allowed,
-  is the cheapest and has the cost that's given is only tested.
-- **Support.** Each longer rule in a model has a row in `model.confusions`, and each row that isn't
-  a single edit has a `support` of at least `min_support`. That number is how many distinct examples
-  have the row's change in the alignment chosen for them, and each distinct example is counted
-  exactly once. Marking the edges of words, choosing the alignment and listing its changes are only
-  tested, as is that `explain` shows the same changes, and that a rule with enough examples does get
-  adopted.
+  into what was there. A listed word is given a capital only if `capitals` is on. `correct` fails
+  exactly when an unknown run's costs are bad. Which changes it makes is only tested: that they're
+  the cheapest reading, at the cost that's given, that they leave the rest of the white space and
+  punctuation alone, and that a word is given a capital only where the text had one.
+- **Support.** Each longer rule has a row in `model.confusions`, with a `support` of at least
+  `min_support`. A row's support is the number of distinct examples in which its change was found,
+  so a repeated example counts once. Finding an example's changes, and their places in a word, is
+  only tested. So is that `explain` shows the same changes, and that a rule with enough examples
+  does get adopted.
 - **Rule length.** Neither side of a row has more than `max_rule_length` characters.
 
 No call is proved to end, and `learn`, `WordList`, `look_up` and `correct` aren't proved free of
@@ -218,7 +218,8 @@ These are only tested:
 - Corrections match that version with `capitals` on too, and turning it on never makes a text cost
   more. An explanation then has the mistakes and costs that it would in small letters.
 - With 100,000 words, 300 lookups take at most 3 seconds, and so does a page, with or without
-  `capitals` (test/pages.sh).
+  `capitals`. test/pages.sh tries only ordinary words, at the default cost for an unknown run.
+  REVIEWS.md has pages that take far longer.
 - Costs and explanations match a plain version that lists every alignment, on a hand-made set of
   rules. An edit's cost is in bits.
 - The chances of all outputs add up to 1, for those rules and for a model that `learn` returned. In
