@@ -52,3 +52,54 @@ README.md or NOTES.md names each of these, so I don't count them as bugs.
 - Learning from sources with a known habit: capitals, ROT13, doubled, swapped and lost letters,
   suffixes, wrong encodings, CR LF, empty texts, DNA and Chinese. Also shuffled examples, and both
   options at 1 and at the largest Int.
+
+## 2027-01-08, second review, at fb1550a
+I found one more bug, which is about the speed of learning. I found no wrong answer and no panic.
+The code hasn't changed since the review above, so its bug is still open.
+
+### Bug: learning takes minutes if the source now and then writes a word twice
+Each example is a line from `random_line(10, edit rng)` in bench/scanner.stet, with seed 1. It comes
+out right, except that every tenth line has its first word twice, as in "the the". So one word in a
+hundred is doubled. The options are the defaults, and the build is optimized.
+
+| Lines | Nothing doubled | One word in a hundred doubled |
+|-|-|-|
+| 1,000 | 0.6 s | 16 s |
+| 2,000 | 1.8 s | 110 s |
+| 4,000 | 2.5 s | 561 s |
+
+The right answer is seconds, and about twice as long for twice the lines. README.md gives about 6 s
+for 2,000 lines of 10 words, and about 4 s for 100,000 words. It warns of texts that don't belong
+together, but these do, and a doubled word is an ordinary slip for SPEC.md's hurried typist.
+
+It isn't just those lines:
+- 2,000 lines of English prose took 104 s with one word in a hundred doubled. With one in twenty, I
+  stopped it after 400 s.
+- 100,000 examples of one word each, with one in a hundred doubled, took 41 s when they were drawn
+  from that prose. From a list of 100,000 words, I stopped it after 400 s.
+- An extra random word in place of the doubled one took 181 s for the 2,000 lines. Losing the first
+  word instead took only 7 s.
+
+Up to four runs shared four cores, so these times may be a little high.
+
+### For the owner to decide
+README.md says that harder cases take longer, so I don't count these as bugs.
+- **Long words from a small alphabet miss the tickets' 3 s.** With 100,000 DNA sequences of 50
+  letters and 3% of letters misread, 300 lookups took 42 s, and a page of 300 took 18 s. At 20
+  letters they took 6 s and 2 s. Are such lists meant to be covered?
+- **Learning a typist's slips grows faster than the examples do.** With slips at 4% of letters,
+  2,000 lines of English took 5 s, and 10,000 took 66 s. Should the README say so?
+
+### What I tried
+- Learning from 2,000 and 20,000 words of 13 sources, and then ranking. They included phonetic
+  spelling, transliteration, Morse, a phone's keypad, caps lock, a shifted hand, lost vowels, and
+  words that were cut short, spaced out, lost or replaced.
+- Eight such models, with 66 to 581 rows. 3,200 lookups matched the full ranking, and 240 corrections
+  cost the same as the cheapest of all readings, with `capitals` off. No row's support was above the
+  number of distinct examples in which `explain` showed its change.
+- Lookups and pages with 100,000 words of Chinese, Korean, digits, part numbers and DNA, and with a
+  model that had no examples.
+- Which characters count as white space and punctuation, for all of Unicode 14 but private use. Also
+  how odd spaces and invisible characters are quoted.
+- The README's examples, in a new project that got the package by `stet add`. Also the demo, CR LF
+  texts, and 16 tasks that shared one model and one list.
