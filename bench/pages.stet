@@ -3,15 +3,10 @@
 
 import editcosts { Example, Model, WordList }
 import random
+import ./failed { Failed }
 import ./scanner { random_line, random_word, scanned }
 
 const time_limit = 3s
-
-type Failed { why: Text }
-
-Failed is Shown {
-  fn text(self) -> Text { @why }
-}
 
 // The scanner also loses a space now and then, and puts one inside a word.
 fn scanned_page(intended: Str, edit rng: random.Rng) -> Example {
