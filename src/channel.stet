@@ -1,7 +1,7 @@
 // The model of a source: its single edits, and the longer rules that take precedence over them.
 
 import ./singles { Singles }
-import ./symbols { Symbol, is_open_gap }
+import ./symbols { Symbol }
 
 // Some intended symbols in a row, and what's written for them.
 pub data Rewrite { intended: List<Symbol>, observed: List<Char> }
@@ -19,12 +19,48 @@ pub data Rule { rewrite: Rewrite, used: F64, tried: F64 }
 // One imagined try in which the rule isn't used keeps this below 1, so single edits stay possible.
 pub fn Rule.chance(self) -> F64 { @used / (@tried + 1.0) }
 
+// Each rule that's tried leaves less for the single edits, and a hundred likely ones can leave less
+// than an F64 holds. So their chances are rounded up to this, and never down to 0.
+const least_chance = 1e-300
+
+// Returns the chance that the source makes one decision and then another. The second chance may be
+// a sum that rounding has taken just past 1.
+pub fn both(first: F64, second: F64) -> F64 {
+  proved require 0.0 <= first <= 1.0 and 0.0 <= second <= 1e30
+  claim least_chance <= result <= 1.0
+
+  product = first * second
+  raised = if product > least_chance { product } else { least_chance }
+  if raised < 1.0 { raised } else { 1.0 }
+}
+
+// A rule that fits, and the chance that the source gets as far as trying it and then uses it.
+pub data Offer { rule: Size, chance: F64 }
+
+// The rules that only insert. They fit every gap, where they're tried last and in the same order,
+// so their chances are worked out once, for a source that has got as far as the first of them.
+// `offers` has each under the first character that it writes. `unused` is the chance that none is.
+pub data GapRules { offers: Map<Char, List<Offer>>, unused: F64, most_written: Size }
+
+fn GapRules.new(rules: [Rule]) -> GapRules {
+  var offers = Map<Char, List<Offer>>(), unused = 1.0, most_written: Size = 0
+  for index, rule in rules {
+    if rule.rewrite.intended.is_empty() and rule.rewrite.observed.first() is some(first) {
+      offers.get_or_insert(first, []).push(Offer { rule: index, chance: unused * rule.chance() })
+      unused = both(unused, 1.0 - rule.chance())
+      most_written = max(most_written, rule.rewrite.observed.size)
+    }
+  }
+
+  GapRules { offers, unused, most_written }
+}
+
 pub type Channel {
   pub readonly singles: Singles,
   pub readonly rules: List<Rule>,
-  // The rules' positions, under their first intended symbols. Those that only insert are under
-  // none.
-  by_first: Map<Symbol?, List<Size>>,
+  pub readonly gap_rules: GapRules,
+  // The other rules' positions, under their first intended symbols.
+  by_first: Map<Symbol, List<Size>>,
 }
   claim every rule in @rules { 0.0 <= rule.chance() <= 1.0 }
   claim every first, indexes in @by_first {
@@ -36,16 +72,18 @@ pub type Channel {
 pub fn Channel.new(take singles: Singles, take rules: List<Rule>) -> Channel {
   require rules.all(rule => 0.0 <= rule.chance() <= 1.0)
 
-  var by_first = Map<Symbol?, List<Size>>()
+  var by_first = Map<Symbol, List<Size>>()
   for index, rule in rules {
-    by_first.get_or_insert(rule.rewrite.intended.first(), []).push(index)
+    if rule.rewrite.intended.first() is some(first) {
+      by_first.get_or_insert(first, []).push(index)
+    }
   }
 
   for _, edit indexes in by_first {
     indexes.sort_by(index => -rules[index].rewrite.intended.size)
   }
 
-  Channel { singles, rules, by_first }
+  Channel { singles, gap_rules: GapRules(rules), rules, by_first }
 }
 
 pub spec fn Channel.can_make(self, rewrite: Rewrite) -> Bool {
@@ -59,8 +97,8 @@ pub spec fn Channel.rule_fits(self, index: Int, symbols: [Symbol], at: Int) -> B
   0 <= at <= symbols.size - intended.size and symbols[at..at + intended.size] == intended
 }
 
-// Visits the position of each rule that fits the symbols from `at` on, in the order that the source
-// tries them. Longer rules come first, since they're the exceptions to shorter ones.
+// Visits the position of each rule that reads the symbols from `at` on, in the order that the
+// source tries them. Longer rules come first, since they're the exceptions to shorter ones.
 pub fn Channel.each_rule_at(self, symbols: [Symbol], at: Size, visit: fn(Size)) {
   if at < symbols.size and @by_first.get(symbols[at]) is some(indexes) {
     for index in indexes {
@@ -68,10 +106,16 @@ pub fn Channel.each_rule_at(self, symbols: [Symbol], at: Size, visit: fn(Size)) 
       if symbols[at..].first_items(intended.size) == intended { visit(index) }
     }
   }
+}
 
-  if is_open_gap(symbols, at) and @by_first.get(none) is some(indexes) {
-    for index in indexes { visit(index) }
-  }
+// Returns the rules that only insert, and that write the start of a text.
+pub fn Channel.gap_rules_for(self, observed: [Char]) -> List<Offer> {
+  first = observed.first() else return []
+  offers = @gap_rules.offers.get(first) else return []
+  offers.filter(offer => {
+    written = @rules[offer.rule].rewrite.observed
+    observed.first_items(written.size) == written
+  })
 }
 
 // Returns how often each single edit and each rule was expected to have been used in training.

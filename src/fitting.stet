@@ -40,6 +40,7 @@ fn reestimate(edit channel: Channel, pairs: [Pair]) -> F64 {
   var counts = Counts {
     singles: Map(),
     rules: channel.rules.map(rule => Rule { ..rule, used: 0.0, tried: 0.0 }),
+    past_gap_rules: 0.0,
   }
 
   for pair in pairs {
@@ -53,11 +54,13 @@ fn reestimate(edit channel: Channel, pairs: [Pair]) -> F64 {
     cost += pair.times * total.cost()
   }
 
+  counts.count_tries_of_gap_rules()
   channel = Channel(Singles(channel.singles.alphabet, counts.singles), counts.rules)
   cost
 }
 
-type Counts { singles: Map<Single, F64>, rules: List<Rule> }
+// `past_gap_rules` is how often the source tried all the rules that only insert, and used none.
+type Counts { singles: Map<Single, F64>, rules: List<Rule>, past_gap_rules: F64 }
 
 // Counts each decision that leads up to a move, in the order that the source makes them.
 fn Counts.add(edit self, row: Row, move: Move, amount: F64) {
@@ -78,5 +81,23 @@ fn Counts.add(edit self, row: Row, move: Move, amount: F64) {
     }
   }
 
+  if move is :rule(gap_rule) {
+    @rules[gap_rule].used += amount
+    return
+  }
+
+  if row.is_open { @past_gap_rules += amount }
   if move is :single(single) { @singles.get_or_insert(single, 0.0) += amount }
+}
+
+// A rule that only inserts was tried whenever the source used it, a later one or none of them.
+fn Counts.count_tries_of_gap_rules(edit self) {
+  claim has_same_rewrites(@rules, old @rules)
+
+  var tried = @past_gap_rules
+  for at in reverse 0..@rules.size {
+    if not @rules[at].rewrite.intended.is_empty() { continue }
+    tried += @rules[at].used
+    @rules[at].tried = tried
+  }
 }

@@ -33,6 +33,27 @@ test "a rule's chance is fitted to the times that it's tried" {
   expect channel.rules[2].chance() == 0.0
 }
 
+test "a rule that only inserts is tried at each gap that no earlier rule has taken" {
+  var examples = List<Example>()
+  for (intended, observed, times) in [
+    ("", "ab", 1000),
+    ("", "cd", 2000),
+    ("", "", 1000),
+    ("rn", "m", 1000),
+  ] {
+    examples.grow_by(times, Example { intended, observed })
+  }
+
+  pairs = corpus.distinct_pairs(examples)
+  rules: List<Rule> = [rule_for("", "ab"), rule_for("rn", "m"), rule_for("", "cd")]
+  var channel = Channel(Singles(Frozen.of(corpus.alphabet_of(pairs)), Map()), rules)
+  fit(edit channel, pairs)
+
+  // A gap comes up again after each insertion, and "rn" has one on either side.
+  expect channel.rules[0].chance().is_near(1.0 / 9.0, 0.001)
+  expect channel.rules[2].chance().is_near(2.0 / 8.0, 0.001)
+}
+
 type Letter = a | b | c
 type Word = List<Letter> where it.size <= 4
 type Zeros = Int where 0 <= it <= 9

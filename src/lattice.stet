@@ -5,7 +5,7 @@
 // of those, it keeps, replaces or drops the symbol. Each decision's chances add up to 1, and so the
 // chances of all the texts that it could write do too.
 
-import ./channel { Channel, Rewrite }
+import ./channel { Channel, Offer, Rewrite, both }
 import ./singles { Choices, Single, least_random_share }
 import ./symbols { Symbol, is_open_gap, symbols_of }
 import ./weight { Weight }
@@ -36,15 +36,20 @@ pub fn Step.is_change(self) -> Bool {
   }
 }
 
-// A rule that fits a row, and the chance that the source gets as far as trying it and then uses it.
-pub data Offer { rule: Size, chance: F64 }
+// What can happen at one intended position. `offers` has the rules that read something, and
+// `after_offers` is the chance of getting past them. `unclaimed` is the chance that nothing comes
+// before the symbol's own edit or, in the last row, that the source stops.
+pub data Row {
+  is_open: Bool,
+  offers: List<Offer>,
+  after_offers: F64,
+  unclaimed: F64,
+  choices: read Choices,
+}
 
-// What can happen at one intended position. `unclaimed` is the chance that nothing comes before the
-// symbol's own edit or, in the last row, that the source stops.
-pub data Row { is_open: Bool, offers: List<Offer>, unclaimed: F64, choices: read Choices }
-
-// What the steps that write one observed character have in common.
-data Column { random_share: F64, inserted: F64 }
+// What the steps that write one observed character have in common. `offers` has the rules that only
+// insert, and that write what's observed from here on.
+data Column { random_share: F64, inserted: F64, offers: List<Offer> }
 
 pub type Lattice {
   pub readonly channel: read Channel,
@@ -92,30 +97,18 @@ pub fn Lattice.new(channel: Channel, intended: [Symbol], observed: [Char]) -> La
       singles.at_gap
     }
 
-    Row { is_open, offers, unclaimed, choices }
+    after_offers = unclaimed
+    if is_open { unclaimed = both(unclaimed, channel.gap_rules.unused) }
+    Row { is_open, offers, after_offers, unclaimed, choices }
   })
 
-  columns = observed.map(char => {
-    random_share = singles.random_share(char)
-    Column { random_share, inserted: min(singles.at_gap.writes(char, random_share, false), 1.0) }
+  columns = List.filled_by(observed.size, at => {
+    random_share = singles.random_share(observed[at])
+    inserted = min(singles.at_gap.writes(observed[at], random_share, false), 1.0)
+    Column { random_share, inserted, offers: channel.gap_rules_for(observed[at..]) }
   })
 
   Lattice { channel, intended, observed, rows, columns }
-}
-
-// Each rule that's tried leaves less for the single edits, and a hundred likely ones can leave less
-// than an F64 holds. So their chances are rounded up to this, and never down to 0.
-const least_chance = 1e-300
-
-// Returns the chance that the source makes one decision and then another. The second chance may be
-// a sum that rounding has taken just past 1.
-fn both(first: F64, second: F64) -> F64 {
-  proved require 0.0 <= first <= 1.0 and 0.0 <= second <= 1e30
-  claim least_chance <= result <= 1.0
-
-  product = first * second
-  raised = if product > least_chance { product } else { least_chance }
-  if raised < 1.0 { raised } else { 1.0 }
 }
 
 // Returns the cost of one text coming out as the other, by any alignment.
@@ -169,7 +162,7 @@ pub fn Lattice.unchanged_around(
 // Visits each step that leaves `from` and doesn't go past `limit`.
 pub inline fn Lattice.each_step(self, from: Cell, limit: Cell, visit: fn(Step)) {
   Cell { row, column } = from
-  Row { is_open, offers, unclaimed, choices } = @rows[row]
+  Row { is_open, offers, after_offers, unclaimed, choices } = @rows[row]
 
   for offer in offers {
     rewrite = @channel.rules[offer.rule].rewrite
@@ -177,6 +170,14 @@ pub inline fn Lattice.each_step(self, from: Cell, limit: Cell, visit: fn(Step)) 
     if to.row > limit.row or to.column > limit.column { continue }
     if @observed[column..to.column] == rewrite.observed {
       visit(Step { from, to, move: :rule(offer.rule), chance: offer.chance })
+    }
+  }
+
+  if is_open and column < limit.column {
+    for offer in @columns[column].offers {
+      to = Cell { row, column: column + @channel.rules[offer.rule].rewrite.observed.size }
+      if to.column > limit.column { continue }
+      visit(Step { from, to, move: :rule(offer.rule), chance: after_offers * offer.chance })
     }
   }
 

@@ -38,6 +38,8 @@ const sample_rules: List<(Text, Text, F64)> = [
   ("a", "aa", 0.02),
   (">", "b", 0.05),
   ("", "ab", 0.005),
+  ("", "a ", 0.002),
+  ("", "ba", 0.001),
 ]
 
 // Sorting puts the rules in another order than they're tried in.
