@@ -1,3 +1,5 @@
+import random
+import ./channel { Channel, Rewrite, Rule }
 import ./singles { Single, Singles }
 import ./symbols { Symbol }
 
@@ -15,4 +17,32 @@ pub fn marked(text: Str) -> List<Symbol> {
     '>' => :word_end
     else => :char(char)
   })
+}
+
+pub fn random_text(chars: Str, least: Int, most: Int, edit rng: random.Rng) -> Text {
+  Text.from_chars(List.filled_by(rng.between(least, most), _ => Char(chars[rng.below(chars.size)])))
+}
+
+// Its rules are of every shape, and overlap.
+pub fn random_channel(rule_count: Size, edit rng: random.Rng) -> Channel {
+  var counts = Map<Single, F64>()
+  for _ in 0..rng.below(12) {
+    intended = random_text("ab", 0, 1, edit rng).char_list().first()
+    observed = random_text("ab ", 0, 1, edit rng).char_list().first()
+    counts[Single { intended, observed }] = F64(rng.below(20))
+  }
+
+  rules = List.filled_by(rule_count, _ => {
+    intended = random_text("<", 0, 1, edit rng)
+      + random_text("ab", 0, 3, edit rng)
+      + random_text(">", 0, 1, edit rng)
+    observed = random_text("ab ", Int(intended == ""), 2, edit rng).char_list()
+    Rule {
+      rewrite: Rewrite { intended: marked(intended), observed },
+      used: F64(rng.below(10)),
+      tried: 9.0,
+    }
+  })
+
+  Channel(Singles(Frozen.of(Set.of("ab ".char_list())), counts), rules)
 }

@@ -2,6 +2,7 @@
 // of every pair by the current chances, counts the edits in them by that weight, and takes the new
 // chances from those counts.
 
+import ./band
 import ./channel { Channel, Rule }
 import ./corpus { Pair }
 import ./lattice { Lattice, Move, Row }
@@ -47,7 +48,7 @@ fn reestimate(edit channel: Channel, pairs: [Pair]) -> F64 {
     invariant has_same_rewrites(counts.rules, channel.rules)
 
     lattice = Lattice(channel, pair.intended, pair.observed)
-    total = lattice.weigh_steps(least_share, (step, share) => {
+    total = band.weigh_steps(lattice, least_share, (step, share) => {
       counts.add(lattice.rows[step.from.row], step.move, share * pair.times)
     })
 

@@ -217,6 +217,11 @@ pub inline fn Lattice.each_step(self, from: Cell, limit: Cell, visit: fn(Step)) 
   }
 }
 
+// The step by which every alignment ends.
+pub fn Lattice.last_step(self) -> Step {
+  Step { from: @end(), to: @end(), move: :stop, chance: @stop_chance() }
+}
+
 // Returns the chance that the intended text comes out as the observed one, by any alignment.
 pub fn Lattice.total(self) -> Weight {
   claim result.is_possible()
@@ -229,35 +234,6 @@ pub fn Lattice.between(self, first: Cell, last: Cell) -> Weight {
   claim if last == @end() { result.is_possible() }
 
   @paths(first, last, (a, b) => a.plus(b)).at(first)
-}
-
-// Visits each step with its share of the total, which is the chance that the true alignment took
-// it. Steps with less than `least_share` aren't followed, and in a long text that's nearly all of
-// them. Returns the total.
-pub fn Lattice.weigh_steps(self, least_share: F64, visit: fn(Step, F64)) -> Weight {
-  end = @end()
-  onward = @paths(origin, end, (a, b) => a.plus(b))
-
-  // A cell's share is divided among its steps by the weight of the paths that begin with each.
-  var shares = Grid(origin, end, 0.0)
-  shares.set(origin, 1.0)
-  for row in 0..=end.row {
-    for column in 0..=end.column {
-      cell = Cell { row, column }
-      cell_share = shares.at(cell)
-      if cell_share == 0.0 { continue }
-
-      @each_step(cell, end, step => {
-        share = cell_share * onward.at(step.to).times(step.chance).divided_by(onward.at(cell))
-        if share < least_share { return }
-        shares.set(step.to, shares.at(step.to) + share)
-        visit(step, share)
-      })
-    }
-  }
-
-  visit(Step { from: end, to: end, move: :stop, chance: @stop_chance() }, 1.0)
-  onward.at(origin).times(@stop_chance())
 }
 
 pub data Path { steps: List<Step>, cost: F64 }
@@ -292,9 +268,14 @@ pub fn Lattice.best_path(self) -> Path {
   claim every step in result.steps { @is_allowed(step) }
   claim never panics except [Grid.new, Weight.times, Weight.cost, weight.carried]
 
-  end = @end()
-  best = @paths(origin, end, (a, b) => a.larger(b))
+  best = @paths(origin, @end(), (a, b) => a.larger(b))
+  @follow(cell => best.at(cell))
+}
 
+// Returns the path that `best` points out. It gives the weight of the best path from a cell to the
+// end, or no more than that for a cell that isn't on a best path from the origin.
+pub inline fn Lattice.follow(self, best: fn(Cell) -> Weight) -> Path {
+  end = @end()
   var steps = List<Step>(), cell = origin
   while cell != end {
     invariant cell == cell_after(steps)
@@ -305,7 +286,7 @@ pub fn Lattice.best_path(self) -> Path {
       invariant if chosen is some(found) { found.from == cell and @is_allowed(found) }
       invariant chosen_weight.is_possible() == (chosen is not none)
 
-      onward = best.at(step.to).times(step.chance)
+      onward = best(step.to).times(step.chance)
       if chosen_weight.is_below(onward) { (chosen, chosen_weight) = (step, onward) }
     })
 
@@ -316,10 +297,10 @@ pub fn Lattice.best_path(self) -> Path {
     cell = step.to
   }
 
-  Path { steps, cost: best.at(origin).times(@stop_chance()).cost() }
+  Path { steps, cost: best(origin).times(@stop_chance()).cost() }
 }
 
-fn Lattice.stop_chance(self) -> F64 { @rows[@intended.size].unclaimed }
+pub fn Lattice.stop_chance(self) -> F64 { @rows[@intended.size].unclaimed }
 
 // For each cell from `first` to `last`, combines the weights of all its paths to `last`.
 fn Lattice.paths(

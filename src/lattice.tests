@@ -1,3 +1,4 @@
+import ./band
 import ./chances { chance_of, marked }
 import ./channel { Rewrite, Rule }
 import ./corpus { Example }
@@ -143,7 +144,7 @@ test "the steps' shares account for each character once" (intended: Word, observ
   lattice = Lattice(channel, symbols, chars)
 
   var reads = List.filled(symbols.size, 0.0), writes = List.filled(chars.size, 0.0)
-  total = lattice.weigh_steps(1e-15, (step, share) => {
+  total = band.weigh_steps(lattice, 1e-15, (step, share) => {
     for row in step.from.row..step.to.row { reads[row] += share }
     for column in step.from.column..step.to.column { writes[column] += share }
   })

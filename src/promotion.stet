@@ -4,6 +4,7 @@
 // and a rule for that would add nothing. So a run is promoted only if it happens clearly more often
 // than the model, as it stands, can account for.
 
+import ./band
 import ./channel { Channel, Rewrite, Rule }
 import ./corpus { Pair }
 import ./lattice { Cell, Lattice, Step, origin }
@@ -78,7 +79,7 @@ pub fn propose(
 // between two changes because of how a tie was broken. If "column" came out as "colurnn" by way of
 // m → r, n kept and n inserted, a rule can end before the kept n, and so be just m → rn.
 fn changes_in(lattice: Lattice, reach: Int) -> List<Change> {
-  steps = lattice.best_path().steps.filter(step => step.is_change())
+  steps = band.best_path(lattice).steps.filter(step => step.is_change())
   List.filled_by(steps.size, at => {
     step = steps[at]
     previous = steps.get(at - 1)?.to else origin

@@ -1,5 +1,6 @@
 // Counts what the training pairs have in them, by their likeliest alignments.
 
+import ./band
 import ./channel { Channel, Rewrite }
 import ./corpus { Pair }
 import ./lattice { Lattice }
@@ -50,7 +51,7 @@ fn changes_in(channel: Channel, pair: Pair) -> Map<Rewrite, Int> {
 
   lattice = Lattice(channel, pair.intended, pair.observed)
   var changes = Map<Rewrite, Int>()
-  for step in lattice.best_path().steps {
+  for step in band.best_path(lattice).steps {
     if step.is_change() { changes.increment(lattice.rewrite(step.from, step.to)) }
   }
 

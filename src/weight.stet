@@ -39,6 +39,8 @@ pub fn Weight.times(self, chance: F64) -> Weight {
   carried(@fraction * scale_up * factor, scale + 1)
 }
 
+pub fn Weight.squared(self) -> Weight { Weight { ..self, scale: 2 * @scale }.times(@fraction) }
+
 pub fn Weight.plus(self, other: Weight) -> Weight {
   claim result.is_possible() == (@is_possible() or other.is_possible())
 

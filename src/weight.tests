@@ -19,6 +19,10 @@ test "sums and comparisons agree with logarithms" (a: Halvings, b: Halvings) {
   expect halved(a).larger(halved(b)) == halved(min(a, b))
 }
 
+test "a square costs twice as much" (times: Halvings) {
+  expect halved(times).squared() == halved(2 * times)
+}
+
 test "a sum carries from one scale to the next" {
   times = each(1, 2) * bits_per_scale + each(-1, 0, 1)
   expect halved(times).plus(halved(times)) == halved(times - 1)

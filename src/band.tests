@@ -1,0 +1,74 @@
+import random
+import ./chances { random_channel, random_text }
+import ./channel { Channel, Rewrite, Rule }
+import ./singles { Single, Singles, no_insertion }
+import ./symbols { symbols_of }
+
+// The more reliable the source is, the narrower its bands are.
+fn made_reliable(channel: Channel, times_right: F64) -> Channel {
+  var counts = copy channel.singles.counts
+  counts[no_insertion] = times_right
+  for char in "ab ".chars {
+    counts[Single { intended: char, observed: char }] = times_right
+  }
+
+  rules = channel.rules.map(rule => Rule { ..rule, tried: rule.tried + times_right / 100.0 })
+  Channel(Singles(channel.singles.alphabet, counts), rules)
+}
+
+// Draws a model, and two lines that differ by a few pieces, which may be long.
+fn with_random_lattice(seed: Int, check: fn(Lattice)) {
+  var rng = random.new(seed)
+  channel = made_reliable(random_channel(rng.below(12), edit rng), F64(100).powi(rng.below(4)))
+  var intended = "", observed = ""
+  for _ in 0..rng.between(1, 4) {
+    kept = random_text("aabb ", 0, 16, edit rng)
+    most_changed = rng.choice([0, 2, 2, 12]) else 0
+    intended.add(kept + random_text("aabb ", 0, most_changed, edit rng))
+    observed.add(kept + random_text("aabb c", 0, most_changed, edit rng))
+  }
+
+  (symbols, chars) = (symbols_of(intended), observed.char_list())
+  check(Lattice(channel, symbols, chars))
+}
+
+test "a band has the very path that the whole lattice does" (seed: Int) {
+  with_random_lattice(seed, lattice => { expect best_path(lattice) == lattice.best_path() })
+}
+
+test "a band gives each step the share that the whole lattice does" (seed: Int) {
+  set_time_limit(120s)
+  with_random_lattice(seed, lattice => {
+    // With no least share, nothing is left out.
+    var missing = Map<(Cell, Cell), F64>()
+    whole = weigh_steps(lattice, 0.0, (step, share) => {
+      missing.get_or_insert((step.from, step.to), 0.0) += share
+    })
+
+    total = weigh_steps(lattice, 1e-9, (step, share) => {
+      missing.get_or_insert((step.from, step.to), 0.0) -= share
+    })
+
+    expect whole == lattice.total() and total.cost().is_near(whole.cost(), 1e-7)
+    expect missing.all((_, share) => share.abs() < 1e-6)
+  })
+}
+
+test "a long line with one mistake needs only a few cells in each row" {
+  channel = made_reliable(Channel(Singles(Frozen.of(Set.of("ab ".char_list())), Map()), []), 1e4)
+  line = "aab abba b ".repeat(50)
+  (symbols, chars) = (symbols_of(line + line), "{line}b{line}".char_list())
+  band = band_of(Lattice(channel, symbols, chars), 1e-9, (a, b) => a.plus(b))
+  expect band.weights.size < 15 * symbols.size
+}
+
+test "a band follows a rule across rows that have no cell in it" {
+  intended = symbols_of("abababab".repeat(3))
+  rewrite = Rewrite { intended: intended[5..15], observed: "cccccc".char_list() }
+  model = Channel(Singles(Frozen.of(Set()), Map()), [Rule { rewrite, used: 5e3, tried: 1e4 }])
+  reliable = made_reliable(model, 1e6)
+  observed = "ababccccccababababab".char_list()
+  lattice = Lattice(reliable, intended, observed)
+  expect best_path(lattice) == lattice.best_path()
+  expect best_path(lattice).steps.filter(step => step.is_change()).map(it => it.move) == [:rule(0)]
+}
