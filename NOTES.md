@@ -43,7 +43,9 @@ None.
 - Enough support doesn't get a rule adopted by itself. Its run also has to be at least 1.5 times as
   common as the shorter edits predict, by more than luck would explain. They're judged by how often
   they happen outside the run, so a source that writes capitals can get a rule for "qu" → "QU".
-- A rule that's dropped for lack of support isn't tried again.
+- Rules that lack support are dropped one at a time, the weakest first, and a rival may then have its
+  examples. The chances are fitted again only once they've all gone. A rule that's dropped isn't
+  tried again.
 - A single edit that's tied to the start or the end of a word is a longer rule, and needs support.
 - Where several rules fit, the source tries the longest first. A rule for a word's start comes
   before any other rule for its first letter.

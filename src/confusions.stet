@@ -59,7 +59,7 @@ pub fn confusions(channel: Channel, pairs: [Pair]) -> List<Confusion> {
       place: place_of(rewrite.intended),
       count,
       rate: count / opportunities[rewrite.intended],
-      support: usage.support,
+      support: usage.support(),
     }
   })
 

@@ -6,12 +6,14 @@ import ./corpus { Pair }
 import ./lattice { Lattice }
 import ./symbols { Symbol, is_open_gap }
 
-// `times` counts every use, and `support` counts each distinct example once.
-pub data Usage { times: F64 = 0.0, support: Int = 0 }
+// `times` counts every use, and `pairs` has the position of each distinct example once.
+pub data Usage { times: F64 = 0.0, pairs: List<Size> = [] }
+
+pub fn Usage.support(self) -> Size { @pairs.size }
 
 // Returns each change that the likeliest alignments make, whether by a single edit or by a rule.
 pub fn changes_used(channel: Channel, pairs: [Pair]) -> Map<Rewrite, Usage> {
-  claim every rewrite, usage in result { usage.support == supporters(channel, pairs, rewrite) }
+  claim every rewrite, usage in result { usage.support() == supporters(channel, pairs, rewrite) }
   claim every rewrite, _ in result { channel.can_make(rewrite) }
   claim every rewrite: Rewrite {
     result.has(rewrite) or supporters(channel, pairs, rewrite) == 0
@@ -20,20 +22,20 @@ pub fn changes_used(channel: Channel, pairs: [Pair]) -> Map<Rewrite, Usage> {
   var used = Map<Rewrite, Usage>()
   for at, pair in pairs {
     invariant every rewrite: Rewrite {
-      (used.get(rewrite)?.support else 0) == supporters(channel, pairs[..at], rewrite)
+      (used.get(rewrite)?.support() else 0) == supporters(channel, pairs[..at], rewrite)
     }
 
     changes = changes_in(channel, pair)
     for rewrite, count in changes {
       invariant every other: Rewrite {
-        (used.get(other)?.support else 0)
+        (used.get(other)?.support() else 0)
           == supporters(channel, pairs[..at], other)
             + Int(changes.has(other) and not _rest.has(other))
       }
 
       edit usage = used.get_or_insert(rewrite, Usage {})
       usage.times += F64(count) * pair.times
-      usage.support += 1
+      usage.pairs.push(at)
     }
   }
 
@@ -46,7 +48,7 @@ pub spec fn supporters(channel: Channel, pairs: [Pair], rewrite: Rewrite) -> Int
 }
 
 // Counts the changes in one pair's likeliest alignment.
-fn changes_in(channel: Channel, pair: Pair) -> Map<Rewrite, Int> {
+pub fn changes_in(channel: Channel, pair: Pair) -> Map<Rewrite, Int> {
   claim every rewrite, _ in result { channel.can_make(rewrite) }
 
   lattice = Lattice(channel, pair.intended, pair.observed)

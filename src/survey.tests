@@ -6,5 +6,5 @@ test "every use of a change counts toward its times, and each example once towar
   pairs = corpus.distinct_pairs([twice, Example { intended: "a", observed: "o" }, twice])
   channel = Channel(Singles(Frozen.of(corpus.alphabet_of(pairs)), Map()), [])
   expect changes_used(channel, pairs).entry_list().map(entry => (entry.key, entry.value))
-    == [(Rewrite { intended: [:char('a')], observed: ['o'] }, Usage { times: 5.0, support: 2 })]
+    == [(Rewrite { intended: [:char('a')], observed: ['o'] }, Usage { times: 5.0, pairs: [0, 1] })]
 }

@@ -28,13 +28,8 @@ pub fn train(pairs: [Pair], options: Options) -> Channel {
     used = survey.changes_used(channel, pairs)
 
     // A rule can lose its examples to a better one, so support is counted again after each fit.
-    // Rules that are in use go one at a time, since a rival may have enough once it has the
-    // examples of the weakest.
-    if channel.rules.min_by(rule => support(rule, used)) is some(weakest)
-        and support(weakest, used) < options.min_support {
-      rest =
-        channel.rules.filter(rule => rule.rewrite != weakest.rewrite and support(rule, used) > 0)
-      channel = Channel(channel.singles, rest)
+    if channel.rules.any(rule => support(rule, used) < options.min_support) {
+      channel = without_weak_rules(channel, pairs, used, options.min_support)
       continue
     }
 
@@ -45,4 +40,35 @@ pub fn train(pairs: [Pair], options: Options) -> Channel {
   }
 }
 
-fn support(rule: Rule, used: Map<Rewrite, Usage>) -> Int { used.get(rule.rewrite)?.support else 0 }
+fn support(rule: Rule, used: Map<Rewrite, Usage>) -> Int {
+  used.get(rule.rewrite)?.support() else 0
+}
+
+// Rules that are in use go one at a time, since a rival may have enough once it has the examples of
+// the weakest. Only those examples are aligned again, so dropping many rules takes just one fit.
+fn without_weak_rules(
+  take channel: Channel,
+  pairs: [Pair],
+  take used: Map<Rewrite, Usage>,
+  min_support: Int,
+) -> Channel {
+  claim every rule in result.rules { channel.rules.has(rule) }
+
+  var rest = channel
+  while rest.rules.min_by(rule => support(rule, used)) is some(weakest)
+      and support(weakest, used) < min_support {
+    freed = used.get(weakest.rewrite)?.pairs else []
+    rest = Channel(
+      rest.singles,
+      rest.rules.filter(rule => rule.rewrite != weakest.rewrite and support(rule, used) > 0),
+    )
+
+    for at in freed {
+      for rewrite, _ in survey.changes_in(rest, pairs[at]) {
+        used.get_or_insert(rewrite, Usage {}).pairs.push_unique(at)
+      }
+    }
+  }
+
+  rest
+}
