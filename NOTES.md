@@ -46,6 +46,9 @@ None.
 - Rules that lack support are dropped one at a time, the weakest first, and a rival may then have its
   examples. The chances are fitted again only once they've all gone. A rule that's dropped isn't
   tried again.
+- Rules are added in rounds, and a special case of a new rule waits for the next. A round that adds
+  less than one rule for every 20 that there are already is the last. So a model with many rules may
+  miss a few that more rounds would find.
 - A single edit that's tied to the start or the end of a word is a longer rule, and needs support.
 - Where several rules fit, the source tries the longest first. A rule for a word's start comes
   before any other rule for its first letter.

@@ -8,6 +8,10 @@ import ./promotion { Options }
 import ./singles { Singles }
 import ./survey { Usage }
 
+// In a large sample, a few more runs nearly always stand out, and each round aligns every pair
+// again. So a round that adds less than one rule for this many that there are already is the last.
+const most_rules_per_new_rule = 20
+
 pub fn train(pairs: [Pair], options: Options) -> Channel {
   claim every rule in result.rules {
     survey.supporters(result, pairs, rule.rewrite) >= options.min_support
@@ -18,7 +22,7 @@ pub fn train(pairs: [Pair], options: Options) -> Channel {
   var channel = Channel(Singles(Frozen.of(corpus.alphabet_of(pairs)), Map()), [])
 
   // No rewrite is promoted twice, so rules can't keep displacing one another.
-  var promoted = Set<Rewrite>()
+  var promoted = Set<Rewrite>(), is_last_round = false
   loop {
     invariant every rule in channel.rules {
       promotion.is_within(rule.rewrite, options.max_rule_length)
@@ -33,8 +37,11 @@ pub fn train(pairs: [Pair], options: Options) -> Channel {
       continue
     }
 
+    if is_last_round { return channel }
+
     proposed = promotion.propose(channel, pairs, used, promoted, options)
     if proposed.is_empty() { return channel }
+    is_last_round = channel.rules.size > most_rules_per_new_rule * proposed.size
     promoted.extend(proposed.map(rule => rule.rewrite))
     channel = Channel(channel.singles, channel.rules + proposed)
   }

@@ -191,6 +191,23 @@ test "a rule that meets another edit by chance doesn't become a second rule" {
   expect rules_of(model) == ["m/rn"]
 }
 
+test "the last round's rules are adopted, and need support like any others" {
+  set_time_limit(120s)
+
+  // The first round makes 61 rules, and "em" has to wait for the second, since "m" is one of them.
+  others = List.filled_by(60, at => {
+    [a, b, c] = List.filled_by(3, which => Char.of(u32(0x4e00 + 3 * at + which)) else '?')
+      else panic("there are three")
+    "1{a}1>1{b}{c}1 2{a}2>2{b}{c}2 3{a}3>3{b}{c}3 "
+  })
+
+  (special, expected) = each(("1em1>1x1 2em2>2x2 3em3>3x3", true), ("1em1>1x1 2em2>2x2", false))
+  common = "4m4>4rn4 5m5>5rn5 6m6>6rn6 7m7>7rn7 1e2e3e 4m5m6 "
+  rules = rules_of(learn(written("{others.join("")} {common} {special} ".repeat(20))))
+  expect rules.has("m/rn") and rules.has("em/x") == expected
+  expect rules.size == 61 + Int(expected)
+}
+
 test "an insertion can be made more often than there are gaps" {
   [row] = learn(written(">ababab >abababab >ababababab ".repeat(20)), Options {
     max_rule_length: 2,
