@@ -1,5 +1,5 @@
 import random
-import ./chances { random_channel, random_text }
+import ./chances { marked, random_channel, random_text }
 import ./channel { Channel, Rewrite, Rule }
 import ./singles { Single, Singles, no_insertion }
 import ./symbols { symbols_of }
@@ -62,13 +62,19 @@ test "a long line with one mistake needs only a few cells in each row" {
   expect band.weights.size < 15 * symbols.size
 }
 
-test "a band follows a rule across rows that have no cell in it" {
-  intended = symbols_of("abababab".repeat(3))
-  rewrite = Rewrite { intended: intended[5..15], observed: "cccccc".char_list() }
-  model = Channel(Singles(Frozen.of(Set()), Map()), [Rule { rewrite, used: 5e3, tried: 1e4 }])
-  reliable = made_reliable(model, 1e6)
-  observed = "ababccccccababababab".char_list()
-  lattice = Lattice(reliable, intended, observed)
-  expect best_path(lattice) == lattice.best_path()
-  expect best_path(lattice).steps.filter(step => step.is_change()).map(it => it.move) == [:rule(0)]
+// Random rules seldom carry the only likely path this far from the cells beside it.
+test "a band follows a rule that reads or writes a lot at once" {
+  (reads, writes) = each(("bbbbbbbbbb", ""), ("bbbbbb", "cccccc"), ("b", "cccccc"), ("", "cccccc"))
+  rewrite = Rewrite { intended: marked(reads), observed: writes.char_list() }
+  rules: List<Rule> = [Rule { rewrite, used: 5e3, tried: 1e4 }]
+  channel = made_reliable(Channel(Singles(Frozen.of(Set()), Map()), rules), 1e6)
+  symbols = symbols_of("aaaa aaa{reads}aaa aaaa")
+  chars = "aaaa aaa{writes}aaa aaaa".char_list()
+  lattice = Lattice(channel, symbols, chars)
+
+  // A band that missed the rule would find it later, by growing until it took in the whole lattice.
+  band = band_above(lattice, weight.one.times(1e-9), (a, b) => a.larger(b))
+  path = lattice.follow(cell => band.at(cell))
+  expect path == lattice.best_path()
+  expect path.steps.filter(step => step.is_change()).map(step => step.move) == [:rule(0)]
 }
