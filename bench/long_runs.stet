@@ -1,0 +1,78 @@
+// Times corrections of long runs that are like no word, with 100,000 words. Fails if one is slower
+// than the README promises, or if its answer has changed.
+
+import editcosts { Correction, Example, Model, UnknownCost, WordList }
+import random
+import ./failed { Failed }
+import ./scanner { random_word }
+
+const time_limit = 3s
+
+const entry = "Introduction........................................12"
+const address = "https://www.example.org/docs/getting-started/index.html"
+
+fn small_model() -> Model {
+  mistakes = [
+    ("modern", "modem"),
+    ("corner", "comer"),
+    ("burn", "bum"),
+    ("of the", "ofthe"),
+    ("together", "to gether"),
+    ("bell", "bel!"),
+  ]
+
+  editcosts.learn(mistakes.flat_map(((intended, observed)) => {
+    List.filled(4, Example { intended, observed: intended }) + [Example { intended, observed }]
+  }))
+}
+
+data Setup { model: Model, listed: List<Text>, words: WordList }
+
+fn Setup.timed(self, name: Str, text: Str, per_run: F64, capitals: Bool) -> Correction {
+  start = Clock.monotonic()
+  correction = @model.correct(text, @words, UnknownCost { per_run }, capitals)
+  took = Clock.monotonic() - start
+  Console.print("{name}, at {per_run} bits, capitals {if capitals { "on" } else { "off" }}: {took}")
+  if took > time_limit { fail Failed { why: "correcting was too slow" } }
+  correction
+}
+
+fn check_answer(correction: Correction, text: Str, cost: F64) {
+  if correction.text != text or not correction.cost.is_near(cost, 0.005) {
+    fail Failed { why: "the answer was {correction.text}, at {correction.cost}" }
+  }
+}
+
+fn Setup.capitalized_word(self, edit rng: random.Rng) -> Text {
+  word = @listed[rng.below(@listed.size)]
+  word[..1].upper_ascii() + word[1..]
+}
+
+// The answers are those of a search that aligned every word with every long part.
+fn Setup.time_known_cases(self, capitals: Bool, edit rng: random.Rng) {
+  check_answer(@timed(entry, entry, 1000.0, capitals), entry, 1108.0)
+  (forced, cost) = if capitals {
+    ("Iktisdeyio nviauhaasp", 1647.98)
+  } else {
+    ("dnrgdvswio nviauhaasp", 1669.83)
+  }
+
+  check_answer(@timed(entry, entry, 1e6, capitals), forced, cost)
+  for per_run in [1000.0, 1e6] {
+    check_answer(@timed(address, address, per_run, capitals), "tswlwriagd saetvistad", 1072.755)
+  }
+
+  contents = "{entry}\n".repeat(300)
+  check_answer(@timed("300 entries", contents, 10.0, capitals), contents, 35_400.0)
+
+  runs = List.filled_by(300, _ => List.filled_by(5, _ => @capitalized_word(edit rng)).join(""))
+  _ = @timed("300 runs of five words", runs.join(" "), 10.0, capitals)
+}
+
+fn main() {
+  var rng = random.new(1), weights = Map<Text, F64>()
+  while weights.size < 100_000 { weights[random_word(edit rng)] = 1.0 }
+
+  setup = Setup { model: small_model(), listed: weights.keys(), words: WordList(weights) }
+  for capitals in [false, true] { setup.time_known_cases(capitals, edit rng) }
+}
