@@ -69,10 +69,42 @@ fn Setup.time_known_cases(self, capitals: Bool, edit rng: random.Rng) {
   _ = @timed("300 runs of five words", runs.join(" "), 10.0, capitals)
 }
 
+// Returns 20 to 64 characters of words, numbers, punctuation and letters that no word has.
+fn Setup.random_run(self, edit rng: random.Rng) -> Text {
+  size = rng.between(20, 64)
+  var run = ""
+  while run.char_count() < size {
+    run.add(match rng.below(7) {
+      0 => random_word(edit rng)
+      1 => @capitalized_word(edit rng)
+      2 => random_word(edit rng).upper_ascii()
+      3 => "{rng.below(10_000)}"
+      4 => "жд".repeat(rng.between(1, 10))
+      5 => "/"
+      else => ["...", "--", "(_"][rng.below(3)].repeat(rng.between(1, 15))
+    })
+  }
+
+  copy run.first_chars(size)
+}
+
+fn Setup.time_random_runs(self, edit rng: random.Rng) {
+  for _ in 0..12 {
+    run = @random_run(edit rng)
+    _ = @timed(run, run, F64(10).powi(rng.between(2, 6)), rng.chance(0.5))
+  }
+
+  for capitals in [false, true] {
+    page = List.filled_by(300, _ => @random_run(edit rng)).join(" ")
+    _ = @timed("300 random runs", page, 10.0, capitals)
+  }
+}
+
 fn main() {
   var rng = random.new(1), weights = Map<Text, F64>()
   while weights.size < 100_000 { weights[random_word(edit rng)] = 1.0 }
 
   setup = Setup { model: small_model(), listed: weights.keys(), words: WordList(weights) }
+  setup.time_random_runs(edit rng)
   for capitals in [false, true] { setup.time_known_cases(capitals, edit rng) }
 }

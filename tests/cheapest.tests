@@ -165,6 +165,17 @@ test "so is one of a text with capitals, and the setting never makes it cost mor
   check_with_capitals(seed)
 }
 
+// Each ж costs some 30 bits, so these runs' chances are too small for an F64.
+test "so is one of a long run that's like no word, however much an unknown run costs" (seed: Int) {
+  set_time_limit(120s)
+  var rng = random.new(seed)
+  model = random_model(edit rng, cased_letters)
+  weights = random_weights(3, edit rng, cased_letters)
+  unknown = UnknownCost { per_run: F64(10).powi(rng.between(2, 6)) }
+  observed = random_text("aAȺ!{"ж".repeat(rng.below(30))}", 30, 64, edit rng)
+  _ = Rules { model, weights, unknown, capitals: rng.chance(0.5) }.checked_correction(observed)
+}
+
 test "two readings that are 2e-12 bits apart are tied" { check_with_capitals(-4643) }
 
 fn check_with_capitals(seed: Int) {

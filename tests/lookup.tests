@@ -51,6 +51,19 @@ test "a lookup agrees with the full ranking" (seed: Int) {
   expect_as_ranked(model, random_text("{letters} ж", 0, 6, edit rng), weights, rng.between(1, 5))
 }
 
+test "so does one of a long text, among short words and long ones" (seed: Int) {
+  set_time_limit(120s)
+  var rng = random.new(seed)
+  model = random_model(edit rng)
+  observed = random_text("{letters}{"ж".repeat(rng.below(30))}", 30, 130, edit rng)
+  var weights = random_weights(20, edit rng)
+  for _ in 0..rng.below(3) {
+    weights[copy observed.first_chars(rng.between(1, 130))] = F64(-rng.below(1075)).exp2()
+  }
+
+  expect_as_ranked(model, observed, weights, rng.between(1, 5))
+}
+
 test "a lookup agrees with the full ranking on a list of some size" {
   set_time_limit(120s)
   habits = [
