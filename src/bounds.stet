@@ -3,10 +3,15 @@
 //
 // A word is read a symbol at a time, and a row has the chance of being at each column by then.
 // Every step of a Lattice is here too, with at least as high a chance: nothing is taken off for the
-// decisions that come before it, and every gap is open to insertions.
+// decisions that come before it, and every gap is open to insertions. The chances are scaled, as
+// edits.stet describes.
 
 import ./edits { Column, Edits, Family, Outcome }
 import ./shelves { Block, Codes, Lanes, lanes }
+
+// What's lost to underflow could have been scaled up later. So each chance is raised by this much,
+// which leaves room to multiply it by any single edit's.
+const least_chance = 1.0 / F64(2).powi(800)
 
 data Insertion { from: Size, to: Size, chance: F64 }
 
@@ -17,6 +22,8 @@ data Fit { family: read Family, starts: List<Size> }
 pub type Bounds {
   columns: [Column],
   dropped: read Outcome,
+  // Every bound is too high by the product of the columns' scales, which is this many bits.
+  pub readonly scale_bits: F64,
   fits: List<Fit> = [],
   // These go from left to right, so one pass follows any number of them in a row.
   insertions: List<Insertion> = [],
@@ -28,7 +35,9 @@ pub type Bounds {
 }
 
 pub fn Bounds.new(edits: Edits, start: Size, end: Size, most_letters: Size) -> Bounds {
-  var bounds = Bounds { columns: edits.columns[start..end], dropped: edits.dropped }
+  columns = edits.columns[start..end]
+  scale_bits = columns.sum(column => column.scale.log2())
+  var bounds = Bounds { columns, dropped: edits.dropped, scale_bits }
   for from in 0..end - start {
     bounds.insertions.push(Insertion {
       from,
@@ -53,7 +62,7 @@ pub fn Bounds.new(edits: Edits, start: Size, end: Size, most_letters: Size) -> B
   bounds.insertions.sort_by(insertion => insertion.from)
   bounds.find_rests(most_letters + 1)
 
-  var opening = List.filled(end - start + 1, [0.0; lanes])
+  var opening = List.filled(end - start + 1, [least_chance; lanes])
   opening[0] = [1.0; lanes]
   bounds.insert(edit opening)
   bounds.opening = opening
@@ -61,14 +70,15 @@ pub fn Bounds.new(edits: Edits, start: Size, end: Size, most_letters: Size) -> B
 }
 
 fn Bounds.find_rests(edit self, most_symbols: Size) {
-  var finished = List.filled(@columns.size + 1, 0.0)
+  var finished = List.filled(@columns.size + 1, least_chance)
   finished[@columns.size] = 1.0
   @insert_before(edit finished)
   @rests.push(finished)
 
   reach = @fits.map(fit => fit.family.shape.reads).max() else 1
   for left in 1..=most_symbols {
-    // The chances soon sink to 0 and stay there, so one very long word doesn't slow every search.
+    // The chances soon sink to the least and stay there, so one very long word doesn't slow every
+    // search.
     longer = @rest_from(left, is_start: false)
     if left > reach + 1 and @rests.last_items(reach).all(rest => rest == longer) { return }
     @rests.push(longer)
@@ -101,8 +111,15 @@ fn Bounds.rest_from(self, left: Size, is_start: Bool) -> List<F64> {
 
   @insert_before(edit longer)
 
-  // A sum over many rules can pass 1, but the true chance can't.
-  for edit chance in longer { chance = min(chance, 1.0) }
+  // A sum over many rules can pass 1 before it's scaled, but the true chance can't.
+  var certain = 1.0
+  for at in reverse 0..longer.size {
+    if at < @columns.size { certain *= @columns[at].scale }
+
+    // This also replaces a sum that isn't a number, after an overflow.
+    longer[at] = if longer[at] < certain { longer[at] + least_chance } else { certain }
+  }
+
   longer
 }
 
@@ -200,7 +217,7 @@ inline fn Bounds.start_rules(self, row: [Lanes], symbols: [Codes], edit jumps: L
 
 // Keeps, replaces or drops one letter in each lane.
 inline fn Bounds.read_letter(self, edit row: [Lanes], codes: Codes) {
-  var dropped = [0.0; lanes], written = [0.0; lanes], sum = [0.0; lanes]
+  var dropped = [0.0; lanes], written = [least_chance; lanes], sum = [0.0; lanes]
   drops = @dropped.by_code
   for lane in 0..lanes { dropped[lane] = drops[codes[lane]] }
   for at, column in @columns {
@@ -210,7 +227,9 @@ inline fn Bounds.read_letter(self, edit row: [Lanes], codes: Codes) {
 
     // With the size that `drops` has, the codes needn't be checked again.
     writes = column.written.by_code[..drops.size]
-    for lane in 0..lanes { written[lane] = writes[codes[lane]] * here[lane] }
+    for lane in 0..lanes {
+      written[lane] = writes[codes[lane]] * here[lane] + least_chance
+    }
   }
 
   here = row[@columns.size]

@@ -13,24 +13,36 @@ fn shelves_of(words: [Text]) -> Shelves {
   }))
 }
 
+// Returns the chance at the scale of the bounds.
+fn Bounds.scaled(self, cost: F64) -> F64 { (@scale_bits - cost).exp2() }
+
 test "no bound is below a word's true chance, however little of the word has been read" (
   seed: Int,
 ) {
+  check_bounds(seed, "aabbc ", 5, 6)
+}
+
+test "nor is it for long words and texts, whose chances are too small for an F64" (seed: Int) {
+  set_time_limit(120s)
+  check_bounds(seed, "ab cccc", each(5, 100), 130)
+}
+
+fn check_bounds(seed: Int, chars: Str, most_letters: Size, most_chars: Size) {
   var rng = random.new(seed)
   channel = random_channel(rng.below(12), edit rng)
-  words = List.filled_by(rng.between(1, 4), _ => random_text("aabbc", 1, 5, edit rng))
-  observed = random_text("aabbc ", 0, 6, edit rng).char_list()
+  words = List.filled_by(rng.between(1, 4), _ => random_text("aabbc", 1, most_letters, edit rng))
+  observed = random_text(chars, 0, most_chars, edit rng).char_list()
   start = rng.below(observed.size + 1)
   end = rng.between(start, observed.size)
 
   Shelves { alphabet, shelves } = shelves_of(words)
-  edits = Edits(channel, alphabet, observed)
-  bounds = Bounds(edits, start, end, 5)
+  edits = Edits(channel, alphabet, observed, most_letters)
+  bounds = Bounds(edits, start, end, most_letters)
   var scratch = bounds.scratch()
   for shelf in shelves {
     block = shelf.blocks[0]
     for lane, entry in block.entries {
-      chance = (-cost_of(channel, words[entry], observed[start..end])).exp2() * (1.0 - 1e-12)
+      chance = bounds.scaled(cost_of(channel, words[entry], observed[start..end])) * (1.0 - 1e-12)
       expect bounds.of_length(shelf.length) >= chance
       expect bounds.of_block(block, chance, edit scratch) is some(chances)
         and chances[lane] >= chance
@@ -44,16 +56,17 @@ fn plain_channel() -> Channel {
 
 test "a whole word's bound is near its true chance, if the source has no rules" {
   channel = plain_channel()
-  (word, observed) = (each("a", "abc", "cab"), each("", "abc", "bbcac").char_list())
+  (word, observed) =
+    (each("a", "abc", "cab"), each("", "abc", "bbcac", "abж".repeat(40)).char_list())
   Shelves { alphabet, shelves } = shelves_of([word])
-  edits = Edits(channel, alphabet, observed)
+  edits = Edits(channel, alphabet, observed, word.size)
   bounds = Bounds(edits, 0, observed.size, word.size)
   var scratch = bounds.scratch()
 
   // It leaves out the chance of no more insertions at each gap. And it counts n insertions at an
   // edge of the word n + 1 times, since they can be on either side of the mark.
   slack = F64(observed.size + 1).powi(2) / channel.singles.at_gap.nothing.powi(word.size + 1)
-  too_high = slack * (-cost_of(channel, word, observed)).exp2() * (1.0 + 1e-12)
+  too_high = slack * bounds.scaled(cost_of(channel, word, observed)) * (1.0 + 1e-12)
   expect bounds.of_block(shelves[0].blocks[0], too_high, edit scratch) is none
 }
 
@@ -82,17 +95,24 @@ test "a bound allows for the rule that makes a word likely" {
   (word, text) = each(cases)
   observed = text.char_list()
   Shelves { alphabet, shelves } = shelves_of([word])
-  edits = Edits(channel, alphabet, observed)
+  edits = Edits(channel, alphabet, observed, word.size)
   bounds = Bounds(edits, 0, observed.size, word.size)
   var scratch = bounds.scratch()
 
-  chance = (-cost_of(channel, word, observed)).exp2()
+  chance = bounds.scaled(cost_of(channel, word, observed))
   expect bounds.of_length(word.size) >= chance
   expect bounds.of_block(shelves[0].blocks[0], chance, edit scratch) is not none
 }
 
+test "a likely rule that writes unlikely characters doesn't make the bounds overflow" {
+  channel = Channel(plain_channel().singles, [rule(each("", "a"), "....", 0.5)])
+  (word, observed) = ("a".repeat(15), ".".repeat(60).char_list())
+  edits = Edits(channel, shelves_of([word]).alphabet, observed, word.size)
+  expect Bounds(edits, 0, observed.size, word.size).of_length(word.size).is_finite()
+}
+
 test "the bounds for a very long word take little room" {
-  edits = Edits(plain_channel(), shelves_of(["ab"]).alphabet, "ab".char_list())
+  edits = Edits(plain_channel(), shelves_of(["ab"]).alphabet, "ab".char_list(), 1_000_000)
   bounds = Bounds(edits, 0, 2, 1_000_000)
-  expect bounds.rests.size < 400 and bounds.of_length(1_000_000) == 0.0
+  expect bounds.rests.size < 400 and bounds.of_length(1_000_000) < 1e-230
 }

@@ -1,4 +1,8 @@
 // The chances of all the edits by which a word list's symbols can come out as an observed text.
+//
+// A long text's chance is too small for an F64. But every alignment writes each character once, so
+// all the chances of writing a character can be scaled up by one factor, which is taken out again
+// at the end.
 
 import ./channel { Channel }
 import ./shelves { Code }
@@ -7,8 +11,8 @@ import ./symbols { Place, Symbol, place_of }
 // The chance of one outcome for each symbol of the alphabet, and the highest for any letter.
 pub data Outcome { by_code: List<F64>, highest: F64 }
 
-// The chances of writing one observed character.
-pub data Column { written: Outcome, inserted: F64 }
+// The chances of writing one observed character, multiplied by `scale`.
+pub data Column { written: Outcome, inserted: F64, scale: F64 }
 
 // What the rules of one family share: how many symbols they read, where in a word, and what they
 // write.
@@ -20,19 +24,53 @@ pub data Family { shape: Shape, chances: List<(List<Code>, F64)>, highest: F64, 
 
 pub data Edits { columns: List<Column>, dropped: Outcome, families: List<Family> }
 
-pub fn Edits.new(channel: Channel, alphabet: Map<Symbol, Code>, observed: [Char]) -> Edits {
+// No one alignment's chance is scaled up past this, which leaves room for their sum.
+const most_scaled = F64(2).powi(600)
+
+pub fn Edits.new(
+  channel: Channel,
+  alphabet: Map<Symbol, Code>,
+  observed: [Char],
+  most_letters: Size,
+) -> Edits {
   singles = channel.singles
   letters = alphabet.filter_map((symbol, _) => symbol.as_char())
   choices = letters.map(letter => singles.at_char(letter))
+  var families = families_in(channel, alphabet, observed)
+
+  // Most of a long text has to be inserted, so a scale is as high as it can be without taking an
+  // insertion past 1, or an edit that reads a symbol past its part of the most for an alignment.
+  most_for_symbol = most_scaled.pow(1.0 / F64(min(most_letters + 2, observed.size)))
   columns = observed.map(char => {
     share = singles.random_share(char)
-    writes =
+    var writes =
       List.filled_by(letters.size, at => choices[at].writes(char, share, letters[at] == char))
-    Column { written: Outcome(0.0, writes), inserted: singles.at_gap.writes(char, share, false) }
+    inserted = singles.at_gap.writes(char, share, false)
+
+    var scale = min(1.0 / inserted, most_for_symbol / (writes.max() else 1.0))
+    for family in families {
+      Shape { reads, written, .. } = family.shape
+      if not written.has(char) { continue }
+
+      most = if reads == 0 { 1.0 } else { most_for_symbol }
+      scale = min(scale, (most / family.highest).pow(1.0 / F64(written.size)))
+    }
+
+    for edit chance in writes { chance *= scale }
+    Column { written: Outcome(0.0, writes), inserted: inserted * scale, scale }
   })
 
-  dropped = Outcome(1.0, choices.map(it => it.nothing))
-  Edits { columns, dropped, families: families_in(channel, alphabet, observed) }
+  for edit family in families { family.scale_by(columns) }
+
+  Edits { columns, dropped: Outcome(1.0, choices.map(it => it.nothing)), families }
+}
+
+// A character has the same scale wherever it is, so one of the family's places does for them all.
+fn Family.scale_by(edit self, columns: [Column]) {
+  for column in columns[@starts[0]..].first_items(@shape.written.size) {
+    @highest *= column.scale
+    for edit entry in @chances { entry.1 *= column.scale }
+  }
 }
 
 // The alphabet's two marks come before its letters.
@@ -40,6 +78,7 @@ fn Outcome.new(for_marks: F64, for_letters: [F64]) -> Outcome {
   Outcome { by_code: List.filled(2, for_marks) + for_letters, highest: for_letters.max() else 0.0 }
 }
 
+// Leaves out the families whose writing isn't in the text.
 fn families_in(channel: Channel, alphabet: Map<Symbol, Code>, observed: [Char]) -> List<Family> {
   var by_shape = Map<Shape, Map<List<Code>, F64>>()
   for rule in channel.rules {
@@ -51,11 +90,13 @@ fn families_in(channel: Channel, alphabet: Map<Symbol, Code>, observed: [Char]) 
     by_shape.get_or_insert(shape, Map()).get_or_insert(codes, 0.0) += rule.chance()
   }
 
-  by_shape.map((shape, chances) => {
+  by_shape.filter_map((shape, chances) => {
     var starts = List<Size>()
     for start in 0..=observed.size - shape.written.size {
       if observed[start..start + shape.written.size] == shape.written { starts.push(start) }
     }
+
+    if starts.is_empty() { return none }
 
     Family {
       shape,

@@ -22,7 +22,8 @@ pub type Search {
 }
 
 pub fn Search.new(channel: Channel, words: WordList, observed: [Char]) -> Search {
-  Search { channel, words, observed, edits: Edits(channel, words.shelves.alphabet, observed) }
+  edits = Edits(channel, words.shelves.alphabet, observed, words.shelves.most_letters())
+  Search { channel, words, observed, edits }
 }
 
 // Where a match may begin. Each place whose capital may be read as a small letter also has a search
@@ -53,9 +54,8 @@ pub fn Search.each_candidate(
   visit: fn(Size, F64) -> F64,
 ) {
   shelves = @words.shelves.shelves
-  longest = shelves.last() else return
-  bounds = Bounds(@edits, start, end, longest.length)
-  var least = least_chance(budget), scratch = bounds.scratch()
+  bounds = Bounds(@edits, start, end, @words.shelves.most_letters())
+  var least = least_chance(budget - bounds.scale_bits), scratch = bounds.scratch()
 
   // The likeliest lengths come first, so that the budget shrinks early.
   var order = List.filled_by(shelves.size, at => (bounds.of_length(shelves[at].length), at))
@@ -67,7 +67,8 @@ pub fn Search.each_candidate(
       chances = bounds.of_block(block, least, edit scratch) else continue
       for lane, entry in block.entries {
         if not (chances[lane] < least) {
-          least = least_chance(visit(entry, least_cost(chances[lane])))
+          most = visit(entry, least_cost(chances[lane]) + bounds.scale_bits)
+          least = least_chance(most - bounds.scale_bits)
         }
       }
     }
@@ -75,7 +76,8 @@ pub fn Search.each_candidate(
 }
 
 // A bound may be a little low by rounding, and one that's near the smallest F64 may have lost any
-// part of itself to underflow. So a budget that's as large as that rules nothing out.
+// part of itself to underflow. So a budget that's as large as that, once it's scaled as the bounds
+// are, rules nothing out. Nor does a bound that has overflowed.
 pub const rounding = 1e-6
 const highest_bound = 960.0
 
@@ -84,7 +86,7 @@ fn least_chance(budget: F64) -> F64 {
 }
 
 fn least_cost(chance: F64) -> F64 {
-  if chance <= 1.0 { min(-chance.log2() - rounding, highest_bound) } else { 0.0 }
+  if chance.is_finite() { min(-chance.log2() - rounding, highest_bound) } else { -F64.infinity() }
 }
 
 pub fn Search.match_of(self, entry: Size, start: Size, end: Size) -> Match {

@@ -29,6 +29,8 @@ pub data Shelf { length: Size, blocks: List<Block> }
 // The alphabet has the marks for a word's edges, and then the words' letters.
 pub data Shelves { alphabet: Map<Symbol, Code>, shelves: List<Shelf> }
 
+pub fn Shelves.most_letters(self) -> Size { @shelves.last()?.length else 0 }
+
 pub data Item { entry: Size, letters: List<Char>, share: F64 }
 
 pub fn Shelves.new(take items: List<Item>) -> Shelves {

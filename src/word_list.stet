@@ -19,6 +19,9 @@ pub BadWord is Shown {
 // The price is the cost, in bits, of this word being chosen from the list.
 pub data Entry { word: Text, weight: F64, price: F64 }
 
+// A share multiplies bounds that have been scaled up, so it's rounded up before it can underflow.
+const highest_share_price = 1000.0
+
 // The entries are in the order that they were given, which breaks ties in a ranking.
 pub type WordList {
   internal readonly entries: List<Entry>,
@@ -69,7 +72,7 @@ pub fn WordList.new(weights: Map<Text, F64>) -> WordList fails BadWord {
   items = List.filled_by(entries.size, entry => Item {
     entry,
     letters: entries[entry].word.char_list(),
-    share: (-entries[entry].price).exp2(),
+    share: (-min(entries[entry].price, highest_share_price)).exp2(),
   })
 
   lowest_price = entries.map(entry => entry.price).min() else F64.infinity()
