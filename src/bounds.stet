@@ -128,7 +128,13 @@ fn Bounds.insert_before(self, edit rest: [F64]) {
 }
 
 // Returns the bound for any word of so many letters.
-pub fn Bounds.of_length(self, length: Size) -> F64 { @rest_from(length + 2, is_start: true)[0] }
+pub fn Bounds.of_length(self, length: Size) -> F64 { @of_length_from(length)[0] }
+
+// Does the same for what's left of the part at each column, scaled only by the columns from there
+// on.
+pub fn Bounds.of_length_from(self, length: Size) -> List<F64> {
+  @rest_from(length + 2, is_start: true)
+}
 
 // A rule that's under way, and will be at `column` when the word has `left` symbols left.
 data Jump { left: Size, column: Size, chances: Lanes }

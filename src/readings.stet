@@ -86,13 +86,19 @@ pub fn Reader.read_alone(self, run: Run) -> Reading {
 
   // The parts of two words that lost their space don't affect each other's cost.
   lost_space = cost_of(@channel, " ", [])
+  if best.tally().budget() - lost_space < 2.0 * @words.lowest_price { return best }
+
+  // Each part leaves enough of the budget for the other, so most cuts of a long run need no search.
+  floors = search.floors(ends)
   for cut in 1..chars.size {
     invariant best.is_from(self)
 
     budget = best.tally().budget() - lost_space
-    first = search.cheapest(starts, [cut], budget) else continue
-    second =
-      search.cheapest(search.starts_at([cut], @capitals), ends, budget - first.cost) else continue
+    if starts.floor(search.floors([cut]), [cut]) > budget - @words.lowest_price { continue }
+
+    later = search.starts_at([cut], @capitals)
+    first = search.cheapest(starts, [cut], budget - later.floor(floors, ends)) else continue
+    second = search.cheapest(later, ends, budget - first.cost) else continue
     best.improve(Reading {
       cost: first.cost + lost_space + second.cost,
       mend: @mend_both(search, run.at, first, second),

@@ -125,6 +125,39 @@ pub fn Search.each_match(self, starts: Starts, ends: [Size], budget: F64, visit:
   }
 }
 
+// For each place, returns a cost that no match from there to a later one of `ends` is below. It
+// goes only by the words' lengths and weights, so it takes far less time than a search.
+pub fn Search.floors(self, ends: [Size]) -> List<F64> {
+  var floors = List.filled(@observed.size, F64.infinity())
+  for end in ends {
+    bounds = Bounds(@edits, 0, end, @words.shelves.most_letters())
+    var highest = List.filled(end, 0.0)
+    for shelf in @words.shelves.shelves {
+      chances = bounds.of_length_from(shelf.length)
+      for at in 0..end {
+        highest[at] = max(highest[at], chances[at] * shelf.blocks[0].shares[0])
+      }
+    }
+
+    var scale_bits = 0.0
+    for at in reverse 0..end {
+      scale_bits += @edits.columns[at].scale.log2()
+      floors[at] = min(floors[at], least_cost(highest[at]) + scale_bits)
+    }
+  }
+
+  floors
+}
+
+// Returns such a cost for a match from any of the starts, given the floors of the text as it
+// stands.
+pub fn Starts.floor(self, floors: [F64], ends: [Size]) -> F64 {
+  var lowest = F64.infinity()
+  for at in @places { lowest = min(lowest, floors[at]) }
+  for (at, lowered) in @lowered { lowest = min(lowest, lowered.floors(ends)[at]) }
+  lowest
+}
+
 // Returns the cheapest of those matches, or none if they all cost more than the budget.
 pub fn Search.cheapest(self, starts: Starts, ends: [Size], budget: F64) -> Match? {
   claim if result is some(found) and found.is_lowered { not starts.lowered.is_empty() }
