@@ -1,6 +1,6 @@
 // Correcting with the setting for capitals.
 
-import editcosts { Correction, UnknownCost, WordList }
+import editcosts { Correction, Example, UnknownCost, WordList }
 import ./scanner { nine_words, scanner, summary }
 
 fn with_capitals(observed: Str, words: WordList) -> Correction {
@@ -73,6 +73,33 @@ test "a word with a capital isn't changed to a name that only ties with it" {
     words = list_of([("Modern", odds * (1.0 + nudge)), ("modem", 1.0)])
     expect with_capitals("Modem", words).text == expected
   }
+}
+
+const dear = UnknownCost { per_run: 40.0 }
+
+test "a capital isn't lost to a reading that only ties" {
+  correction = scanner().correct("(Vill) Vogether.", nine_words(), dear, capitals: true)
+  expect summary(correction)
+    == ("(Will) Together.", "75.37", `"Vill" to "Will" at 1, "Vogether" to "Together" at 7`)
+  expect explanations(correction)[0] == `"W" → "V" at 0`
+}
+
+fn at_dear_cost(observed: Str, capitals: Bool) -> (Text, Text) {
+  correction = scanner().correct(observed, nine_words(), dear, capitals)
+  (correction.text, correction.cost.to_fixed(2))
+}
+
+test at_dear_cost {
+  "Xthe", true              => ("The", "40.27")
+  "Vo gether", true         => ("Together", "47.96")
+  "vill", true              => ("will", "35.03")
+  "(Vill) Vogether.", false => ("(will) together.", "75.37")
+}
+
+test "a cheaper reading wins, even if it loses a capital" {
+  model = scanner([Example { intended: "will", observed: "Vill" }])
+  expect summary(model.correct("Vill", nine_words(), dear, capitals: true))
+    == ("will", "5.35", `"Vill" to "will" at 0`)
 }
 
 test "nothing is gained unless the piece has a capital and the word has a small letter" {

@@ -2,7 +2,7 @@
 
 import editcosts { Correction, Example, Model, WordList }
 
-pub fn scanner() -> Model {
+pub fn scanner(more: [Example] = []) -> Model {
   mistakes = [
     ("modern", "modem"),
     ("corner", "comer"),
@@ -12,9 +12,11 @@ pub fn scanner() -> Model {
     ("bell", "bel!"),
   ]
 
-  editcosts.learn(mistakes.flat_map(((intended, observed)) => {
-    List.filled(4, Example { intended, observed: intended }) + [Example { intended, observed }]
-  }))
+  editcosts.learn(
+    more + mistakes.flat_map(((intended, observed)) => {
+      List.filled(4, Example { intended, observed: intended }) + [Example { intended, observed }]
+    })
+  )
 }
 
 pub fn nine_words() -> WordList {
