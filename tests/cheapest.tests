@@ -7,8 +7,19 @@ import ./noise { letters, random_model, random_text, random_weights }
 
 data Rules { model: Model, weights: Map<Text, F64>, unknown: UnknownCost, capitals: Bool }
 
-// Each is a reading's corrected text, its cost and its number of changes.
-type Readings = List<(Text, F64, Int)>
+// A way to read some text, with the text that it gives and how many capitals it loses.
+data Reading { text: Text, cost: F64, changes: Int = 0, lost: Int = 0 }
+
+type Readings = List<Reading>
+
+fn Reading.then(self, next: Reading) -> Reading {
+  Reading {
+    text: @text + next.text,
+    cost: @cost + next.cost,
+    changes: @changes + next.changes,
+    lost: @lost + next.lost,
+  }
+}
 
 // The second pair differ in their bytes, the third are punctuation too, and ß and ẞ aren't a pair.
 const cased_letters = "aAaAⱥȺⓐⒶßẞ!"
@@ -17,19 +28,23 @@ const partners = [('A', 'a'), ('Ⱥ', 'ⱥ'), ('Ⓐ', 'ⓐ')]
 fn is_punctuation(char: Char) -> Bool { char is '!' | '🙂' | 'Ⓐ' | 'ⓐ' }
 fn spelled(chars: [Char]) -> Text { Text.from_chars(chars) }
 
-// Lists each word with what it costs for it to be chosen and come out as these characters.
-fn Rules.as_words(self, chars: [Char]) -> List<(Text, F64)> {
-  var options = @as_they_stand(chars)
-  if not @capitals { return options }
+fn starts_with_capital(chars: [Char]) -> Bool { partners.any(pair => pair.0 == chars[0]) }
 
-  (_, first) = partners.first_where(pair => pair.0 == chars[0]) else return options
-  for (word, cost) in @as_they_stand([first] + chars[1..]) {
-    for (capital, small) in partners {
-      if word.strip_prefix("{small}") is some(rest) { options.push(("{capital}{rest}", cost)) }
+// Lists each word with what it costs for it to be chosen and come out as these characters.
+fn Rules.as_words(self, chars: [Char]) -> Readings {
+  var options = @as_they_stand(chars)
+  if @capitals and partners.first_where(pair => pair.0 == chars[0]) is some((_, first)) {
+    for (word, cost) in @as_they_stand([first] + chars[1..]) {
+      for (capital, small) in partners {
+        if word.strip_prefix("{small}") is some(rest) { options.push(("{capital}{rest}", cost)) }
+      }
     }
   }
 
-  options
+  options.map(((text, cost)) => {
+    is_lost = starts_with_capital(chars) and not starts_with_capital(text.char_list())
+    Reading { text, cost, lost: Int(is_lost) }
+  })
 }
 
 fn Rules.as_they_stand(self, chars: [Char]) -> List<(Text, F64)> {
@@ -45,15 +60,13 @@ fn Rules.as_unknown(self, run: [Char]) -> F64 {
   @unknown.per_run + @unknown.per_char * F64(last + 1 - first)
 }
 
-fn Rules.as_two_words(self, chars: [Char]) -> List<(Text, F64)> {
-  var options = List<(Text, F64)>()
-  space = @model.cost(" ", "")
+fn Rules.as_two_words(self, chars: [Char]) -> Readings {
+  var options = Readings()
+  space = Reading { text: " ", cost: @model.cost(" ", "") }
   for cut in 1..chars.size {
     seconds = @as_words(chars[cut..])
-    for (first, first_cost) in @as_words(chars[..cut]) {
-      for (second, second_cost) in seconds {
-        options.push(("{first} {second}", first_cost + second_cost + space))
-      }
+    for first in @as_words(chars[..cut]) {
+      for second in seconds { options.push(first.then(space).then(second)) }
     }
   }
 
@@ -71,9 +84,9 @@ fn Rules.as_listed(self, chars: [Char]) -> Readings {
 
       var options = @as_words(inside)
       if not chars.has(' ') { options.append(@as_two_words(inside)) }
-      for (words, cost) in options {
-        text = spelled(before) + words + spelled(after)
-        readings.push((text, cost, Int(words != spelled(inside))))
+      for words in options {
+        text = spelled(before) + words.text + spelled(after)
+        readings.push(Reading { ..words, text, changes: Int(words.text != spelled(inside)) })
       }
     }
   }
@@ -87,31 +100,27 @@ fn run_end(chars: [Char], start: Int) -> Int {
 
 // Lists the readings of a text that cost least, but for rounding.
 fn Rules.cheapest(self, chars: [Char]) -> Readings {
-  if chars.is_empty() { return [("", 0.0, 0)] }
+  if chars.is_empty() { return [Reading { text: "", cost: 0.0 }] }
 
   end = run_end(chars, 0)
   if end == 0 {
-    return @followed_by([(spelled(chars[..1]), 0.0, 0)], chars[1..])
+    return @followed_by([Reading { text: spelled(chars[..1]), cost: 0.0 }], chars[1..])
   }
 
   var alone = @as_listed(chars[..end])
-  alone.push((spelled(chars[..end]), @as_unknown(chars[..end]), 0))
+  alone.push(Reading { text: spelled(chars[..end]), cost: @as_unknown(chars[..end]) })
   var readings = @followed_by(alone, chars[end..])
   if chars.get(end) == ' ' and run_end(chars, end + 1) > end + 1 {
     next_end = run_end(chars, end + 1)
     readings.append(@followed_by(@as_listed(chars[..next_end]), chars[next_end..]))
   }
 
-  least = readings.map(reading => reading.1).min() else panic("a run can always be left")
-  readings.filter(reading => reading.1 <= least + 1e-11)
+  least = readings.map(reading => reading.cost).min() else panic("a run can always be left")
+  readings.filter(reading => reading.cost <= least + 1e-11)
 }
 
 fn Rules.followed_by(self, starts: Readings, rest: [Char]) -> Readings {
-  @cheapest(rest).flat_map(((rest_text, rest_cost, rest_changes)) => {
-    starts.map(
-      ((text, cost, changes)) => (text + rest_text, cost + rest_cost, changes + rest_changes)
-    )
-  })
+  @cheapest(rest).flat_map(ending => starts.map(start => start.then(ending)))
 }
 
 // Makes the changes from right to left, so that their offsets stay true.
@@ -130,11 +139,14 @@ fn with_changes(observed: Str, correction: Correction) -> Text? {
 fn Rules.checked_correction(self, observed: Str) -> Correction {
   correction = @model.correct(observed, WordList(@weights), @unknown, @capitals)
   cheapest = @cheapest(observed.char_list())
-  expect correction.cost.is_near(cheapest[0].1, 1e-9)
-  expect correction.changes.size == cheapest.map(reading => reading.2).min()
-  expect cheapest.any(
-    reading => reading.0 == correction.text and reading.2 == correction.changes.size
-  )
+  expect correction.cost.is_near(cheapest[0].cost, 1e-9)
+  expect correction.changes.size == cheapest.map(reading => reading.changes).min()
+
+  plainest = cheapest.filter(reading => reading.changes == correction.changes.size)
+  fewest_lost = plainest.map(reading => reading.lost).min()
+  expect plainest.any(reading => {
+    reading.text == correction.text and (not @capitals or reading.lost == fewest_lost)
+  })
 
   expect with_changes(observed, correction) == correction.text
   for change in correction.changes {
@@ -163,6 +175,17 @@ test "a correction is the cheapest of all readings" (seed: Int) {
 test "so is one of a text with capitals, and the setting never makes it cost more" (seed: Int) {
   set_time_limit(120s)
   check_with_capitals(seed)
+}
+
+// To a model that has seen none of these letters they're all alike, so most readings have a tie.
+test "of tied readings with as few changes, none loses fewer capitals" (seed: Int) {
+  set_time_limit(120s)
+  var rng = random.new(seed)
+  model = random_model(edit rng, "xy")
+  weights = random_weights(6, edit rng, cased_letters)
+  unknown = UnknownCost { per_run: F64(rng.below(200)), per_char: F64(rng.below(40)) }
+  observed = random_text("{cased_letters}AȺ  ", 1, 8, edit rng)
+  _ = Rules { model, weights, unknown, capitals: true }.checked_correction(observed)
 }
 
 // Each ж costs some 30 bits, so these runs' chances are too small for an F64.
