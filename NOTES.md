@@ -17,10 +17,14 @@ None.
    replacement is one or two listed words, and its explanation turns it back into what was there.
    With the setting for capitals on, a word whose small first letter was made a capital counts as
    that listed word.
-8. No allowed reading of a text is cheaper than the one returned, but for rounding.
-9. A lookup never misses a word that the full ranking would return, whatever edits it needs.
+8. No allowed reading of a text is cheaper than the one returned, but for rounding, however long a
+   run is or however much an unknown one costs.
+9. A lookup never misses a word that the full ranking would return, whatever edits it needs and
+   however long the text is.
 10. With the setting for capitals off, as it is by default, no capital is read as a small letter.
 11. Turning that setting on never makes a text cost more, but for rounding.
+12. With that setting on, no reading that costs the same and has as few changes loses fewer capitals
+    than the one returned.
 
 ## Other rules
 ### Learning and explaining
@@ -91,5 +95,5 @@ None.
   texts, the nearest edit takes that letter in. So "Ill", read as "Will", shows "Wi" → "I".
 - An edit that only writes the capital that the word gets anyway isn't listed, as in "XThe" read as
   "The". Its cost still counts.
-- A capital doesn't settle a tie. If a first letter is as likely to be misread as a capital as it is
-  as a small letter, "Xthe" can become "the" and not "The".
+- A piece loses its capital if it starts with one and the word that's put in its place doesn't. That
+  only settles a tie (rule 12), so a cheaper reading wins even if it loses one.

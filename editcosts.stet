@@ -234,7 +234,8 @@ pub fn Model.look_up(self, observed: Str, words: WordList, limit: Size = 10) -> 
 // they are. White space is kept, and so is punctuation that isn't read as part of a word.
 //
 // With `capitals`, a word that starts with a capital may also be read as a listed word that starts
-// with a small letter, at no extra cost. It keeps a capital, so "Tbe" can become "The".
+// with a small letter, at no extra cost. It keeps a capital, so "Tbe" can become "The". Of
+// readings that tie and have the fewest changes, one that loses the fewest capitals is returned.
 pub fn Model.correct(
   self,
   observed: Str,

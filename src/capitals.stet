@@ -9,6 +9,11 @@ pub fn small_of(capital: Char) -> Char? {
   if small != capital and upper_char(small) == capital { small } else { none }
 }
 
+pub fn starts_with_capital(word: Str) -> Bool {
+  var rest = word
+  rest.next_char() is some(first) and small_of(first) is not none
+}
+
 // The text is the word, with the capital of its small first letter in place of that letter.
 pub spec fn is_capitalized(text: [u8], word: Str) -> Bool {
   any capital: Char {

@@ -94,7 +94,7 @@ fn cheapest_readings(reader: Reader, observed: Str) -> List<Reading> {
 
   // `added` is what the previous run added to the best tally. Comparing whole tallies would lose
   // small differences to rounding, once they had grown large.
-  var endings = List<Ending>(), added = Tally { cost: 0.0, changes: 0 }
+  var endings = List<Ending>(), added = Tally {}
   for at, run in runs {
     alone = reader.read_alone(run)
     apart = added.plus(alone.tally())

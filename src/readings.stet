@@ -4,7 +4,7 @@ import unicode
 import ./capitals { capitalized, small_of }
 import ./channel { Channel }
 import ./lattice { cost_of }
-import ./search { Match, Search }
+import ./search { Match, Search, tie }
 import ./word_list { WordList }
 
 // What it costs, in bits, to leave a run as it is without taking it for a listed word.
@@ -17,39 +17,54 @@ pub data UnknownCost {
 // A run with more characters than this is always left as it is.
 const longest_run = 64
 
-// Costs that are this close are tied. Sums that should be equal differ by their rounding.
-const rounding = 1e-11
-
 // A longest stretch with no white space, which begins at the byte `at` of the whole text.
 pub data Run { at: Size, text: Str }
 
 fn Run.is_too_long(self) -> Bool { @text.char_count() > longest_run }
 
-// What a reading is judged by.
-pub data Tally { cost: F64, changes: Int }
+// What a reading is judged by, in this order.
+pub data Tally { cost: F64 = 0.0, changes: Int = 0, lost_capitals: Int = 0 }
 
 pub fn Tally.beats(self, other: Tally) -> Bool {
-  @cost < other.cost - rounding or (@cost <= other.budget() and @changes < other.changes)
+  wins_tie = (@changes, @lost_capitals) < (other.changes, other.lost_capitals)
+  @cost < other.cost - tie or (@cost <= other.budget() and wins_tie)
 }
 
 pub fn Tally.plus(self, other: Tally) -> Tally {
-  Tally { cost: @cost + other.cost, changes: @changes + other.changes }
+  Tally {
+    cost: @cost + other.cost,
+    changes: @changes + other.changes,
+    lost_capitals: @lost_capitals + other.lost_capitals,
+  }
 }
 
 pub fn Tally.minus(self, other: Tally) -> Tally {
-  Tally { cost: @cost - other.cost, changes: @changes - other.changes }
+  Tally {
+    cost: @cost - other.cost,
+    changes: @changes - other.changes,
+    lost_capitals: @lost_capitals - other.lost_capitals,
+  }
 }
 
 // Nothing that costs more than this can beat the tally.
-fn Tally.budget(self) -> F64 { @cost + rounding }
+fn Tally.budget(self) -> F64 { @cost + tie }
 
 // The bytes from `start` up to `end` of the whole text stand for `replacement`. What was weighed is
 // `listed` coming out as `read_as`, which differ from those two only by a word's first capital.
-pub data Mend { start: Size, end: Size, replacement: Text, listed: Text, read_as: Text }
+pub data Mend {
+  start: Size,
+  end: Size,
+  replacement: Text,
+  listed: Text,
+  read_as: Text,
+  lost_capitals: Int,
+}
 
 pub data Reading { cost: F64, mend: Mend? }
 
-pub fn Reading.tally(self) -> Tally { Tally { cost: @cost, changes: Int(@mend is not none) } }
+pub fn Reading.tally(self) -> Tally {
+  Tally { cost: @cost, changes: Int(@mend is not none), lost_capitals: @mend?.lost_capitals else 0 }
+}
 
 pub spec fn Reading.is_from(self, reader: Reader) -> Bool {
   mend = @mend else return true
@@ -163,6 +178,7 @@ fn Reader.mend(self, search: Search, at: Size, found: Match) -> Mend {
     replacement,
     listed,
     read_as: Text.from_chars(read_as),
+    lost_capitals: Int(found.loses_capital),
   }
 }
 
@@ -179,6 +195,7 @@ fn Reader.mend_both(self, search: Search, at: Size, first: Match, second: Match)
     replacement: "{left.replacement} {right.replacement}",
     listed: "{left.listed} {right.listed}",
     read_as: left.read_as + right.read_as,
+    lost_capitals: left.lost_capitals + right.lost_capitals,
   }
 }
 

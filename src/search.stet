@@ -3,7 +3,7 @@
 // Bounds only decide which words aren't worth trying. Each word that's found has its true cost.
 
 import ./bounds { Bounds }
-import ./capitals { capitalized, small_of }
+import ./capitals { capitalized, small_of, starts_with_capital }
 import ./channel { Channel }
 import ./edits { Edits }
 import ./lattice { cost_of }
@@ -11,8 +11,19 @@ import ./word_list { Entry, WordList }
 
 // The word at position `entry` of the list came out as the characters from `start` up to `end`. The
 // cost includes the word's price. If `is_lowered`, the first of them is a capital that was read as
-// its small letter, and the word starts with a small letter.
-pub data Match { entry: Size, start: Size, end: Size, cost: F64, is_lowered: Bool = false }
+// its small letter, and the word starts with a small letter. If `loses_capital`, it could have been
+// read like that but wasn't, and the word has no capital of its own.
+pub data Match {
+  entry: Size,
+  start: Size,
+  end: Size,
+  cost: F64,
+  is_lowered: Bool = false,
+  loses_capital: Bool = false,
+}
+
+// Costs that are this close are tied. Sums that should be equal differ by their rounding.
+pub const tie = 1e-11
 
 pub type Search {
   pub readonly channel: read Channel,
@@ -104,8 +115,10 @@ pub fn Search.each_match(self, starts: Starts, ends: [Size], budget: F64, visit:
       if most < @words.lowest_price { return }
       if start >= end { continue }
 
+      has_capital = starts.lowered.any(((at, _)) => at == start)
       @each_candidate(start, end, most, (entry, _) => {
-        most = visit(@match_of(entry, start, end))
+        loses_capital = has_capital and not starts_with_capital(@words.entries[entry].word)
+        most = visit(Match { ..@match_of(entry, start, end), loses_capital })
         most
       })
     }
@@ -158,15 +171,21 @@ pub fn Starts.floor(self, floors: [F64], ends: [Size]) -> F64 {
   lowest
 }
 
-// Returns the cheapest of those matches, or none if they all cost more than the budget.
+// Returns the cheapest of those matches, or none if they all cost more than the budget. One that
+// keeps its capital wins a tie.
 pub fn Search.cheapest(self, starts: Starts, ends: [Size], budget: F64) -> Match? {
   claim if result is some(found) and found.is_lowered { not starts.lowered.is_empty() }
 
   var best: Match? = none, most = budget
+  var best_keeping: Match? = none, most_keeping = budget
   @each_match(starts, ends, budget, found => {
     if found.cost <= most { (best, most) = (found, found.cost) }
-    most
+    if found.cost <= most_keeping and not found.loses_capital {
+      (best_keeping, most_keeping) = (found, found.cost)
+    }
+
+    min(most + tie, most_keeping)
   })
 
-  best
+  if most_keeping <= most + tie { best_keeping else best } else { best }
 }

@@ -96,6 +96,19 @@ test at_dear_cost {
   "(Vill) Vogether.", false => ("(will) together.", "75.37")
 }
 
+test "each of two parted words keeps its capital, and so do two joined runs" {
+  unknown = UnknownCost { per_run: 99.0 }
+  expect scanner().correct("VillVogether", nine_words(), unknown, capitals: true).text
+    == "Will Together"
+  expect scanner().correct("Xto gether", nine_words(), dear, capitals: true).text == "Together"
+}
+
+test "a listed name keeps a capital too, unless the setting is off" {
+  words = list_of([("Will", 1.0), ("'ill", 1.0)])
+  expect scanner().correct("Vill", words, dear, capitals: true).text == "Will"
+  expect scanner().correct("Vill", words, dear).text == "'ill"
+}
+
 test "a cheaper reading wins, even if it loses a capital" {
   model = scanner([Example { intended: "will", observed: "Vill" }])
   expect summary(model.correct("Vill", nine_words(), dear, capitals: true))
