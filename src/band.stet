@@ -24,6 +24,8 @@ pub fn best_path(lattice: Lattice) -> Path {
 // Visits each step with its share of the total, which is the chance that the true alignment took
 // it. Steps with less than `least_share` aren't followed. Returns the total.
 pub fn weigh_steps(lattice: Lattice, least_share: F64, visit: fn(Step, F64)) -> Weight {
+  proved require 0.0 <= least_share <= 1.0
+
   onward = band_of(lattice, least_share, (a, b) => a.plus(b))
 
   // A cell's share is divided among its steps by the weight of the paths that begin with each.
@@ -71,6 +73,8 @@ fn Band.at(self, cell: Cell) -> Weight {
 // Returns a band with every cell whose weight is at least `least_share` of the origin's. That isn't
 // known until the end, so this lowers a guess at it until the guess turns out low enough.
 fn band_of(lattice: Lattice, least_share: F64, combine: fn(Weight, Weight) -> Weight) -> Band {
+  proved require 0.0 <= least_share <= 1.0
+
   end = lattice.end()
   var guess = if min(end.row, end.column) < least_width {
     weight.zero

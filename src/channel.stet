@@ -42,9 +42,30 @@ pub data Offer { rule: Size, chance: F64 }
 // `offers` has each under the first character that it writes. `unused` is the chance that none is.
 pub data GapRules { offers: Map<Char, List<Offer>>, unused: F64, most_written: Size }
 
+// The offer is of one of these rules, and it only inserts.
+spec fn only_inserts(offer: Offer, rules: [Rule]) -> Bool {
+  offer.rule < rules.size
+    and rules[offer.rule].rewrite.intended.is_empty()
+    and 0.0 <= offer.chance <= 1.0
+}
+
+spec fn GapRules.are_of(self, rules: [Rule]) -> Bool {
+  0.0 < @unused <= 1.0 and every _, offers in @offers {
+    every offer in offers { only_inserts(offer, rules) }
+  }
+}
+
 fn GapRules.new(rules: [Rule]) -> GapRules {
+  proved require every rule in rules { 0.0 <= rule.chance() <= 1.0 }
+  claim result.are_of(rules)
+
   var offers = Map<Char, List<Offer>>(), unused = 1.0, most_written: Size = 0
   for index, rule in rules {
+    invariant 0.0 < unused <= 1.0
+    invariant every _, listed in offers {
+      every offer in listed { only_inserts(offer, rules) }
+    }
+
     if rule.rewrite.intended.is_empty() and rule.rewrite.observed.first() is some(first) {
       offers.get_or_insert(first, []).push(Offer { rule: index, chance: unused * rule.chance() })
       unused = both(unused, 1.0 - rule.chance())
@@ -63,6 +84,7 @@ pub type Channel {
   by_first: Map<Symbol, List<Size>>,
 }
   claim every rule in @rules { 0.0 <= rule.chance() <= 1.0 }
+  claim @gap_rules.are_of(@rules)
   claim every first, indexes in @by_first {
     every index in indexes {
       index < @rules.size and @rules[index].rewrite.intended.first() == first
@@ -97,6 +119,13 @@ pub spec fn Channel.rule_fits(self, index: Int, symbols: [Symbol], at: Int) -> B
   0 <= at <= symbols.size - intended.size and symbols[at..at + intended.size] == intended
 }
 
+// The offer's rule only inserts, and the text has what it writes at `at`.
+pub spec fn Channel.can_insert(self, offer: Offer, observed: [Char], at: Int) -> Bool {
+  if not only_inserts(offer, @rules) { return false }
+  written = @rules[offer.rule].rewrite.observed
+  0 <= at <= observed.size - written.size and observed[at..at + written.size] == written
+}
+
 // Visits the position of each rule that reads the symbols from `at` on, in the order that the
 // source tries them. Longer rules come first, since they're the exceptions to shorter ones.
 pub fn Channel.each_rule_at(self, symbols: [Symbol], at: Size, visit: fn(Size)) {
@@ -108,13 +137,15 @@ pub fn Channel.each_rule_at(self, symbols: [Symbol], at: Size, visit: fn(Size)) 
   }
 }
 
-// Returns the rules that only insert, and that write the start of a text.
-pub fn Channel.gap_rules_for(self, observed: [Char]) -> List<Offer> {
-  first = observed.first() else return []
+// Returns the rules that only insert, and that write what a text has from `at` on.
+pub fn Channel.gap_rules_at(self, observed: [Char], at: Size) -> List<Offer> {
+  claim every offer in result { @can_insert(offer, observed, at) }
+
+  first = observed.get(at) else return []
   offers = @gap_rules.offers.get(first) else return []
   offers.filter(offer => {
     written = @rules[offer.rule].rewrite.observed
-    observed.first_items(written.size) == written
+    observed[at..].first_items(written.size) == written
   })
 }
 

@@ -66,7 +66,11 @@ pub type Lattice {
   }
 
   claim @rows[@intended.size].is_open
-  claim every row in @rows { 0.0 < row.unclaimed <= 1.0 }
+  claim every row in @rows { 0.0 < row.unclaimed <= 1.0 and 0.0 < row.after_offers <= 1.0 }
+  claim every at, column in @columns {
+    every offer in column.offers { @channel.can_insert(offer, @observed, at) }
+  }
+
   claim every column in @columns {
     least_random_share <= column.random_share <= 1.0 and 0.0 < column.inserted <= 1.0
   }
@@ -105,7 +109,7 @@ pub fn Lattice.new(channel: Channel, intended: [Symbol], observed: [Char]) -> La
   columns = List.filled_by(observed.size, at => {
     random_share = singles.random_share(observed[at])
     inserted = min(singles.at_gap.writes(observed[at], random_share, false), 1.0)
-    Column { random_share, inserted, offers: channel.gap_rules_for(observed[at..]) }
+    Column { random_share, inserted, offers: channel.gap_rules_at(observed, at) }
   })
 
   Lattice { channel, intended, observed, rows, columns }
@@ -268,6 +272,7 @@ pub fn Lattice.best_path(self) -> Path {
   claim every step in result.steps { @is_allowed(step) }
   claim never panics except [Grid.new, Weight.times, Weight.cost, weight.carried]
 
+  // Every cell but the end has a step that needs no rule, and from there the end is possible.
   best = @paths(origin, @end(), (a, b) => a.larger(b))
   @follow(cell => best.at(cell))
 }
@@ -290,9 +295,7 @@ pub inline fn Lattice.follow(self, best: fn(Cell) -> Weight) -> Path {
       if chosen_weight.is_below(onward) { (chosen, chosen_weight) = (step, onward) }
     })
 
-    // Every cell but the end has a step that needs no rule, and from there the end is possible.
-    prove chosen is not none
-    step = chosen else panic("single edits lead from every cell of a best path to the end")
+    step = chosen else panic("a best path leads on from each of its cells to the end")
     steps.push(step)
     cell = step.to
   }
@@ -300,6 +303,7 @@ pub inline fn Lattice.follow(self, best: fn(Cell) -> Weight) -> Path {
   Path { steps, cost: best(origin).times(@stop_chance()).cost() }
 }
 
+// Returns the chance that the source stops, once it has read all the symbols.
 pub fn Lattice.stop_chance(self) -> F64 { @rows[@intended.size].unclaimed }
 
 // For each cell from `first` to `last`, combines the weights of all its paths to `last`.
