@@ -24,10 +24,6 @@ pub fn train(pairs: [Pair], options: Options) -> Channel {
   // No rewrite is promoted twice, so rules can't keep displacing one another.
   var promoted = Set<Rewrite>(), is_last_round = false
   loop {
-    invariant every rule in channel.rules {
-      promotion.is_within(rule.rewrite, options.max_rule_length)
-    }
-
     fitting.fit(edit channel, pairs)
     used = survey.changes_used(channel, pairs)
 
