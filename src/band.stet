@@ -86,7 +86,15 @@ fn band_of(lattice: Lattice, least_share: F64, combine: fn(Weight, Weight) -> We
     band = band_above(lattice, guess.times(least_share), combine)
     found = band.at(origin)
     if not found.is_below(guess) { return band }
-    guess = if found != weight.zero { found } else { guess.squared() }
+
+    // Texts that have little in common would otherwise be aligned in full several times over.
+    guess = if found != weight.zero {
+      found
+    } else if band.spans.any(span => 2 * (span.end - span.start) > end.column) {
+      weight.zero
+    } else {
+      guess.squared()
+    }
   }
 }
 
@@ -94,6 +102,7 @@ fn band_above(lattice: Lattice, floor: Weight, combine: fn(Weight, Weight) -> We
   end = lattice.end()
   most_inserted = max(lattice.channel.gap_rules.most_written, 1)
   var band = Band { spans: List.filled(end.row + 1, Span {}), weights: [] }
+  band.weights.reserve(band.spans.size * least_width)
   for row in reverse 0..=end.row {
     var (first, last) = band.leading_down(lattice, row)
     var column = last
