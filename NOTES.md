@@ -47,8 +47,8 @@ None.
 - Enough support doesn't get a rule adopted by itself. Its run also has to be at least 1.5 times as
   common as the shorter edits predict, by more than luck would explain. They're judged by how often
   they happen outside the run, so a source that writes capitals can get a rule for "qu" → "QU".
-- Rules that lack support are dropped one at a time, the weakest first, and a rival may then have its
-  examples. The chances are fitted again only once they've all gone. A rule that's dropped isn't
+- Rules that lack support are dropped one at a time, the weakest first, and a rival may then have
+  its examples. The chances are fitted again only once they've all gone. A rule that's dropped isn't
   tried again.
 - Rules are added in rounds, and a special case of a new rule waits for the next. A round that adds
   less than one rule for every 20 that there are already is the last. So a model with many rules may
@@ -59,8 +59,9 @@ None.
 - A character that never came up in training is kept, replaced and dropped as often as the source
   does those things to the others. With no examples, about 8 in 10 are kept.
 - The order of the examples doesn't change the model.
-- Training ignores a step of an alignment whose share of its example is below one in a billion.
-  Costs and rankings ignore none.
+- Training ignores a step of an alignment whose share of its example is below one in a billion, and
+  leaves alignments that are as unlikely as that out of the example's total. Costs and rankings
+  ignore none.
 - The table lists only the mistakes that some example's likeliest alignment makes. An insertion's
   rate is per gap between characters, so it can be above 100%.
 - The table and explanations escape a character that can't be seen, and an accent that has no letter

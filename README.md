@@ -86,6 +86,10 @@ letter, at what it would cost if its own first letter were small. The corrected 
 That goes for each part of two words that lost their space, and for two runs that are joined. Other
 letters are read as they stand, so "THE" gains nothing, and a listed name is found as before.
 
+Of readings that tie in cost and have the fewest changes, one that loses the fewest capitals wins.
+So if an X is as likely a mistake as an x, "Xthe" becomes "The" and not "the". A cheaper reading
+still wins, even if it loses a capital.
+
 An explanation shows the mistakes that it would in small letters, spelled with the capitals. If a
 first letter was lost or added, its edit takes in the letter beside it, as in "Co" → "O".
 
@@ -119,51 +123,71 @@ start, word end or whole word.
 ## How it learns
 1. It weighs all the alignments of each example, counts the edits in them, and takes new chances
    from those counts, until they settle (src/fitting.stet). A little of each character's chance is
-   held back for edits that were never seen.
+   held back for edits that were never seen. In a long example, it skips the alignments that are
+   too unlikely to count (src/band.stet).
 2. It looks for runs of neighboring steps that happen clearly more often than those chances predict,
    and makes them rules (src/promotion.stet). A word's start and end count as steps, so a rule can
    be tied to them.
 3. It fits the chances again, drops the rules that have lost their support, the weakest first, and
-   repeats until there's nothing to add.
+   repeats until there's nothing to add, or until a round adds only a few rules to many.
 
 ## Speed
 Aligning two texts takes time and memory in proportion to the product of their lengths, so the
 package learns from words and lines. Split a long document first, except to correct it. Ranking
 aligns every candidate, so for a large dictionary and many queries, prepare a `WordList`.
 
-Check that each example's two texts belong together. Unrelated ones are learned as mistakes, and
-slowly: 1,000 lines took 2 s, and nearly a minute when a tenth of them were paired wrongly.
+Check that each example's two texts belong together, since unrelated ones are learned as mistakes.
 
-bench/main.stet measured these on one core, with words of 4 to 10 letters:
+bench/main.stet and bench/learning.stet measured these on one core, with words of 4 to 10 letters:
 
 | Job | Time |
 |-|-|
 | Learn from 100,000 words | about 4 s |
-| Learn from 2,000 lines of 10 words | about 6 s |
-| Learn from 3 texts of 2,000 characters | about 7 s |
+| Learn from 2,000 lines of 10 words | about 1.5 s |
+| The same, with a word doubled or added in every tenth line | about 2 s, and 7 s for 4,000 |
+| Learn from 8,000 lines of a typist's, with a slip in one word in five | about 15 s |
+| Learn from 3 texts of 2,000 characters | about 1 s |
 | Rank 100,000 candidates | about 0.2 s |
 
-Its made-up scanner misread 50 words. The package put the original first for 49 of them, and plain
-edit distance did for 42.
+A made-up scanner misread 50 words. The package put the original first for 49 of them, and plain
+edit distance did for 42. It did for 991 of 1,000 words that the typist got wrong.
+
+Repeated examples make learning slower. Each is aligned only once a pass, but repeats make more runs
+stand out, and so more rules. 1,000 of the typist's lines took 1 s, ten copies of them 3 s, and a
+hundred copies 5 s.
 
 Lookups and corrections rule out most of a list by quick upper bounds on each word's chance
-(src/bounds.stet), and align only the words that remain. bench/pages.stet measured these on one
-core, with 100,000 words, whether their weights were equal or followed Zipf's law:
+(src/bounds.stet), and align only the words that remain. For a list of up to 100,000 words like a
+language's, with 4 to 10 letters from an alphabet of twenty or so, and a model that was learned from
+such words, each of these takes at most 3 seconds, with `capitals` on or off:
+- 300 lookups of misread words.
+- Correcting a page of 300 runs, at the default cost for an unknown run. They may be words, entries
+  in a table of contents or words that lost their spaces.
+- Correcting a single run, such as one of those entries or a web address, whatever an unknown run
+  costs.
+
+bench/pages.stet and bench/long_runs.stet measured these on one core, with 100,000 such words. The
+first four were about the same whether the weights were equal or followed Zipf's law.
 
 | Job | Time |
 |-|-|
-| Prepare the list | about 0.05 s |
-| 300 lookups of misread words | about 0.9 s |
-| Correct a page of 300 words | about 0.13 s |
-| The same with `capitals`, and one on every word | about 0.15 s |
-| Correct 3,000 words | about 1.5 s |
+| Prepare the list | about 0.03 s |
+| 300 lookups of misread words | about 0.7 s |
+| Correct a page of 300 words, even with `capitals` and one on every word | about 0.07 s |
+| Correct 3,000 words | about 0.7 s |
+| Correct 300 entries in a table of contents, or 300 runs of five words | about 0.1 s |
+| Correct one entry or web address, with a million bits for an unknown run | about 0.3 s |
 
-Correcting takes time and memory in step with the text's length. Harder cases take longer: 300
-lookups took 2.5 s with a model of 55 longer rules, and 2 to 3.5 s when every word had 8 to 14
-letters. With a cost of a million bits for an unknown run, a page took 0.4 to 2 s, and up to 7 s with
-those long words. The bounds rule nothing out beyond 960 bits, so looking up a whole line that's
-like no listed word is no quicker than ranking it. With `capitals` on, 300 runs of 64 letters, each
-some nine capitalized words that had lost their spaces, took 6 s.
+Correcting takes time and memory in step with the text's length. 300 lookups took about 1 s with a
+model of 300 longer rules, and as long when every word had 8 to 14 letters. With a million bits for
+an unknown run, a page of ordinary words took 0.2 to 0.5 s.
+
+The 3 seconds don't cover other lists and texts, which can take far longer:
+- **Long words from a small alphabet.** With 100,000 DNA sequences of 50 letters, 300 lookups took
+  44 s, and a page of 300 took 12 s (bench/sequences.stet).
+- **Many long runs, when an unknown run costs a lot.** Each can take as long as it would alone.
+- **Runs for which thousands of words tie.** With a model that had no examples and a million bits
+  for an unknown run, a run of 64 characters that no word has took 10 s.
 
 ## What's proved and what's tested
 These are proved:
@@ -191,7 +215,8 @@ These are proved:
   into what was there. A listed word is given a capital only if `capitals` is on. `correct` fails
   exactly when an unknown run's costs are bad. Which changes it makes is only tested: that they're
   the cheapest reading, at the cost that's given, that they leave the rest of the white space and
-  punctuation alone, and that a word is given a capital only where the text had one.
+  punctuation alone, that a word is given a capital only where the text had one, and which of
+  several tied readings wins.
 - **Support.** Each longer rule has a row in `model.confusions`, with a `support` of at least
   `min_support`. A row's support is the number of distinct examples in which its change was found,
   so a repeated example counts once. Finding an example's changes, and their places in a word, is
@@ -214,12 +239,18 @@ two. The proof about corrections starts from there.
 
 These are only tested:
 - Corrections match a plain version that tries every reading, and lookups match the full ranking,
-  for random models, lists and texts. No bound is below a word's true chance.
+  for random models, lists and texts. That includes long runs, at up to a million bits for an
+  unknown run. No bound is below a word's true chance.
 - Corrections match that version with `capitals` on too, and turning it on never makes a text cost
-  more. An explanation then has the mistakes and costs that it would in small letters.
-- With 100,000 words, 300 lookups take at most 3 seconds, and so does a page, with or without
-  `capitals`. test/pages.sh tries only ordinary words, at the default cost for an unknown run.
-  REVIEWS.md has pages that take far longer.
+  more. No reading that costs the same and has as few changes loses fewer capitals. An explanation
+  then has the mistakes and costs that it would in small letters.
+- The 3 seconds above, for made-up words and runs (test/pages.sh and test/long_runs.sh).
+- Learning takes at most 20 s for 2,000 lines with doubled or extra words, 40 s for 4,000, and 60 s
+  for the typist's 8,000, whose model puts the original first for 97 words in 100
+  (test/learning.sh). For seven made-up sources, it takes no longer than aligning each example 100
+  times (test/pace.sh).
+- The alignments that training skips change no likeliest alignment, and no step's share by as much
+  as one in a million.
 - Costs and explanations match a plain version that lists every alignment, on a hand-made set of
   rules. An edit's cost is in bits.
 - The chances of all outputs add up to 1, for those rules and for a model that `learn` returned. In

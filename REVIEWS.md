@@ -1,4 +1,6 @@
 # Reviews
+Both bugs from 2027-01-08 have since been fixed, and so has the lost capital. README.md has today's
+times.
 
 ## 2027-01-08, at 986699a
 I found one bug, which is about speed. I found no wrong answer and no panic.
