@@ -18,6 +18,20 @@ test corrected {
   "\u{a0}$comer+"      => ("\u{a0}$corner+", "7.53", `"comer" to "corner" at 3`)
 }
 
+test "lines that end in CR LF keep their ends, and aren't joined" {
+  expect corrected("the comer\r\nofthe\r\nto\r\ngether\r\n")
+    == (
+      "the corner\r\nof the\r\nto\r\ngether\r\n",
+      "39.19",
+      `"comer" to "corner" at 4, "ofthe" to "of the" at 11`,
+    )
+}
+
+test "a letter with a separate accent isn't taken for the listed accented letter" {
+  text = "cafe\u{301} caf\u{e9}"
+  expect corrected(text) == (text, "26.91", "")
+}
+
 test "two words that lost their space are parted" {
   correction = scanner().correct("the comer ofthe modem", nine_words())
   expect summary(correction)
@@ -74,6 +88,13 @@ test "only runs of up to 64 characters are joined" {
   }
 }
 
+test "two runs can be joined into a word of more than 64 characters" {
+  (half, word) = ("e".repeat(40), "e".repeat(80))
+  correction = scanner().correct("{half} {half}", WordList(Map.of_pairs([(word, 1.0)])))
+  expect summary(correction) == (word, "8.31", "\"{half} {half}\" to \"{word}\" at 0")
+  expect correction.changes[0].explanation.text() == `"" → " " at 40`
+}
+
 test "of tied readings, the one with the fewest changes is taken" {
   model = scanner()
 
@@ -100,6 +121,13 @@ test "a huge cost doesn't hide the differences that follow it" {
     == "{long} together corner"
 }
 
+test "a text whose cost is too much for an F64 is still corrected" {
+  long = "x".repeat(65)
+  correction = scanner().correct("{long} comer", nine_words(), UnknownCost { per_char: 1e308 })
+  expect correction.changes.map(change => change.text()) == [`"comer" to "corner" at 66`]
+  expect correction.text == "{long} corner" and correction.cost == F64.infinity()
+}
+
 test "punctuation may be a misread letter" {
   correction = scanner().correct("(wil!)", nine_words())
   expect correction.text == "(will)"
@@ -111,6 +139,12 @@ test "a run of more than 64 characters is left as it is" {
   dots = each(".", "…").repeat(59)
   expect corrected("comer{dots}") == ("corner{dots}", "7.53", `"comer" to "corner" at 0`)
   expect corrected("comer{dots}.") == ("comer{dots}.", "20.00", "")
+}
+
+test "a listed word of more than 64 characters costs what an unknown run does" {
+  (length, cost) = each((64, "0.55"), (65, "140.00"))
+  word = "e".repeat(length)
+  expect summary(scanner().correct(word, WordList(Map.of_pairs([(word, 1.0)])))) == (word, cost, "")
 }
 
 test "with an empty list, every run is unknown" {

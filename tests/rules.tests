@@ -1,4 +1,4 @@
-import editcosts { Model, Options, learn }
+import editcosts { Model, Options, Place, learn }
 import ./sources { Habit, Word, WordPairs, chance, examples_of, habit, sample, written }
 
 // Lists the longer rules in the way that habits are written, as in "rn/m" or "<h/".
@@ -14,6 +14,11 @@ fn rules_of(model: Model) -> List<Text> {
       "{start}{row.intended}{end}/{row.observed}"
     })
     .sorted()
+}
+
+// Lists the table's rows without their counts and rates.
+fn rows_of(model: Model) -> List<(Text, Text, Place, Size)> {
+  model.confusions.map(row => (row.intended, row.observed, row.place, row.support))
 }
 
 fn learned(examples: Str, options: Options = Options {}) -> Text {
@@ -109,6 +114,11 @@ test "rules that compete for the same examples aren't all dropped" {
 test "repeats are no support, whether of an example or inside one" {
   expect learned("modern>modem corner>comer rain near ".repeat(100)) == ""
   expect learned("barnburner>bambumer cornfern>comfem rain near") == ""
+}
+
+test "one word that's misread in three ways is three examples" {
+  model = learn(written("corner>comer corner>comet corner>gomer rain near"))
+  expect rows_of(model)[0] == ("rn", "m", :anywhere, 3)
 }
 
 test "the caller chooses how many examples are enough" {
@@ -236,6 +246,19 @@ test "the two edges of a word have their own rates" {
   expect chance(model, "hat", "at").is_near(0.8, 0.1)
   expect chance(model, "ath", "at").is_near(0.2, 0.1)
   expect chance(model, "aht", "at") < 0.01
+}
+
+test "the edge of a word doesn't count toward a rule's length" {
+  examples = written("hat>at hen>en hill>ill house>ouse the she chat ahead with")
+  expect rows_of(learn(examples, Options { max_rule_length: 1 })) == [("h", "", :start, 4)]
+}
+
+test "a word ends after the punctuation that touches it" {
+  dropped = "going>goin making>makin reading>readin typing>typin"
+  model = learn(written("{dropped} sign finger great again"))
+  expect rows_of(model) == [("g", "", :end, 4)]
+  expect model.cost("going", "goin").to_fixed(2) == "0.38"
+  expect model.cost("going,", "goin,").to_fixed(2) == "8.07"
 }
 
 // Reads examples in which _ stands for a space.
