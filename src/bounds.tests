@@ -22,7 +22,9 @@ test "no bound is below a word's true chance, however little of the word has bee
   check_bounds(seed, "aabbc ", 5, 6)
 }
 
-test "nor is it for long words and texts, whose chances are too small for an F64" (seed: Int) {
+test "no bound is below a true chance that's too small for an F64, as a long text's is" (
+  seed: Int,
+) {
   set_time_limit(120s)
   check_bounds(seed, "ab cccc", each(5, 100), 130)
 }

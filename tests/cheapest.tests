@@ -3,7 +3,7 @@
 import editcosts { Correction, Model, UnknownCost, WordList }
 import random
 import unicode
-import ./noise { letters, random_model, random_text, random_weights }
+import ./noise { letters, model_of, random_model, random_text, random_weights }
 
 data Rules { model: Model, weights: Map<Text, F64>, unknown: UnknownCost, capitals: Bool }
 
@@ -172,9 +172,23 @@ test "a correction is the cheapest of all readings" (seed: Int) {
   _ = Rules { model, weights, unknown, capitals: false }.checked_correction(observed)
 }
 
-test "so is one of a text with capitals, and the setting never makes it cost more" (seed: Int) {
+// Checks the corrections with `capitals` off and on, and that the second costs no more.
+fn Rules.check_both_settings(self, observed: Str) {
+  off = Rules { ..self, capitals: false }.checked_correction(observed)
+  on = Rules { ..self, capitals: true }.checked_correction(observed)
+  expect on.cost <= off.cost + 1e-9
+}
+
+test "a text with capitals gets its cheapest reading, and the setting never adds to its cost" (
+  seed: Int,
+) {
   set_time_limit(120s)
-  check_with_capitals(seed)
+  var rng = random.new(seed)
+  model = random_model(edit rng, cased_letters)
+  weights = random_weights(6, edit rng, cased_letters)
+  unknown = UnknownCost { per_run: F64(rng.below(80)), per_char: F64(rng.below(8)) }
+  observed = random_text("{cased_letters}  ", 0, 8, edit rng)
+  Rules { model, weights, unknown, capitals: true }.check_both_settings(observed)
 }
 
 // To a model that has seen none of these letters they're all alike, so most readings have a tie.
@@ -189,7 +203,9 @@ test "of tied readings with as few changes, none loses fewer capitals" (seed: In
 }
 
 // Each ж costs some 30 bits, so these runs' chances are too small for an F64.
-test "so is one of a long run that's like no word, however much an unknown run costs" (seed: Int) {
+test "a long run that's like no word gets its cheapest reading, whatever an unknown run costs" (
+  seed: Int,
+) {
   set_time_limit(120s)
   var rng = random.new(seed)
   model = random_model(edit rng, cased_letters)
@@ -199,17 +215,19 @@ test "so is one of a long run that's like no word, however much an unknown run c
   _ = Rules { model, weights, unknown, capitals: rng.chance(0.5) }.checked_correction(observed)
 }
 
-test "two readings that are 2e-12 bits apart are tied" { check_with_capitals(-4643) }
+test "two readings that are 2e-12 bits apart are tied" {
+  model =
+    model_of([("", " "), ("ẞA", ""), (" Ⓐ", "ⱥȺⒶ"), ("A", "ß"), ("", ""), ("!A", "! "), ("", "Ⓐ")])
 
-fn check_with_capitals(seed: Int) {
-  var rng = random.new(seed)
-  model = random_model(edit rng, cased_letters)
-  weights = random_weights(6, edit rng, cased_letters)
-  unknown = UnknownCost { per_run: F64(rng.below(80)), per_char: F64(rng.below(8)) }
-  observed = random_text("{cased_letters}  ", 0, 8, edit rng)
-  off = Rules { model, weights, unknown, capitals: false }.checked_correction(observed)
-  on = Rules { model, weights, unknown, capitals: true }.checked_correction(observed)
-  expect on.cost <= off.cost + 1e-9
+  weights: Map<Text, F64> = Map.of_pairs([("a", 10.0)])
+  unknown = UnknownCost { per_run: 58.0, per_char: 5.0 }
+  rules = Rules { model, weights, unknown, capitals: true }
+  observed = "!Ⱥ aa ⱥ!"
+
+  [small, capital] = rules.cheapest(observed.char_list()) else panic("two readings tie")
+  expect (small.text, capital.text) == ("!a a a a!", "!A a a a!")
+  expect (small.cost - capital.cost).is_near(2e-12, 5e-13)
+  rules.check_both_settings(observed)
 }
 
 test "a capital that's read as small shows the mistakes that a small letter would" (seed: Int) {

@@ -51,7 +51,9 @@ test "a lookup agrees with the full ranking" (seed: Int) {
   expect_as_ranked(model, random_text("{letters} ж", 0, 6, edit rng), weights, rng.between(1, 5))
 }
 
-test "so does one of a long text, among short words and long ones" (seed: Int) {
+test "a lookup of a long text agrees with the full ranking, among short words and long ones" (
+  seed: Int,
+) {
   set_time_limit(120s)
   var rng = random.new(seed)
   model = random_model(edit rng)

@@ -11,17 +11,22 @@ pub fn random_text(chars: Str, least: Int, most: Int, edit rng: random.Rng) -> T
   Text.from_chars(List.filled_by(rng.between(least, most), _ => choices[rng.below(choices.size)]))
 }
 
-// The repeats make runs look significant, so that most models have rules.
-pub fn random_model(edit rng: random.Rng, chars: Str = letters) -> Model {
+// Each intended text comes out wrong ten times, and right ten times. The repeats make runs look
+// significant, so that most models have rules.
+pub fn model_of(mistakes: List<(Text, Text)>) -> Model {
   var examples = List<Example>()
-  for _ in 0..rng.below(8) {
-    intended = random_text("{chars} ", 0, 3, edit rng)
-    observed = random_text("{chars} ", 0, 3, edit rng)
+  for (intended, observed) in mistakes {
     examples.grow_by(10, Example { intended, observed })
     examples.grow_by(10, Example { intended, observed: intended })
   }
 
   editcosts.learn(examples, Options { min_support: 1 })
+}
+
+pub fn random_model(edit rng: random.Rng, chars: Str = letters) -> Model {
+  model_of(List.filled_by(rng.below(8), _ => {
+    (random_text("{chars} ", 0, 3, edit rng), random_text("{chars} ", 0, 3, edit rng))
+  }))
 }
 
 // The weights are often equal, so that words tie.
