@@ -1,5 +1,6 @@
 import random
-import ./chances { marked, random_channel, random_text }
+import /tests/texts { random_text }
+import ./chances { marked, random_channel }
 import ./channel { Channel, Rewrite, Rule }
 import ./singles { Single, Singles, no_insertion }
 import ./symbols { symbols_of }

@@ -1,4 +1,5 @@
 import random
+import /tests/texts { random_text }
 import ./channel { Channel, Rewrite, Rule }
 import ./singles { Single, Singles }
 import ./symbols { Symbol }
@@ -17,10 +18,6 @@ pub fn marked(text: Str) -> List<Symbol> {
     '>' => :word_end
     else => :char(char)
   })
-}
-
-pub fn random_text(chars: Str, least: Int, most: Int, edit rng: random.Rng) -> Text {
-  Text.from_chars(List.filled_by(rng.between(least, most), _ => Char(chars[rng.below(chars.size)])))
 }
 
 // Its rules are of every shape, and overlap.

@@ -1,3 +1,4 @@
+import /tests/texts { Abc, Letters, spelled }
 import ./channel { Rewrite }
 import ./corpus { Example }
 import ./singles { Singles }
@@ -54,14 +55,11 @@ test "a rule that only inserts is tried at each gap that no earlier rule has tak
   expect channel.rules[2].chance().is_near(2.0 / 8.0, 0.001)
 }
 
-type Letter = a | b | c
-type Word = List<Letter> where it.size <= 4
+type Short = Letters<Abc, 4>
 type Zeros = Int where 0 <= it <= 9
 
-fn spelled(word: Word) -> Text { word.map(letter => letter.name).join("") }
-
 test "once fitting has ended, another pass saves next to nothing" (
-  words: [(Word, Word)],
+  words: [(Short, Short)],
   zeros: Zeros,
 ) {
   examples = words.first_items(12)

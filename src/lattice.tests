@@ -1,3 +1,4 @@
+import /tests/texts { AbOrSpace, Letters, spelled }
 import ./band
 import ./chances { chance_of, marked }
 import ./channel { Rewrite, Rule }
@@ -6,12 +7,7 @@ import ./promotion { Options }
 import ./singles { Singles, char_count, no_insertion }
 import ./training
 
-type Letter = a | b | space
-type Word = List<Letter> where it.size <= 4
-
-fn spelled(word: Word) -> Text {
-  Text.from_chars(word.map(letter => "ab ".char_list()[Int(letter)]))
-}
+type Short = Letters<AbOrSpace, 4>
 
 fn sample_singles() -> Singles {
   Singles(
@@ -108,7 +104,7 @@ fn cost(channel: Channel, intended: Str, observed: Str) -> F64 {
   Lattice(channel, symbols_of(intended), observed.char_list()).total().cost()
 }
 
-test "the total is the sum over all alignments" (intended: Word, observed: Word) {
+test "the total is the sum over all alignments" (intended: Short, observed: Short) {
   channel = sample_channel()
   (from, to) = (spelled(intended), spelled(observed))
   expected = alignments(from, to).sum()
@@ -137,7 +133,7 @@ test "long texts with nothing in common have a finite cost" {
   expect 4000.0 < cost(sample_channel(), "ab".repeat(100), "ж".repeat(200)) < 8000.0
 }
 
-test "the steps' shares account for each character once" (intended: Word, observed: Word) {
+test "the steps' shares account for each character once" (intended: Short, observed: Short) {
   channel = sample_channel()
   symbols = symbols_of(spelled(intended))
   chars = spelled(observed).char_list()
@@ -153,7 +149,7 @@ test "the steps' shares account for each character once" (intended: Word, observ
   expect (reads + writes).all(share => share.is_near(1.0, 1e-9))
 }
 
-test "the best path is the likeliest alignment" (intended: Word, observed: Word) {
+test "the best path is the likeliest alignment" (intended: Short, observed: Short) {
   channel = sample_channel()
   (from, to) = (spelled(intended), spelled(observed))
   costs = alignments(from, to).map(chance => -chance.log2())
@@ -188,7 +184,7 @@ fn chance_of_moves(channel: Channel, intended: [Symbol], row: Size) -> F64 {
 }
 
 // Unlike a sum over whole outputs, this leaves out no long ones, so it can be exact.
-test "in a learned model, the chances of each decision add up to 1" (pairs: [(Word, Word)]) {
+test "in a learned model, the chances of each decision add up to 1" (pairs: [(Short, Short)]) {
   // The repeats make runs look significant, so that most models have rules.
   examples = pairs.first_items(12).flat_map(((from, to)) => {
     List.filled(20, Example { intended: spelled(from), observed: spelled(to) })

@@ -1,5 +1,6 @@
 import random
 import unicode
+import /tests/texts { random_text }
 import ./corpus
 import ./promotion { Options }
 import ./training
@@ -41,11 +42,7 @@ test "a mistake that only wrote the capital isn't listed" {
 
 test "with capitals anywhere, the edits still fit, and keep their places and costs" (seed: Int) {
   var rng = random.new(seed)
-  letters = "aéⱥ ".char_list()
-  [listed, read_as] = List.filled_by(2, _ => {
-    Text.from_chars(List.filled_by(rng.below(8), _ => letters[rng.below(letters.size)]))
-  }) else panic("there are two")
-
+  (listed, read_as) = (random_text("aéⱥ ", 0, 7, edit rng), random_text("aéⱥ ", 0, 7, edit rng))
   if listed == read_as { return }
 
   small =

@@ -1,5 +1,6 @@
 import random
-import ./chances { random_channel, random_text }
+import /tests/texts { random_text }
+import ./chances { random_channel }
 
 test "no match costs less than its floor" (seed: Int) {
   set_time_limit(120s)

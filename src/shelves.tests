@@ -1,7 +1,8 @@
 import random
+import /tests/texts { random_text }
 
 fn random_item(entry: Size, edit rng: random.Rng) -> Item {
-  letters = List.filled_by(rng.between(1, 3), _ => "abé".char_list()[rng.below(3)])
+  letters = random_text("abé", 1, 3, edit rng).char_list()
   Item { entry, letters, share: F64(rng.between(1, 9)) / 1024.0 }
 }
 

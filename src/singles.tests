@@ -1,8 +1,9 @@
 import ./chances { chance_of }
 
-type Letter = a | b | nothing
+// One side of a single edit.
+type Side = a | b | nothing
 
-fn Letter.char(self) -> Char? {
+fn Side.char(self) -> Char? {
   match self {
     :a => 'a'
     :b => 'b'
@@ -10,7 +11,7 @@ fn Letter.char(self) -> Char? {
   }
 }
 
-fn counted(counts: [(Letter, Letter, u16)]) -> Singles {
+fn counted(counts: [(Side, Side, u16)]) -> Singles {
   var table = Map<Single, F64>()
   for (intended, observed, count) in counts {
     table[Single { intended: intended.char(), observed: observed.char() }] = F64(count)
@@ -19,13 +20,13 @@ fn counted(counts: [(Letter, Letter, u16)]) -> Singles {
   Singles(Frozen.of(Set.of("ab".char_list())), table)
 }
 
-test "every choice is possible, and their chances add up to 1" (counts: [(Letter, Letter, u16)]) {
+test "every choice is possible, and their chances add up to 1" (counts: [(Side, Side, u16)]) {
   singles = counted(counts)
-  intended = each(Letter.all).char()
+  intended = each(Side.all).char()
 
   var total = 0.0
-  for letter in Letter.all {
-    chance = chance_of(singles, Single { intended, observed: letter.char() })
+  for side in Side.all {
+    chance = chance_of(singles, Single { intended, observed: side.char() })
     expect chance > 0.0
     total += chance
   }

@@ -1,7 +1,8 @@
 // Correcting with the setting for capitals.
 
 import editcosts { Correction, Example, UnknownCost, WordList }
-import ./scanner { nine_words, scanner, summary }
+import ./answers { summary }
+import ./scanner { nine_words, scanner }
 
 fn with_capitals(observed: Str, words: WordList) -> Correction {
   scanner().correct(observed, words, capitals: true)

@@ -3,7 +3,8 @@
 import editcosts { Correction, Model, UnknownCost, WordList }
 import random
 import unicode
-import ./noise { letters, model_of, random_model, random_text, random_weights }
+import ./noise { letters, model_of, random_model, random_weights }
+import ./texts { random_text }
 
 data Rules { model: Model, weights: Map<Text, F64>, unknown: UnknownCost, capitals: Bool }
 
@@ -26,7 +27,6 @@ const cased_letters = "aAaAⱥȺⓐⒶßẞ!"
 const partners = [('A', 'a'), ('Ⱥ', 'ⱥ'), ('Ⓐ', 'ⓐ')]
 
 fn is_punctuation(char: Char) -> Bool { char is '!' | '🙂' | 'Ⓐ' | 'ⓐ' }
-fn spelled(chars: [Char]) -> Text { Text.from_chars(chars) }
 
 fn starts_with_capital(chars: [Char]) -> Bool { partners.any(pair => pair.0 == chars[0]) }
 
@@ -50,7 +50,7 @@ fn Rules.as_words(self, chars: [Char]) -> Readings {
 fn Rules.as_they_stand(self, chars: [Char]) -> List<(Text, F64)> {
   total = @weights.values().sum()
   @weights.map(
-    (word, weight) => (word, @model.cost(word, spelled(chars)) - (weight / total).log2())
+    (word, weight) => (word, @model.cost(word, Text.from_chars(chars)) - (weight / total).log2())
   )
 }
 
@@ -85,8 +85,12 @@ fn Rules.as_listed(self, chars: [Char]) -> Readings {
       var options = @as_words(inside)
       if not chars.has(' ') { options.append(@as_two_words(inside)) }
       for words in options {
-        text = spelled(before) + words.text + spelled(after)
-        readings.push(Reading { ..words, text, changes: Int(words.text != spelled(inside)) })
+        text = Text.from_chars(before) + words.text + Text.from_chars(after)
+        readings.push(Reading {
+          ..words,
+          text,
+          changes: Int(words.text != Text.from_chars(inside)),
+        })
       }
     }
   }
@@ -104,11 +108,11 @@ fn Rules.cheapest(self, chars: [Char]) -> Readings {
 
   end = run_end(chars, 0)
   if end == 0 {
-    return @followed_by([Reading { text: spelled(chars[..1]), cost: 0.0 }], chars[1..])
+    return @followed_by([Reading { text: Text.from_chars(chars[..1]), cost: 0.0 }], chars[1..])
   }
 
   var alone = @as_listed(chars[..end])
-  alone.push(Reading { text: spelled(chars[..end]), cost: @as_unknown(chars[..end]) })
+  alone.push(Reading { text: Text.from_chars(chars[..end]), cost: @as_unknown(chars[..end]) })
   var readings = @followed_by(alone, chars[end..])
   if chars.get(end) == ' ' and run_end(chars, end + 1) > end + 1 {
     next_end = run_end(chars, end + 1)

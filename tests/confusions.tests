@@ -1,5 +1,6 @@
 import editcosts { learn }
-import ./sources { WordPairs, examples_of, written }
+import ./sources { examples_of, written }
+import ./texts { WordPairs }
 
 test "the table lists the mistakes that were made, the commonest first" {
   model = learn(written("cat>cot cat>cot bad>bod cab tab the>te ash be>bee 木>本"))

@@ -1,5 +1,6 @@
 import editcosts { BadUnknownCost, Correction, UnknownCost, WordList }
-import ./scanner { nine_words, scanner, summary }
+import ./answers { summary }
+import ./scanner { nine_words, scanner }
 import ./sources { written }
 
 fn corrected(observed: Str) -> (Text, Text, Text) {

@@ -1,5 +1,6 @@
 import editcosts { Edit, Explanation, learn }
-import ./sources { Word, WordPairs, examples_of, spelled, written }
+import ./sources { examples_of, written }
+import ./texts { Word, WordPairs, spelled }
 
 fn explained(intended: Str, observed: Str) -> Text { learn([]).explain(intended, observed).text() }
 

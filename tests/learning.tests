@@ -1,5 +1,6 @@
 import editcosts { learn }
-import ./sources { WordPairs, chance, examples_of, habit, sample, written }
+import ./sources { chance, examples_of, habit, sample, written }
+import ./texts { WordPairs }
 
 test "the rates of a source's substitutions, omissions and insertions are recovered" {
   model = learn(sample(600, [habit("a", "o", 0.3), habit("h", "", 0.5), habit("l", "1", 0.1)]))

@@ -1,10 +1,10 @@
 import editcosts { Guess, Model, WordList, learn }
 import random
-import ./noise { letters, random_model, random_text, random_weights }
+import ./answers { names }
+import ./noise { letters, random_model, random_weights }
 import ./scanner { nine_words, scanner }
 import ./sources { garbled, habit, random_word, sample }
-
-fn names(guesses: [Guess]) -> List<Text> { guesses.map(guess => guess.candidate) }
+import ./texts { random_text }
 
 fn looked_up(observed: Str, limit: Size) -> List<Text> {
   scanner().look_up(observed, nine_words(), limit).map(guess => {

@@ -2,14 +2,10 @@
 
 import editcosts { Example, Model, Options }
 import random
+import ./texts { random_text }
 
 // Two are punctuation, and they have 1 to 4 bytes.
 pub const letters = "abé!🙂"
-
-pub fn random_text(chars: Str, least: Int, most: Int, edit rng: random.Rng) -> Text {
-  choices = chars.char_list()
-  Text.from_chars(List.filled_by(rng.between(least, most), _ => choices[rng.below(choices.size)]))
-}
 
 // Each intended text comes out wrong ten times, and right ten times. The repeats make runs look
 // significant, so that most models have rules.

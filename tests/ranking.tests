@@ -1,7 +1,8 @@
-import editcosts { BadWeight, Guess, Model, learn }
-import ./sources { Word, WordPairs, examples_of, habit, sample, spelled }
+import editcosts { BadWeight, Model, learn }
+import ./answers { names }
+import ./sources { examples_of, habit, sample }
+import ./texts { Word, WordPairs, spelled }
 
-fn names(guesses: [Guess]) -> List<Text> { guesses.map(guess => guess.candidate) }
 fn mistaking(intended: Str) -> Model { learn(sample(200, [habit(intended, "o", 0.3)])) }
 
 test "two sources rank the same input differently" {

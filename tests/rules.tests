@@ -1,5 +1,6 @@
 import editcosts { Model, Options, Place, learn }
-import ./sources { Habit, Word, WordPairs, chance, examples_of, habit, sample, written }
+import ./sources { Habit, chance, examples_of, habit, sample, written }
+import ./texts { Abc, Letters, Word, WordPairs, spelled }
 
 // Lists the longer rules in the way that habits are written, as in "rn/m" or "<h/".
 fn rules_of(model: Model) -> List<Text> {
@@ -71,10 +72,7 @@ fn expect_one_rule(from: Str, to: Str, position: Position, before: Str, after: S
 }
 
 // With so few letters, a mistake often resembles what's beside it.
-type Initial = a | b | c
-type Piece = List<Initial> where it.size <= 3
-
-fn letters(piece: Piece) -> Text { piece.map(letter => letter.name).join("") }
+type Piece = Letters<Abc, 3>
 
 test "a mistake that three examples share becomes one rule, whatever is beside it" (
   intended: Piece,
@@ -83,7 +81,7 @@ test "a mistake that three examples share becomes one rule, whatever is beside i
   before: Piece,
   after: Piece,
 ) {
-  expect_one_rule(letters(intended), letters(observed), position, letters(before), letters(after))
+  expect_one_rule(spelled(intended), spelled(observed), position, spelled(before), spelled(after))
 }
 
 // Rules compete where a word repeats itself. Drawn words seldom do, so this tries them all.

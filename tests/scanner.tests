@@ -1,6 +1,6 @@
 // A small scanner and a small word list, for which costs can be worked out by hand.
 
-import editcosts { Correction, Example, Model, WordList }
+import editcosts { Example, Model, WordList }
 
 pub fn scanner(more: [Example] = []) -> Model {
   mistakes = [
@@ -31,10 +31,4 @@ pub fn nine_words() -> WordList {
     ("café", 9.0),
     ("modem", 1.0),
   ]))
-}
-
-// Returns the corrected text, its cost and its changes.
-pub fn summary(correction: Correction) -> (Text, Text, Text) {
-  changes = correction.changes.map(change => change.text()).join(", ")
-  (correction.text, correction.cost.to_fixed(2), changes)
 }

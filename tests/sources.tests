@@ -2,6 +2,7 @@
 
 import editcosts { Example }
 import random
+import ./texts { WordPairs, random_text, spelled }
 
 // Reads examples written as "modern>modem", or as "cat" for one that came out right.
 pub fn written(list: Str) -> List<Example> {
@@ -17,13 +18,7 @@ pub fn habit(intended: Str, observed: Str, rate: F64) -> Habit {
   Habit { intended, observed, rate }
 }
 
-const letters = "aeiohlmnrst"
-
-pub fn random_word(edit rng: random.Rng) -> Text {
-  var word = ""
-  for _ in 0..rng.between(3, 7) { word.push_char(Char(letters[rng.below(letters.size)])) }
-  word
-}
+pub fn random_word(edit rng: random.Rng) -> Text { random_text("aeiohlmnrst", 3, 7, edit rng) }
 
 // Passes a word through a source. In a habit, < and > stand for the word's start and end.
 pub fn garbled(word: Str, habits: [Habit], edit rng: random.Rng) -> Text {
@@ -53,15 +48,6 @@ pub fn sample(count: Size, habits: [Habit], seed: Int = 1) -> List<Example> {
 
 pub fn chance(model: editcosts.Model, intended: Str, observed: Str) -> F64 {
   (-model.cost(intended, observed)).exp2()
-}
-
-// Generated texts have few characters, so that they often overlap, and those have 1 to 4 bytes.
-pub type Letter = a | b | space | accent | emoji
-pub type Word = List<Letter> where it.size <= 5
-pub type WordPairs = List<(Word, Word)> where it.size <= 12
-
-pub fn spelled(word: Word) -> Text {
-  Text.from_chars(word.map(letter => "ab é🙂".char_list()[Int(letter)]))
 }
 
 pub fn examples_of(pairs: WordPairs) -> List<Example> {
