@@ -1,7 +1,7 @@
 import random
 import /tests/texts { random_text }
-import ./chances { marked, random_channel }
-import ./channel { Channel, Rewrite, Rule }
+import ./channel { Channel, Rule }
+import ./fixtures { random_channel, rule_of, untrained }
 import ./singles { Single, Singles, no_insertion }
 import ./symbols { symbols_of }
 
@@ -56,7 +56,7 @@ test "a band gives each step the share that the whole lattice does" (seed: Int) 
 }
 
 test "a long line with one mistake needs only a few cells in each row" {
-  channel = made_reliable(Channel(Singles(Frozen.of(Set.of("ab ".char_list())), Map()), []), 1e4)
+  channel = made_reliable(untrained("ab "), 1e4)
   line = "aab abba b ".repeat(50)
   (symbols, chars) = (symbols_of(line + line), "{line}b{line}".char_list())
   band = band_of(Lattice(channel, symbols, chars), 1e-9, (a, b) => a.plus(b))
@@ -66,9 +66,7 @@ test "a long line with one mistake needs only a few cells in each row" {
 // Random rules seldom carry the only likely path this far from the cells beside it.
 test "a band follows a rule that reads or writes a lot at once" {
   (reads, writes) = each(("bbbbbbbbbb", ""), ("bbbbbb", "cccccc"), ("b", "cccccc"), ("", "cccccc"))
-  rewrite = Rewrite { intended: marked(reads), observed: writes.char_list() }
-  rules: List<Rule> = [Rule { rewrite, used: 5e3, tried: 1e4 }]
-  channel = made_reliable(Channel(Singles(Frozen.of(Set()), Map()), rules), 1e6)
+  channel = made_reliable(untrained("", [rule_of(reads, writes, 0.5, tried: 1e4)]), 1e6)
   symbols = symbols_of("aaaa aaa{reads}aaa aaaa")
   chars = "aaaa aaa{writes}aaa aaaa".char_list()
   lattice = Lattice(channel, symbols, chars)

@@ -1,10 +1,9 @@
 import random
 import /tests/texts { random_text }
-import ./chances { marked, random_channel }
-import ./channel { Channel, Rewrite, Rule }
+import ./channel { Channel, Rule }
+import ./fixtures { random_channel, rule_of, untrained }
 import ./lattice { cost_of }
 import ./shelves { Item, Shelves }
-import ./singles { Singles }
 
 fn shelves_of(words: [Text]) -> Shelves {
   Shelves(List.filled_by(words.size, entry => Item {
@@ -53,69 +52,68 @@ fn check_bounds(seed: Int, chars: Str, most_letters: Size, most_chars: Size) {
   }
 }
 
-fn plain_channel() -> Channel {
-  Channel(Singles(Frozen.of(Set.of("abc".char_list())), Map()), [])
-}
+// The bounds for all of a text, with a list of one word. `chance` is that word's, at their scale.
+data Lone { bounds: read Bounds, block: read Block, chance: F64 }
 
-test "a whole word's bound is near its true chance, if the source has no rules" {
-  channel = plain_channel()
-  (word, observed) =
-    (each("a", "abc", "cab"), each("", "abc", "bbcac", "abж".repeat(40)).char_list())
+fn with_lone_word(channel: Channel, word: Str, text: Str, check: fn(Lone)) {
+  observed = text.char_list()
   Shelves { alphabet, shelves } = shelves_of([word])
   edits = Edits(channel, alphabet, observed, word.size)
   bounds = Bounds(edits, 0, observed.size, word.size)
-  var scratch = bounds.scratch()
+  chance = bounds.scaled(cost_of(channel, word, observed))
+  check(Lone { bounds, block: shelves[0].blocks[0], chance })
+}
+
+fn Lone.is_known_below(self, least: F64) -> Bool {
+  var scratch = @bounds.scratch()
+  @bounds.of_block(@block, least, edit scratch) is none
+}
+
+test "a whole word's bound is near its true chance, if the source has no rules" {
+  channel = untrained("abc")
+  (word, text) = (each("a", "abc", "cab"), each("", "abc", "bbcac", "abж".repeat(40)))
 
   // It leaves out the chance of no more insertions at each gap. And it counts n insertions at an
   // edge of the word n + 1 times, since they can be on either side of the mark.
-  slack = F64(observed.size + 1).powi(2) / channel.singles.at_gap.nothing.powi(word.size + 1)
-  too_high = slack * bounds.scaled(cost_of(channel, word, observed)) * (1.0 + 1e-12)
-  expect bounds.of_block(shelves[0].blocks[0], too_high, edit scratch) is none
-}
-
-fn rule(intended: Str, observed: Str, chance: F64) -> Rule {
-  rewrite = Rewrite { intended: marked(intended), observed: observed.char_list() }
-  Rule { rewrite, used: chance * 100.0, tried: 99.0 }
+  slack = F64(text.char_count() + 1).powi(2) / channel.singles.at_gap.nothing.powi(word.size + 1)
+  with_lone_word(channel, word, text, lone => {
+    expect lone.is_known_below(slack * lone.chance * (1.0 + 1e-12))
+  })
 }
 
 // Random rules seldom matter enough to show through a bound's slack, and these do.
 test "a bound allows for the rule that makes a word likely" {
   rules: List<Rule> = [
-    rule("", "ab", 0.5),
-    rule("<", "xyz", 0.9),
-    rule(">", "zyx", 0.9),
-    rule("bb", "x", 0.01),
-    rule("cc", "x", 0.9),
+    rule_of("", "ab", 0.5),
+    rule_of("<", "xyz", 0.9),
+    rule_of(">", "zyx", 0.9),
+    rule_of("bb", "x", 0.01),
+    rule_of("cc", "x", 0.9),
   ]
 
-  channel = Channel(plain_channel().singles, rules)
   cases: List<(Text, Text)> = [
     ("c", "abc".repeat(10)),
     ("c", "xyzc"),
     ("c", "czyx"),
     ("bcccc", "bxx"),
   ]
-  (word, text) = each(cases)
-  observed = text.char_list()
-  Shelves { alphabet, shelves } = shelves_of([word])
-  edits = Edits(channel, alphabet, observed, word.size)
-  bounds = Bounds(edits, 0, observed.size, word.size)
-  var scratch = bounds.scratch()
 
-  chance = bounds.scaled(cost_of(channel, word, observed))
-  expect bounds.of_length(word.size) >= chance
-  expect bounds.of_block(shelves[0].blocks[0], chance, edit scratch) is not none
+  (word, text) = each(cases)
+  with_lone_word(untrained("abc", rules), word, text, lone => {
+    expect lone.bounds.of_length(word.size) >= lone.chance
+    expect not lone.is_known_below(lone.chance)
+  })
 }
 
 test "a likely rule that writes unlikely characters doesn't make the bounds overflow" {
-  channel = Channel(plain_channel().singles, [rule(each("", "a"), "....", 0.5)])
-  (word, observed) = ("a".repeat(15), ".".repeat(60).char_list())
-  edits = Edits(channel, shelves_of([word]).alphabet, observed, word.size)
-  expect Bounds(edits, 0, observed.size, word.size).of_length(word.size).is_finite()
+  channel = untrained("abc", [rule_of(each("", "a"), "....", 0.5)])
+  with_lone_word(channel, "a".repeat(15), ".".repeat(60), lone => {
+    expect lone.bounds.of_length(15).is_finite()
+  })
 }
 
 test "the bounds for a very long word take little room" {
-  edits = Edits(plain_channel(), shelves_of(["ab"]).alphabet, "ab".char_list(), 1_000_000)
+  edits = Edits(untrained("abc"), shelves_of(["ab"]).alphabet, "ab".char_list(), 1_000_000)
   bounds = Bounds(edits, 0, 2, 1_000_000)
   expect bounds.rests.size < 400 and bounds.of_length(1_000_000) < 1e-230
 }

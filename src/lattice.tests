@@ -1,8 +1,7 @@
 import /tests/texts { AbOrSpace, Letters, spelled }
 import ./band
-import ./chances { chance_of, marked }
-import ./channel { Rewrite, Rule }
 import ./corpus { Example }
+import ./fixtures { chance_of, rule_of, singles_of }
 import ./promotion { Options }
 import ./singles { Singles, char_count, no_insertion }
 import ./training
@@ -10,17 +9,14 @@ import ./training
 type Short = Letters<AbOrSpace, 4>
 
 fn sample_singles() -> Singles {
-  Singles(
-    Frozen.of(Set.of("ab ".char_list())),
-    Map.of_pairs([
-      (Single { intended: 'a', observed: 'a' }, 7.0),
-      (Single { intended: 'a', observed: 'b' }, 3.0),
-      (Single { intended: 'b', observed: 'b' }, 5.0),
-      (Single { intended: 'b', observed: none }, 2.0),
-      (Single { intended: none, observed: 'a' }, 1.0),
-      (no_insertion, 40.0),
-    ]),
-  )
+  singles_of("ab ", Map.of_pairs([
+    (Single { intended: 'a', observed: 'a' }, 7.0),
+    (Single { intended: 'a', observed: 'b' }, 3.0),
+    (Single { intended: 'b', observed: 'b' }, 5.0),
+    (Single { intended: 'b', observed: none }, 2.0),
+    (Single { intended: none, observed: 'a' }, 1.0),
+    (no_insertion, 40.0),
+  ]))
 }
 
 // Each is a rule's two sides and its chance, with < and > for the edges of a word. They overlap in
@@ -41,14 +37,8 @@ const sample_rules: List<(Text, Text, F64)> = [
 
 // Sorting puts the rules in another order than they're tried in.
 fn sample_channel() -> Channel {
-  Channel(
-    sample_singles(),
-    sample_rules.sorted_by(rule => rule.0.size).map(((from, to, chance)) => Rule {
-      rewrite: Rewrite { intended: marked(from), observed: to.char_list() },
-      used: chance * 100.0,
-      tried: 99.0,
-    }),
-  )
+  sorted = sample_rules.sorted_by(rule => rule.0.size)
+  Channel(sample_singles(), sorted.map(((from, to, chance)) => rule_of(from, to, chance)))
 }
 
 // Lists the chance of every alignment, one at a time, with no grid. `intended` has its marks.

@@ -1,10 +1,7 @@
-import ./chances { marked }
-import ./singles { Singles }
+import ./fixtures { rewrite_of, untrained }
 import ./symbols { symbols_of }
 
-fn allows(intended: Str, observed: Str) -> Bool {
-  can_be_rule(Rewrite { intended: marked(intended), observed: observed.char_list() })
-}
+fn allows(intended: Str, observed: Str) -> Bool { can_be_rule(rewrite_of(intended, observed)) }
 
 test allows {
   "rn", "m"    => true
@@ -28,11 +25,11 @@ test allows {
 
 // Counts the runs that one example has under a rewrite, in a model that has learned nothing.
 fn run_count(intended: Str, observed: Str, from: Str, to: Str) -> Size {
-  channel = Channel(Singles(Frozen.of(Set()), Map()), [])
+  channel = untrained("")
   (symbols, chars) = (symbols_of(intended), observed.char_list())
   lattice = Lattice(channel, symbols, chars)
   found = find_runs([Alignment { changes: changes_in(lattice, 4), lattice, times: 1.0 }], 4)
-  found.get(Rewrite { intended: marked(from), observed: to.char_list() })?.size else 0
+  found.get(rewrite_of(from, to))?.size else 0
 }
 
 test run_count {

@@ -1,9 +1,7 @@
 import random
 import unicode
 import /tests/texts { random_text }
-import ./corpus
-import ./promotion { Options }
-import ./training
+import ./fixtures { untrained }
 
 // Each mistake is its byte offset in the small letters, what was intended and what came out.
 fn respelled(mistakes: List<(Size, Text, Text)>, intended: Str, observed: Str) -> Text {
@@ -45,8 +43,7 @@ test "with capitals anywhere, the edits still fit, and keep their places and cos
   (listed, read_as) = (random_text("aéⱥ ", 0, 7, edit rng), random_text("aéⱥ ", 0, 7, edit rng))
   if listed == read_as { return }
 
-  small =
-    explanations.explain(training.train(corpus.distinct_pairs([]), Options {}), listed, read_as)
+  small = explanations.explain(untrained(""), listed, read_as)
   expect recased(small, listed, listed, read_as) == small
 
   (intended, observed) = (with_capitals(listed, edit rng), with_capitals(read_as, edit rng))

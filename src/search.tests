@@ -1,6 +1,6 @@
 import random
 import /tests/texts { random_text }
-import ./chances { random_channel }
+import ./fixtures { random_channel }
 
 test "no match costs less than its floor" (seed: Int) {
   set_time_limit(120s)

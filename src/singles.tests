@@ -1,4 +1,4 @@
-import ./chances { chance_of }
+import ./fixtures { chance_of, singles_of }
 
 // One side of a single edit.
 type Side = a | b | nothing
@@ -17,7 +17,7 @@ fn counted(counts: [(Side, Side, u16)]) -> Singles {
     table[Single { intended: intended.char(), observed: observed.char() }] = F64(count)
   }
 
-  Singles(Frozen.of(Set.of("ab".char_list())), table)
+  singles_of("ab", table)
 }
 
 test "every choice is possible, and their chances add up to 1" (counts: [(Side, Side, u16)]) {
