@@ -3,7 +3,7 @@
 import unicode
 import ./channel { Channel, Rewrite }
 import ./corpus { Pair }
-import ./explanations { quoted }
+import ./quoting { quoted }
 import ./survey
 import ./symbols { Place, chars_in, place_of, text_of }
 

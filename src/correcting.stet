@@ -1,7 +1,8 @@
 // Corrects a whole text, by choosing the cheapest reading of its runs.
 
 import unicode
-import ./explanations { Explanation, quoted }
+import ./explanations { Explanation }
+import ./quoting { quoted }
 import ./readings { Reader, Reading, Run, Tally, UnknownCost }
 import ./recasing { recased }
 

@@ -1,8 +1,8 @@
 // The likeliest alignment of two texts, as a list of edits that a person can read and apply.
 
-import unicode
 import ./channel { Channel }
 import ./lattice { Lattice, cell_after }
+import ./quoting { quoted }
 import ./symbols { Place, Symbol, chars_in, place_of, symbols_of }
 
 // The part `intended`, which starts at the byte `at` of the intended text, came out as `observed`.
@@ -156,22 +156,4 @@ pub Explanation is Shown {
   fn text(self) -> Text {
     if @edits.is_empty() { "no edits" } else { @edits.map(change => change.text()).join(", ") }
   }
-}
-
-// Puts quotes around a text, so that a space or nothing at all can be seen, and escapes what can't.
-pub fn quoted(text: Str) -> Text {
-  var output = "\"", has_base = false
-  for char in text.chars {
-    if char is '"' | '\\' { output.push('\\') }
-
-    // An accent has no width, and is drawn on what's before it. That mustn't be a quote or an
-    // escape.
-    is_visible = unicode.is_printable(char)
-      and not unicode.is_default_ignorable(char)
-      and (has_base or unicode.char_width(char) > 0)
-    has_base = is_visible
-    if is_visible { output.push_char(char) } else { output.add("\\u\{{Int(char).hex(1)}}") }
-  }
-
-  output + "\""
 }

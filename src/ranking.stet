@@ -3,6 +3,7 @@
 import ./channel { Channel }
 import ./explanations { Explanation, turns_into }
 import ./lattice { cost_of }
+import ./quoting { quoted }
 
 pub data Guess {
   candidate: Text,
@@ -19,7 +20,7 @@ pub data BadWeight { candidate: Text }
 
 pub BadWeight is Shown {
   fn text(self) -> Text {
-    "the weight of {explanations.quoted(@candidate)} has to be a finite number above 0"
+    "the weight of {quoted(@candidate)} has to be a finite number above 0"
   }
 }
 

@@ -1,7 +1,7 @@
 // The words that a text may be made of, with how common each is. Nothing here depends on a model.
 
 import ./capitals { is_capitalized }
-import ./explanations { quoted }
+import ./quoting { quoted }
 import ./shelves { Item, Shelves }
 
 pub table WordProblem | label: Str {
