@@ -125,9 +125,9 @@ start, word end or whole word.
    from those counts, until they settle (src/fitting.stet). A little of each character's chance is
    held back for edits that were never seen. In a long example, it skips the alignments that are
    too unlikely to count (src/band.stet).
-2. It looks for runs of neighboring steps that happen clearly more often than those chances predict,
-   and makes them rules (src/promotion.stet). A word's start and end count as steps, so a rule can
-   be tied to them.
+2. It looks for clusters of neighboring steps that happen clearly more often than those chances
+   predict, and makes them rules (src/promotion.stet). A word's start and end count as steps, so a
+   rule can be tied to them.
 3. It fits the chances again, drops the rules that have lost their support, the weakest first, and
    repeats until there's nothing to add, or until a round adds only a few rules to many.
 
@@ -152,9 +152,9 @@ bench/main.stet and bench/learning.stet measured these on one core, with words o
 A made-up scanner misread 50 words. The package put the original first for 49 of them, and plain
 edit distance did for 42. It did for 991 of 1,000 words that the typist got wrong.
 
-Repeated examples make learning slower. Each is aligned only once a pass, but repeats make more runs
-stand out, and so more rules. 1,000 of the typist's lines took 1 s, ten copies of them 3 s, and a
-hundred copies 5 s.
+Repeated examples make learning slower. Each is aligned only once a pass, but repeats make more
+clusters stand out, and so more rules. 1,000 of the typist's lines took 1 s, ten copies of them 3 s,
+and a hundred copies 5 s.
 
 Lookups and corrections rule out most of a list by quick upper bounds on each word's chance
 (src/bounds.stet), and align only the words that remain. For a list of up to 100,000 words like a
@@ -261,5 +261,5 @@ These are only tested:
 - The chances settle, however many of the examples came out right.
 - A ranking's probabilities follow Bayes' rule.
 - The habits of made-up sources are recovered at their true rates. Edits that only meet by chance
-  aren't promoted, and nor is a run that's less than 1.5 times as common as they predict.
+  aren't promoted, and nor is a cluster that's less than 1.5 times as common as they predict.
 - The table's rates, counts, order and quoting, and the defaults of the options and of `limit`.

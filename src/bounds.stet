@@ -4,14 +4,14 @@
 // A word is read a symbol at a time, and a row has the chance of being at each column by then.
 // Every step of a Lattice is here too, with at least as high a chance: nothing is taken off for the
 // decisions that come before it, and every gap is open to insertions. The chances are scaled, as
-// edits.stet describes.
+// chance_tables.stet describes.
 
-import ./edits { Column, Edits, Family, Outcome }
+import ./chance_tables { ChanceTables, Column, Family, Outcome }
 import ./shelves { Block, Codes, Lanes, lanes }
 
 // What's lost to underflow could have been scaled up later. So each chance is raised by this much,
 // which leaves room to multiply it by any single edit's.
-const least_chance = 1.0 / F64(2).powi(800)
+const underflow_margin = 1.0 / F64(2).powi(800)
 
 data Insertion { from: Size, to: Size, chance: F64 }
 
@@ -34,19 +34,19 @@ pub type Bounds {
   rests: List<List<F64>> = [],
 }
 
-pub fn Bounds.new(edits: Edits, start: Size, end: Size, most_letters: Size) -> Bounds {
-  columns = edits.columns[start..end]
+pub fn Bounds.new(tables: ChanceTables, start: Size, end: Size, most_letters: Size) -> Bounds {
+  columns = tables.columns[start..end]
   scale_bits = columns.sum(column => column.scale.log2())
-  var bounds = Bounds { columns, dropped: edits.dropped, scale_bits }
+  var bounds = Bounds { columns, dropped: tables.dropped, scale_bits }
   for from in 0..end - start {
     bounds.insertions.push(Insertion {
       from,
       to: from + 1,
-      chance: edits.columns[start + from].inserted,
+      chance: tables.columns[start + from].inserted,
     })
   }
 
-  for family in edits.families {
+  for family in tables.families {
     width = family.shape.written.size
     starts: List<Size> =
       family.starts.filter(at => start <= at <= end - width).map(at => at - start)
@@ -62,7 +62,7 @@ pub fn Bounds.new(edits: Edits, start: Size, end: Size, most_letters: Size) -> B
   bounds.insertions.sort_by(insertion => insertion.from)
   bounds.find_rests(most_letters + 1)
 
-  var opening = List.filled(end - start + 1, [least_chance; lanes])
+  var opening = List.filled(end - start + 1, [underflow_margin; lanes])
   opening[0] = [1.0; lanes]
   bounds.insert(edit opening)
   bounds.opening = opening
@@ -70,7 +70,7 @@ pub fn Bounds.new(edits: Edits, start: Size, end: Size, most_letters: Size) -> B
 }
 
 fn Bounds.find_rests(edit self, most_symbols: Size) {
-  var finished = List.filled(@columns.size + 1, least_chance)
+  var finished = List.filled(@columns.size + 1, underflow_margin)
   finished[@columns.size] = 1.0
   @insert_before(edit finished)
   @rests.push(finished)
@@ -117,7 +117,7 @@ fn Bounds.rest_from(self, left: Size, is_start: Bool) -> List<F64> {
     if at < @columns.size { certain *= @columns[at].scale }
 
     // This also replaces a sum that isn't a number, after an overflow.
-    longer[at] = if longer[at] < certain { longer[at] + least_chance } else { certain }
+    longer[at] = if longer[at] < certain { longer[at] + underflow_margin } else { certain }
   }
 
   longer
@@ -223,7 +223,7 @@ inline fn Bounds.start_rules(self, row: [Lanes], symbols: [Codes], edit jumps: L
 
 // Keeps, replaces or drops one letter in each lane.
 inline fn Bounds.read_letter(self, edit row: [Lanes], codes: Codes) {
-  var dropped = [0.0; lanes], written = [least_chance; lanes], sum = [0.0; lanes]
+  var dropped = [0.0; lanes], written = [underflow_margin; lanes], sum = [0.0; lanes]
   drops = @dropped.by_code
   for lane in 0..lanes { dropped[lane] = drops[codes[lane]] }
   for at, column in @columns {
@@ -234,7 +234,7 @@ inline fn Bounds.read_letter(self, edit row: [Lanes], codes: Codes) {
     // With the size that `drops` has, the codes needn't be checked again.
     writes = column.written.by_code[..drops.size]
     for lane in 0..lanes {
-      written[lane] = writes[codes[lane]] * here[lane] + least_chance
+      written[lane] = writes[codes[lane]] * here[lane] + underflow_margin
     }
   }
 

@@ -38,8 +38,8 @@ fn check_bounds(seed: Int, chars: Str, most_letters: Size, most_chars: Size) {
   end = rng.between(start, observed.size)
 
   Shelves { alphabet, shelves } = shelves_of(words)
-  edits = Edits(channel, alphabet, observed, most_letters)
-  bounds = Bounds(edits, start, end, most_letters)
+  tables = ChanceTables(channel, alphabet, observed, most_letters)
+  bounds = Bounds(tables, start, end, most_letters)
   var scratch = bounds.scratch()
   for shelf in shelves {
     block = shelf.blocks[0]
@@ -58,8 +58,8 @@ data Lone { bounds: read Bounds, block: read Block, chance: F64 }
 fn with_lone_word(channel: Channel, word: Str, text: Str, check: fn(Lone)) {
   observed = text.char_list()
   Shelves { alphabet, shelves } = shelves_of([word])
-  edits = Edits(channel, alphabet, observed, word.size)
-  bounds = Bounds(edits, 0, observed.size, word.size)
+  tables = ChanceTables(channel, alphabet, observed, word.size)
+  bounds = Bounds(tables, 0, observed.size, word.size)
   chance = bounds.scaled(cost_of(channel, word, observed))
   check(Lone { bounds, block: shelves[0].blocks[0], chance })
 }
@@ -113,7 +113,7 @@ test "a likely rule that writes unlikely characters doesn't make the bounds over
 }
 
 test "the bounds for a very long word take little room" {
-  edits = Edits(untrained("abc"), shelves_of(["ab"]).alphabet, "ab".char_list(), 1_000_000)
-  bounds = Bounds(edits, 0, 2, 1_000_000)
+  tables = ChanceTables(untrained("abc"), shelves_of(["ab"]).alphabet, "ab".char_list(), 1_000_000)
+  bounds = Bounds(tables, 0, 2, 1_000_000)
   expect bounds.rests.size < 400 and bounds.of_length(1_000_000) < 1e-230
 }

@@ -21,16 +21,16 @@ pub fn Rule.chance(self) -> F64 { @used / (@tried + 1.0) }
 
 // Each rule that's tried leaves less for the single edits, and a hundred likely ones can leave less
 // than an F64 holds. So their chances are rounded up to this, and never down to 0.
-const least_chance = 1e-300
+const least_product = 1e-300
 
 // Returns the chance that the source makes one decision and then another. The second chance may be
 // a sum that rounding has taken just past 1.
-pub fn both(first: F64, second: F64) -> F64 {
+pub fn product_rounded_up(first: F64, second: F64) -> F64 {
   proved require 0.0 <= first <= 1.0 and 0.0 <= second <= 1e30
-  claim least_chance <= result <= 1.0
+  claim least_product <= result <= 1.0
 
   product = first * second
-  raised = if product > least_chance { product } else { least_chance }
+  raised = if product > least_product { product } else { least_product }
   if raised < 1.0 { raised } else { 1.0 }
 }
 
@@ -68,7 +68,7 @@ fn GapRules.new(rules: [Rule]) -> GapRules {
 
     if rule.rewrite.intended.is_empty() and rule.rewrite.observed.first() is some(first) {
       offers.get_or_insert(first, []).push(Offer { rule: index, chance: unused * rule.chance() })
-      unused = both(unused, 1.0 - rule.chance())
+      unused = product_rounded_up(unused, 1.0 - rule.chance())
       most_written = max(most_written, rule.rewrite.observed.size)
     }
   }

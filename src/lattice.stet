@@ -5,7 +5,7 @@
 // of those, it keeps, replaces or drops the symbol. Each decision's chances add up to 1, and so the
 // chances of all the texts that it could write do too.
 
-import ./channel { Channel, Offer, Rewrite, both }
+import ./channel { Channel, Offer, Rewrite, product_rounded_up }
 import ./singles { Choices, Single, least_random_share }
 import ./symbols { Symbol, is_open_gap, symbols_of }
 import ./weight { Weight }
@@ -92,7 +92,7 @@ pub fn Lattice.new(channel: Channel, intended: [Symbol], observed: [Char]) -> La
 
       chance = channel.rules[rule].chance()
       offers.push(Offer { rule, chance: unclaimed * chance })
-      unclaimed = both(unclaimed, 1.0 - chance)
+      unclaimed = product_rounded_up(unclaimed, 1.0 - chance)
     })
 
     choices = if intended.get(at) is some(:char(char)) {
@@ -102,7 +102,10 @@ pub fn Lattice.new(channel: Channel, intended: [Symbol], observed: [Char]) -> La
     }
 
     after_offers = unclaimed
-    if is_open { unclaimed = both(unclaimed, channel.gap_rules.unused) }
+    if is_open {
+      unclaimed = product_rounded_up(unclaimed, channel.gap_rules.unused)
+    }
+
     Row { is_open, offers, after_offers, unclaimed, choices }
   })
 
@@ -195,7 +198,7 @@ pub inline fn Lattice.each_step(self, from: Cell, limit: Cell, visit: fn(Step)) 
           from,
           to: Cell { ..down, column: column + 1 },
           move: :single(Single { intended: char, observed: written }),
-          chance: both(unclaimed, writes),
+          chance: product_rounded_up(unclaimed, writes),
         })
       }
 
@@ -204,7 +207,7 @@ pub inline fn Lattice.each_step(self, from: Cell, limit: Cell, visit: fn(Step)) 
         from,
         to: down,
         move: :single(dropped),
-        chance: both(unclaimed, choices.nothing),
+        chance: product_rounded_up(unclaimed, choices.nothing),
       })
     } else {
       visit(Step { from, to: down, move: :pass_mark, chance: unclaimed })

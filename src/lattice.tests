@@ -175,7 +175,7 @@ fn chance_of_moves(channel: Channel, intended: [Symbol], row: Size) -> F64 {
 
 // Unlike a sum over whole outputs, this leaves out no long ones, so it can be exact.
 test "in a learned model, the chances of each decision add up to 1" (pairs: [(Short, Short)]) {
-  // The repeats make runs look significant, so that most models have rules.
+  // The repeats make clusters look significant, so that most models have rules.
   examples = pairs.first_items(12).flat_map(((from, to)) => {
     List.filled(20, Example { intended: spelled(from), observed: spelled(to) })
   })

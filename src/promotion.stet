@@ -1,8 +1,8 @@
-// Finds runs of neighboring steps that deserve to be rules of their own.
+// Finds clusters of neighboring steps that deserve to be rules of their own.
 //
 // Being frequent isn't enough. If a source often writes o for a, it often writes "on" for "an" too,
-// and a rule for that would add nothing. So a run is promoted only if it happens clearly more often
-// than the model, as it stands, can account for.
+// and a rule for that would add nothing. So a cluster is promoted only if it happens clearly more
+// often than the model, as it stands, can account for.
 
 import ./band
 import ./channel { Channel, Rewrite, Rule }
@@ -20,8 +20,9 @@ pub data Options {
   max_rule_length: Count = 4,
 }
 
-// A run has to be at least this many times as common as expected. With enough data, the smallest
-// difference would be significant, and the table would fill with rules that change nothing.
+// A cluster has to be at least this many times as common as expected. With enough data, the
+// smallest difference would be significant, and the table would fill with rules that change
+// nothing.
 const least_lift = 1.5
 
 // Neither side has more than so many characters.
@@ -29,18 +30,18 @@ pub spec fn is_within(rewrite: Rewrite, max_length: Int) -> Bool {
   chars_in(rewrite.intended).size <= max_length and rewrite.observed.size <= max_length
 }
 
-// The changes in one pair's likeliest alignment.
-data Alignment { lattice: Lattice, changes: List<Change>, times: F64 }
+// The mismatches in one pair's likeliest alignment.
+data Alignment { lattice: Lattice, mismatches: List<Mismatch>, times: F64 }
 
-// A step that changes something. A rule that made the change could begin at any of `starts`, and
+// A step that changes something. A rule that did the same could begin at any of `starts`, and
 // end at any of `ends`.
-data Change { step: Step, starts: List<Cell>, ends: List<Cell> }
+data Mismatch { step: Step, starts: List<Cell>, ends: List<Cell> }
 
-// The changes from `first` up to `end` in one alignment. The cells `from` and `to` enclose both
+// The mismatches from `first` up to `end` in one alignment. The cells `from` and `to` enclose both
 // them and the rewrite that they're listed under.
-data Run { example: Size, first: Size, end: Size, from: Cell, to: Cell }
+data Cluster { example: Size, first: Size, end: Size, from: Cell, to: Cell }
 
-// What runs are judged against.
+// What clusters are judged against.
 data Evidence {
   alignments: List<Alignment>,
   used: Map<Rewrite, Usage>,
@@ -61,13 +62,17 @@ pub fn propose(
 
   alignments = pairs.map(pair => {
     lattice = Lattice(channel, pair.intended, pair.observed)
-    Alignment { changes: changes_in(lattice, options.max_rule_length), lattice, times: pair.times }
+    Alignment {
+      mismatches: mismatches_in(lattice, options.max_rule_length),
+      lattice,
+      times: pair.times,
+    }
   })
 
-  var found = find_runs(alignments, options.max_rule_length)
+  var found = find_clusters(alignments, options.max_rule_length)
   bits_to_beat = F64(found.size).log2()
   found.retain(
-    (rewrite, runs) => support_of(runs) >= options.min_support and not excluded.has(rewrite)
+    (rewrite, clusters) => support_of(clusters) >= options.min_support and not excluded.has(rewrite)
   )
 
   opportunities = survey.opportunities(found.keys() + used.keys(), pairs)
@@ -75,16 +80,16 @@ pub fn propose(
   evidence.choose(found, options.min_support)
 }
 
-// A rule can take in unchanged letters beside a change. It can also leave out letters that are only
-// between two changes because of how a tie was broken. If "column" came out as "colurnn" by way of
-// m → r, n kept and n inserted, a rule can end before the kept n, and so be just m → rn.
-fn changes_in(lattice: Lattice, reach: Int) -> List<Change> {
+// A rule can take in unchanged letters beside a mismatch. It can also leave out letters that are
+// only between two mismatches because of how a tie was broken. If "column" came out as "colurnn" by
+// way of m → r, n kept and n inserted, a rule can end before the kept n, and so be just m → rn.
+fn mismatches_in(lattice: Lattice, reach: Int) -> List<Mismatch> {
   steps = band.best_path(lattice).steps.filter(step => step.is_change())
   List.filled_by(steps.size, at => {
     step = steps[at]
     previous = steps.get(at - 1)?.to else origin
     next = steps.get(at + 1)?.from else lattice.end()
-    Change {
+    Mismatch {
       step,
       starts: lattice.unchanged_around(step.from, previous, lattice.end(), reach),
       ends: lattice.unchanged_around(step.to, origin, next, reach),
@@ -92,20 +97,21 @@ fn changes_in(lattice: Lattice, reach: Int) -> List<Change> {
   })
 }
 
-// Lists each run of neighboring changes under every rewrite that could be a rule for it.
-fn find_runs(alignments: [Alignment], max_length: Int) -> Map<Rewrite, List<Run>> {
+// Lists each cluster of neighboring mismatches under every rewrite that could be a rule for it.
+fn find_clusters(alignments: [Alignment], max_length: Int) -> Map<Rewrite, List<Cluster>> {
   claim every rewrite, _ in result { is_within(rewrite, max_length) }
 
-  var found = Map<Rewrite, List<Run>>()
+  var found = Map<Rewrite, List<Cluster>>()
   for example, alignment in alignments {
-    for first in 0..alignment.changes.size {
-      for end in first + 1..=alignment.changes.size {
-        spans = alignment.spans(alignment.changes[first], alignment.changes[end - 1], max_length)
+    for first in 0..alignment.mismatches.size {
+      for end in first + 1..=alignment.mismatches.size {
+        spans =
+          alignment.spans(alignment.mismatches[first], alignment.mismatches[end - 1], max_length)
         if spans.is_empty() { break }
 
         for rewrite, (from, to) in spans {
           if can_be_rule(rewrite) {
-            found.get_or_insert(rewrite, []).push(Run { example, first, end, from, to })
+            found.get_or_insert(rewrite, []).push(Cluster { example, first, end, from, to })
           }
         }
       }
@@ -115,12 +121,12 @@ fn find_runs(alignments: [Alignment], max_length: Int) -> Map<Rewrite, List<Run>
   found
 }
 
-// Returns each rewrite that does the work of the changes from `first` to `last`, with the cells
+// Returns each rewrite that does the work of the mismatches from `first` to `last`, with the cells
 // that enclose it and them. One that fits in two places, as ll → l does in "lll", is there once.
 fn Alignment.spans(
   self,
-  first: Change,
-  last: Change,
+  first: Mismatch,
+  last: Mismatch,
   max_length: Int,
 ) -> Map<Rewrite, (Cell, Cell)> {
   claim every rewrite, _ in result { is_within(rewrite, max_length) }
@@ -155,28 +161,30 @@ fn can_be_rule(rewrite: Rewrite) -> Bool {
   chars != observed and not is_single and not has_stray_mark
 }
 
-fn support_of(runs: [Run]) -> Size { Set.of(runs.map(run => run.example)).size }
+fn support_of(clusters: [Cluster]) -> Size { Set.of(clusters.map(cluster => cluster.example)).size }
 
-// Takes the best rewrites first. One mistake is part of many runs, such as "rn", "orn" and "rne" in
-// "corner", so once a rule has explained it, it's no longer evidence for the others.
-fn Evidence.choose(self, found: Map<Rewrite, List<Run>>, min_support: Int) -> List<Rule> {
+// Takes the best rewrites first. One mistake is part of many clusters, such as "rn", "orn" and
+// "rne" in "corner", so once a rule has explained it, it's no longer evidence for the others.
+fn Evidence.choose(self, found: Map<Rewrite, List<Cluster>>, min_support: Int) -> List<Rule> {
   claim every rule in result { found.has(rule.rewrite) }
 
-  var ranked = found.filter_map((rewrite, runs) => (try @merit(rewrite, runs), rewrite))
+  var ranked = found.filter_map((rewrite, clusters) => (try @merit(rewrite, clusters), rewrite))
   ranked.sort_by(((merit, _)) => -merit)
 
   var rules = List<Rule>(), explained = Set<(Size, Size)>()
   for (_, rewrite) in ranked {
-    runs = found[rewrite].filter(run => not run.changes().any(change => explained.has(change)))
-    if support_of(runs) < min_support or @merit(rewrite, runs) is none { continue }
+    clusters = found[rewrite].filter(
+      cluster => not cluster.mismatches().any(mismatch => explained.has(mismatch))
+    )
+    if support_of(clusters) < min_support or @merit(rewrite, clusters) is none { continue }
 
-    for run in runs { explained.extend(run.changes()) }
+    for cluster in clusters { explained.extend(cluster.mismatches()) }
 
     // A special case of a new rule waits for the next round, when that rule may account for it.
-    // The two needn't share a change: until m → rn is a rule, "em" → "rn" is two substitutions.
+    // The two needn't share a mismatch: until m → rn is a rule, "em" → "rn" is two substitutions.
     if rules.any(rule => is_strictly_inside(rule.rewrite.intended, rewrite.intended)) { continue }
 
-    (times, tried) = @frequency(rewrite, runs)
+    (times, tried) = @frequency(rewrite, clusters)
     rules.push(Rule { rewrite, used: times, tried })
   }
 
@@ -192,14 +200,14 @@ fn is_strictly_inside(part: [Symbol], whole: [Symbol]) -> Bool {
   false
 }
 
-// Identifies each of a run's changes, by its example and its position there.
-fn Run.changes(self) -> List<(Size, Size)> {
+// Identifies each of a cluster's mismatches, by its example and its position there.
+fn Cluster.mismatches(self) -> List<(Size, Size)> {
   List.filled_by(@end - @first, at => (@example, @first + at))
 }
 
 // Returns how often a rewrite was made, and how often it could have been.
-fn Evidence.frequency(self, rewrite: Rewrite, runs: [Run]) -> (F64, F64) {
-  times = runs.sum(run => @alignments[run.example].times)
+fn Evidence.frequency(self, rewrite: Rewrite, clusters: [Cluster]) -> (F64, F64) {
+  times = clusters.sum(cluster => @alignments[cluster.example].times)
 
   // A gap can be used more than once, by several insertions in a row.
   (times, max(times, @opportunities[rewrite.intended]))
@@ -207,11 +215,11 @@ fn Evidence.frequency(self, rewrite: Rewrite, runs: [Run]) -> (F64, F64) {
 
 // Returns the bits that a rule would save, less one for each of its intended symbols, so that the
 // more general of two rules wins a tie. Returns none if the rule isn't worth having.
-fn Evidence.merit(self, rewrite: Rewrite, runs: [Run]) -> F64? {
-  (times, tried) = @frequency(rewrite, runs)
+fn Evidence.merit(self, rewrite: Rewrite, clusters: [Cluster]) -> F64? {
+  (times, tried) = @frequency(rewrite, clusters)
   rate = times / tried
-  expected = runs.sum(run => @chance_so_far(run) * @alignments[run.example].times) / times
-    * @rarity_elsewhere(runs[0], times, tried)
+  expected = clusters.sum(cluster => @chance_so_far(cluster) * @alignments[cluster.example].times)
+    / times * @rarity_elsewhere(clusters[0], times, tried)
 
   if rate < least_lift * expected { return none }
 
@@ -223,25 +231,26 @@ fn Evidence.merit(self, rewrite: Rewrite, runs: [Run]) -> F64? {
   if merit > @bits_to_beat { merit } else { none }
 }
 
-// Returns the chance that the model gives to a run's outcome. It has to cover all alignments, or
-// "ll" would seem to lose a letter twice as often as it should.
-fn Evidence.chance_so_far(self, run: Run) -> F64 {
-  (-@alignments[run.example].lattice.between(run.from, run.to).cost()).exp2()
+// Returns the chance that the model gives to a cluster's outcome. It has to cover all alignments,
+// or "ll" would seem to lose a letter twice as often as it should.
+fn Evidence.chance_so_far(self, cluster: Cluster) -> F64 {
+  (-@alignments[cluster.example].lattice.between(cluster.from, cluster.to).cost()).exp2()
 }
 
-// The model was fitted to the very runs that are being judged, which hides how much they stand out.
-// This returns a factor of at most 1, for how much rarer the run's changes are outside those runs.
-fn Evidence.rarity_elsewhere(self, run: Run, times: F64, tried: F64) -> F64 {
-  alignment = @alignments[run.example]
-  changes = alignment.changes[run.first..run.end]
+// The model was fitted to the very clusters that are being judged, which hides how much they stand
+// out. This returns a factor of at most 1, for how much rarer the cluster's mismatches are outside
+// those clusters.
+fn Evidence.rarity_elsewhere(self, cluster: Cluster, times: F64, tried: F64) -> F64 {
+  alignment = @alignments[cluster.example]
+  mismatches = alignment.mismatches[cluster.first..cluster.end]
 
   // This decides when there's little to go on elsewhere. A lone edit is then taken to be general,
   // and edits that have only been seen together are taken to belong together.
-  imagined_uses = if changes.size == 1 { 1.0 } else { 0.25 }
+  imagined_uses = if mismatches.size == 1 { 1.0 } else { 0.25 }
 
   var factor = 1.0
-  for change in changes {
-    rewrite = alignment.lattice.rewrite(change.step.from, change.step.to)
+  for mismatch in mismatches {
+    rewrite = alignment.lattice.rewrite(mismatch.step.from, mismatch.step.to)
     (uses, chances) = (@used[rewrite].times, @opportunities[rewrite.intended])
     rate_elsewhere = (max(uses - times, 0.0) + imagined_uses) / (max(chances - tried, 0.0) + 1.0)
     factor *= min(rate_elsewhere / (uses / chances), 1.0)

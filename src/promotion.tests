@@ -23,16 +23,17 @@ test allows {
   " <", ""     => false
 }
 
-// Counts the runs that one example has under a rewrite, in a model that has learned nothing.
-fn run_count(intended: Str, observed: Str, from: Str, to: Str) -> Size {
+// Counts the clusters that one example has under a rewrite, in a model that has learned nothing.
+fn cluster_count(intended: Str, observed: Str, from: Str, to: Str) -> Size {
   channel = untrained("")
   (symbols, chars) = (symbols_of(intended), observed.char_list())
   lattice = Lattice(channel, symbols, chars)
-  found = find_runs([Alignment { changes: changes_in(lattice, 4), lattice, times: 1.0 }], 4)
+  found =
+    find_clusters([Alignment { mismatches: mismatches_in(lattice, 4), lattice, times: 1.0 }], 4)
   found.get(rewrite_of(from, to))?.size else 0
 }
 
-test run_count {
+test cluster_count {
   // Either l could be the one that was lost.
   "llama", "lama", "<l", ""  => 1
   "ball", "bal", "l>", ""    => 1
@@ -41,6 +42,6 @@ test run_count {
   // A mistake counts once, however many places it fits.
   "alllo", "allo", "ll", "l" => 1
   "llall", "lal", "ll", "l"  => 2
-  // A run stops at the change before it.
+  // A cluster stops at the mismatch before it.
   "a", "aaa", "a", "aa"      => 1
 }

@@ -4,8 +4,8 @@
 
 import ./bounds { Bounds }
 import ./capitals { capitalized, small_of, starts_with_capital }
+import ./chance_tables { ChanceTables }
 import ./channel { Channel }
-import ./edits { Edits }
 import ./lattice { cost_of }
 import ./word_list { Entry, WordList }
 
@@ -29,12 +29,12 @@ pub type Search {
   pub readonly channel: read Channel,
   pub readonly words: read WordList,
   pub readonly observed: List<Char>,
-  edits: Edits,
+  tables: ChanceTables,
 }
 
 pub fn Search.new(channel: Channel, words: WordList, observed: [Char]) -> Search {
-  edits = Edits(channel, words.shelves.alphabet, observed, words.shelves.most_letters())
-  Search { channel, words, observed, edits }
+  tables = ChanceTables(channel, words.shelves.alphabet, observed, words.shelves.most_letters())
+  Search { channel, words, observed, tables }
 }
 
 // Where a match may begin. Each place whose capital may be read as a small letter also has a search
@@ -65,8 +65,8 @@ pub fn Search.each_candidate(
   visit: fn(Size, F64) -> F64,
 ) {
   shelves = @words.shelves.shelves
-  bounds = Bounds(@edits, start, end, @words.shelves.most_letters())
-  var least = least_chance(budget - bounds.scale_bits), scratch = bounds.scratch()
+  bounds = Bounds(@tables, start, end, @words.shelves.most_letters())
+  var least = cutoff_for(budget - bounds.scale_bits), scratch = bounds.scratch()
 
   // The likeliest lengths come first, so that the budget shrinks early.
   var order = List.filled_by(shelves.size, at => (bounds.of_length(shelves[at].length), at))
@@ -79,7 +79,7 @@ pub fn Search.each_candidate(
       for lane, entry in block.entries {
         if not (chances[lane] < least) {
           most = visit(entry, least_cost(chances[lane]) + bounds.scale_bits)
-          least = least_chance(most - bounds.scale_bits)
+          least = cutoff_for(most - bounds.scale_bits)
         }
       }
     }
@@ -92,7 +92,7 @@ pub fn Search.each_candidate(
 pub const rounding = 1e-6
 const highest_bound = 960.0
 
-fn least_chance(budget: F64) -> F64 {
+fn cutoff_for(budget: F64) -> F64 {
   if budget < highest_bound { (-budget - rounding).exp2() } else { 0.0 }
 }
 
@@ -143,7 +143,7 @@ pub fn Search.each_match(self, starts: Starts, ends: [Size], budget: F64, visit:
 pub fn Search.floors(self, ends: [Size]) -> List<F64> {
   var floors = List.filled(@observed.size, F64.infinity())
   for end in ends {
-    bounds = Bounds(@edits, 0, end, @words.shelves.most_letters())
+    bounds = Bounds(@tables, 0, end, @words.shelves.most_letters())
     var highest = List.filled(end, 0.0)
     for shelf in @words.shelves.shelves {
       chances = bounds.of_length_from(shelf.length)
@@ -154,7 +154,7 @@ pub fn Search.floors(self, ends: [Size]) -> List<F64> {
 
     var scale_bits = 0.0
     for at in reverse 0..end {
-      scale_bits += @edits.columns[at].scale.log2()
+      scale_bits += @tables.columns[at].scale.log2()
       floors[at] = min(floors[at], least_cost(highest[at]) + scale_bits)
     }
   }

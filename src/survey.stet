@@ -25,7 +25,7 @@ pub fn changes_used(channel: Channel, pairs: [Pair]) -> Map<Rewrite, Usage> {
       (used.get(rewrite)?.support() else 0) == supporters(channel, pairs[..at], rewrite)
     }
 
-    changes = changes_in(channel, pair)
+    changes = count_changes(channel, pair)
     for rewrite, count in changes {
       invariant every other: Rewrite {
         (used.get(other)?.support() else 0)
@@ -44,11 +44,11 @@ pub fn changes_used(channel: Channel, pairs: [Pair]) -> Map<Rewrite, Usage> {
 
 // The number of pairs whose likeliest alignments make a change.
 pub spec fn supporters(channel: Channel, pairs: [Pair], rewrite: Rewrite) -> Int {
-  pairs.count(pair => changes_in(channel, pair).has(rewrite))
+  pairs.count(pair => count_changes(channel, pair).has(rewrite))
 }
 
 // Counts the changes in one pair's likeliest alignment.
-pub fn changes_in(channel: Channel, pair: Pair) -> Map<Rewrite, Int> {
+pub fn count_changes(channel: Channel, pair: Pair) -> Map<Rewrite, Int> {
   claim every rewrite, _ in result { channel.can_make(rewrite) }
 
   lattice = Lattice(channel, pair.intended, pair.observed)

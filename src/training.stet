@@ -8,7 +8,7 @@ import ./promotion { Options }
 import ./singles { Singles }
 import ./survey { Usage }
 
-// In a large sample, a few more runs nearly always stand out, and each round aligns every pair
+// In a large sample, a few more clusters nearly always stand out, and each round aligns every pair
 // again. So a round that adds less than one rule for this many that there are already is the last.
 const most_rules_per_new_rule = 20
 
@@ -67,7 +67,7 @@ fn without_weak_rules(
     )
 
     for at in freed {
-      for rewrite, _ in survey.changes_in(rest, pairs[at]) {
+      for rewrite, _ in survey.count_changes(rest, pairs[at]) {
         used.get_or_insert(rewrite, Usage {}).pairs.push_unique(at)
       }
     }

@@ -7,7 +7,7 @@ import ./texts { random_text }
 // Two are punctuation, and they have 1 to 4 bytes.
 pub const letters = "abé!🙂"
 
-// Each intended text comes out wrong ten times, and right ten times. The repeats make runs look
+// Each intended text comes out wrong ten times, and right ten times. The repeats make clusters look
 // significant, so that most models have rules.
 pub fn model_of(mistakes: List<(Text, Text)>) -> Model {
   var examples = List<Example>()

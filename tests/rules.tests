@@ -155,7 +155,7 @@ test "either side of a rule can be as long as the limit, and no longer" {
   expect rows.all(row => row.intended.size < length and row.observed.size < length)
 }
 
-test "a run has to be 1.5 times as common as its edits predict, however much data there is" {
+test "a cluster has to be 1.5 times as common as its edits predict, however much data there is" {
   // The source writes o for a in 60 cases of 100, but more often after x. At a lower rate the
   // single edit would remain the likelier explanation, and the rule would be dropped for lack of
   // support.
@@ -294,7 +294,7 @@ test "each rule is used in the explanations of enough distinct examples" (
   pairs: WordPairs,
   needed: Support,
 ) {
-  // The repeats make runs look significant, so that the support is what decides.
+  // The repeats make clusters look significant, so that the support is what decides.
   examples = examples_of(pairs).flat_map(example => List.filled(20, example))
   model = learn(examples, Options { min_support: needed })
 

@@ -1,4 +1,4 @@
-// The chances of all the edits by which a word list's symbols can come out as an observed text.
+// Tables of the chances with which a word list's symbols can come out as an observed text.
 //
 // A long text's chance is too small for an F64. But every alignment writes each character once, so
 // all the chances of writing a character can be scaled up by one factor, which is taken out again
@@ -22,17 +22,17 @@ pub data Shape { reads: Size, place: Place, written: List<Char> }
 // in a word. `starts` has the columns at which the observed text has what they write.
 pub data Family { shape: Shape, chances: List<(List<Code>, F64)>, highest: F64, starts: List<Size> }
 
-pub data Edits { columns: List<Column>, dropped: Outcome, families: List<Family> }
+pub data ChanceTables { columns: List<Column>, dropped: Outcome, families: List<Family> }
 
 // No one alignment's chance is scaled up past this, which leaves room for their sum.
 const most_scaled = F64(2).powi(600)
 
-pub fn Edits.new(
+pub fn ChanceTables.new(
   channel: Channel,
   alphabet: Map<Symbol, Code>,
   observed: [Char],
   most_letters: Size,
-) -> Edits {
+) -> ChanceTables {
   singles = channel.singles
   letters = alphabet.filter_map((symbol, _) => symbol.as_char())
   choices = letters.map(letter => singles.at_char(letter))
@@ -62,7 +62,7 @@ pub fn Edits.new(
 
   for edit family in families { family.scale_by(columns) }
 
-  Edits { columns, dropped: Outcome(1.0, choices.map(it => it.nothing)), families }
+  ChanceTables { columns, dropped: Outcome(1.0, choices.map(it => it.nothing)), families }
 }
 
 // A character has the same scale wherever it is, so one of the family's places does for them all.
