@@ -4,14 +4,20 @@
 // A word is read a symbol at a time, and a row has the chance of being at each column by then.
 // Every step of a Lattice is here too, with at least as high a chance: nothing is taken off for the
 // decisions that come before it, and every gap is open to insertions. The chances are scaled, as
-// chance_tables.stet describes.
+// chance_tables.stet describes, so other modules get only costs, which have the scale taken out.
 
 import ./chance_tables { ChanceTables, Column, Family, Outcome }
-import ./shelves { Block, Codes, Lanes, lanes }
+import ./shelves { Block, Codes, Lanes, Shelf, lanes }
 
 // What's lost to underflow could have been scaled up later. So each chance is raised by this much,
 // which leaves room to multiply it by any single edit's.
 const underflow_margin = 1.0 / F64(2).powi(800)
+
+// A bound may be a little low by rounding, and one that's near the smallest F64 may have lost any
+// part of itself to underflow. So a budget that's as large as that, once it's scaled as the bounds
+// are, rules nothing out. Nor does a bound that has overflowed.
+pub const rounding = 1e-6
+const highest_bound = 960.0
 
 data Insertion { from: Size, to: Size, chance: F64 }
 
@@ -22,8 +28,8 @@ data Fit { family: read Family, starts: List<Size> }
 pub type Bounds {
   columns: [Column],
   dropped: read Outcome,
-  // Every bound is too high by the product of the columns' scales, which is this many bits.
-  pub readonly scale_bits: F64,
+  // For each column and for the end, the product of the scales before it, in bits.
+  scales_before: List<F64>,
   fits: List<Fit> = [],
   // These go from left to right, so one pass follows any number of them in a row.
   insertions: List<Insertion> = [],
@@ -36,8 +42,12 @@ pub type Bounds {
 
 pub fn Bounds.new(tables: ChanceTables, start: Size, end: Size, most_letters: Size) -> Bounds {
   columns = tables.columns[start..end]
-  scale_bits = columns.sum(column => column.scale.log2())
-  var bounds = Bounds { columns, dropped: tables.dropped, scale_bits }
+  var scales_before = List.filled(columns.size + 1, 0.0)
+  for at, column in columns {
+    scales_before[at + 1] = scales_before[at] + column.scale.log2()
+  }
+
+  var bounds = Bounds { columns, dropped: tables.dropped, scales_before }
   for from in 0..end - start {
     bounds.insertions.push(Insertion {
       from,
@@ -67,6 +77,60 @@ pub fn Bounds.new(tables: ChanceTables, start: Size, end: Size, most_letters: Si
   bounds.insert(edit opening)
   bounds.opening = opening
   bounds
+}
+
+// Visits every word whose cost may be within the budget, which covers its price and its coming out
+// as the part. `visit` gets its position in the list and the least that it can cost, and returns
+// the budget for the rest of the search.
+pub fn Bounds.each_candidate(self, shelves: [Shelf], budget: F64, visit: fn(Size, F64) -> F64) {
+  var cutoff = @cutoff_for(budget), scratch = @scratch()
+
+  // The likeliest lengths come first, so that the budget shrinks early.
+  var order = List.filled_by(shelves.size, at => (@of_length(shelves[at].length), at))
+  order.sort_by(((bound, _)) => -bound)
+  for (bound, at) in order {
+    for block in shelves[at].blocks {
+      if bound * block.shares[0] < cutoff { break }
+
+      chances = @of_block(block, cutoff, edit scratch) else continue
+      for lane, entry in block.entries {
+        if not (chances[lane] < cutoff) {
+          cutoff = @cutoff_for(visit(entry, @least_cost(chances[lane], 0)))
+        }
+      }
+    }
+  }
+}
+
+// For each column, returns the least that any word can cost for what's left of the part from there.
+// It goes only by the words' lengths and weights.
+pub fn Bounds.floors(self, shelves: [Shelf]) -> List<F64> {
+  var highest = List.filled(@columns.size, 0.0)
+  for shelf in shelves {
+    chances = @of_length_from(shelf.length)
+    for at in 0..@columns.size {
+      highest[at] = max(highest[at], chances[at] * shelf.blocks[0].shares[0])
+    }
+  }
+
+  List.filled_by(@columns.size, at => @least_cost(highest[at], at))
+}
+
+// A bound for what's left of the part from a column on is too high by this many bits.
+fn Bounds.scale_bits(self, from: Size) -> F64 {
+  @scales_before[@columns.size] - @scales_before[from]
+}
+
+// A word whose bound is below this costs more than the budget.
+fn Bounds.cutoff_for(self, budget: F64) -> F64 {
+  scaled = budget - @scale_bits(0)
+  if scaled < highest_bound { (-scaled - rounding).exp2() } else { 0.0 }
+}
+
+// Turns a bound for what's left of the part from a column on into the least that it can cost.
+fn Bounds.least_cost(self, bound: F64, from: Size) -> F64 {
+  if not bound.is_finite() { return -F64.infinity() }
+  min(-bound.log2() - rounding, highest_bound) + @scale_bits(from)
 }
 
 fn Bounds.find_rests(edit self, most_symbols: Size) {
@@ -128,25 +192,23 @@ fn Bounds.insert_before(self, edit rest: [F64]) {
 }
 
 // Returns the bound for any word of so many letters.
-pub fn Bounds.of_length(self, length: Size) -> F64 { @of_length_from(length)[0] }
+fn Bounds.of_length(self, length: Size) -> F64 { @of_length_from(length)[0] }
 
 // Does the same for what's left of the part at each column, scaled only by the columns from there
 // on.
-pub fn Bounds.of_length_from(self, length: Size) -> List<F64> {
-  @rest_from(length + 2, is_start: true)
-}
+fn Bounds.of_length_from(self, length: Size) -> List<F64> { @rest_from(length + 2, is_start: true) }
 
 // A rule that's under way, and will be at `column` when the word has `left` symbols left.
 data Jump { left: Size, column: Size, chances: Lanes }
 
 // Room that one block after another can use.
-pub type Scratch { row: List<Lanes>, jumps: List<Jump> }
+type Scratch { row: List<Lanes>, jumps: List<Jump> }
 
-pub fn Bounds.scratch(self) -> Scratch { Scratch { row: @opening, jumps: [] } }
+fn Bounds.scratch(self) -> Scratch { Scratch { row: @opening, jumps: [] } }
 
 // Returns a bound on the chance of each of a block's words being chosen, and coming out as
-// observed. Returns none as soon as they're all known to be below `least`.
-pub simd fn Bounds.of_block(self, block: Block, least: F64, edit scratch: Scratch) -> Lanes? {
+// observed. Returns none as soon as they're all known to be below the cutoff.
+simd fn Bounds.of_block(self, block: Block, cutoff: F64, edit scratch: Scratch) -> Lanes? {
   edit row = scratch.row
   edit jumps = scratch.jumps
   row.copy_from(@opening)
@@ -166,7 +228,7 @@ pub simd fn Bounds.of_block(self, block: Block, least: F64, edit scratch: Scratc
     var ruled_out = 0
     for lane in 0..lanes {
       chances[lane] *= block.shares[lane]
-      ruled_out += Int(chances[lane] < least)
+      ruled_out += Int(chances[lane] < cutoff)
     }
 
     if ruled_out == lanes { return none }

@@ -14,7 +14,7 @@ fn shelves_of(words: [Text]) -> Shelves {
 }
 
 // Returns the chance at the scale of the bounds.
-fn Bounds.scaled(self, cost: F64) -> F64 { (@scale_bits - cost).exp2() }
+fn Bounds.scaled(self, cost: F64) -> F64 { (@scale_bits(0) - cost).exp2() }
 
 test "no bound is below a word's true chance, however little of the word has been read" (
   seed: Int,
@@ -64,9 +64,9 @@ fn with_lone_word(channel: Channel, word: Str, text: Str, check: fn(Lone)) {
   check(Lone { bounds, block: shelves[0].blocks[0], chance })
 }
 
-fn Lone.is_known_below(self, least: F64) -> Bool {
+fn Lone.is_known_below(self, cutoff: F64) -> Bool {
   var scratch = @bounds.scratch()
-  @bounds.of_block(@block, least, edit scratch) is none
+  @bounds.of_block(@block, cutoff, edit scratch) is none
 }
 
 test "a whole word's bound is near its true chance, if the source has no rules" {

@@ -1,7 +1,8 @@
 // Narrows a word list to the few words that decide a ranking.
 
+import ./bounds { rounding }
 import ./channel { Channel }
-import ./search { Search, rounding }
+import ./search { Search }
 import ./word_list { WordList }
 
 // Words are left out in two ways. Those of each have at most this much of the chance of the

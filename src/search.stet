@@ -64,40 +64,11 @@ pub fn Search.each_candidate(
   budget: F64,
   visit: fn(Size, F64) -> F64,
 ) {
-  shelves = @words.shelves.shelves
-  bounds = Bounds(@tables, start, end, @words.shelves.most_letters())
-  var least = cutoff_for(budget - bounds.scale_bits), scratch = bounds.scratch()
-
-  // The likeliest lengths come first, so that the budget shrinks early.
-  var order = List.filled_by(shelves.size, at => (bounds.of_length(shelves[at].length), at))
-  order.sort_by(((bound, _)) => -bound)
-  for (bound, at) in order {
-    for block in shelves[at].blocks {
-      if bound * block.shares[0] < least { break }
-
-      chances = bounds.of_block(block, least, edit scratch) else continue
-      for lane, entry in block.entries {
-        if not (chances[lane] < least) {
-          most = visit(entry, least_cost(chances[lane]) + bounds.scale_bits)
-          least = cutoff_for(most - bounds.scale_bits)
-        }
-      }
-    }
-  }
+  @bounds(start, end).each_candidate(@words.shelves.shelves, budget, visit)
 }
 
-// A bound may be a little low by rounding, and one that's near the smallest F64 may have lost any
-// part of itself to underflow. So a budget that's as large as that, once it's scaled as the bounds
-// are, rules nothing out. Nor does a bound that has overflowed.
-pub const rounding = 1e-6
-const highest_bound = 960.0
-
-fn cutoff_for(budget: F64) -> F64 {
-  if budget < highest_bound { (-budget - rounding).exp2() } else { 0.0 }
-}
-
-fn least_cost(chance: F64) -> F64 {
-  if chance.is_finite() { min(-chance.log2() - rounding, highest_bound) } else { -F64.infinity() }
+fn Search.bounds(self, start: Size, end: Size) -> Bounds {
+  Bounds(@tables, start, end, @words.shelves.most_letters())
 }
 
 pub fn Search.match_of(self, entry: Size, start: Size, end: Size) -> Match {
@@ -143,19 +114,8 @@ pub fn Search.each_match(self, starts: Starts, ends: [Size], budget: F64, visit:
 pub fn Search.floors(self, ends: [Size]) -> List<F64> {
   var floors = List.filled(@observed.size, F64.infinity())
   for end in ends {
-    bounds = Bounds(@tables, 0, end, @words.shelves.most_letters())
-    var highest = List.filled(end, 0.0)
-    for shelf in @words.shelves.shelves {
-      chances = bounds.of_length_from(shelf.length)
-      for at in 0..end {
-        highest[at] = max(highest[at], chances[at] * shelf.blocks[0].shares[0])
-      }
-    }
-
-    var scale_bits = 0.0
-    for at in reverse 0..end {
-      scale_bits += @tables.columns[at].scale.log2()
-      floors[at] = min(floors[at], least_cost(highest[at]) + scale_bits)
+    for at, floor in @bounds(0, end).floors(@words.shelves.shelves) {
+      floors[at] = min(floors[at], floor)
     }
   }
 
