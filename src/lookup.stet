@@ -27,11 +27,7 @@ pub fn shortlist(channel: Channel, words: WordList, observed: Str, limit: Size) 
   var lowest = Heap<F64>(), to_beat = F64.infinity(), best = F64.infinity()
   var candidates = List<(F64, Size)>()
   search.each_candidate(0, chars.size, to_beat, (entry, least_cost) => {
-    cost = if least_cost > to_beat {
-      least_cost
-    } else {
-      search.match_of(entry, 0, chars.size).cost
-    }
+    cost = if least_cost > to_beat { least_cost } else { search.cost(entry, 0, chars.size) }
 
     candidates.push((cost, entry))
     if cost < to_beat {

@@ -109,10 +109,10 @@ pub fn Reader.read_alone(self, run: Run) -> Reading {
     invariant best.is_from(self)
 
     budget = best.tally().budget() - lost_space
-    if starts.floor(search.floors([cut]), [cut]) > budget - @words.lowest_price { continue }
+    if search.floors([cut]).lowest(starts) > budget - @words.lowest_price { continue }
 
     later = search.starts_at([cut], @capitals)
-    first = search.cheapest(starts, [cut], budget - later.floor(floors, ends)) else continue
+    first = search.cheapest(starts, [cut], budget - floors.lowest(later)) else continue
     second = search.cheapest(later, ends, budget - first.cost) else continue
     best.improve(Reading {
       cost: first.cost + lost_space + second.cost,
@@ -156,18 +156,20 @@ fn ends_in(run: [Char]) -> List<Size> { starts_in(run.reversed()).map(kept => ru
 
 // Here and below, the searched characters begin at the byte `at` of the whole text.
 fn Reader.as_word(self, search: Search, at: Size, found: Match) -> Reading {
-  claim if @capitals or not found.is_lowered { result.is_from(self) }
+  claim if @capitals or found.casing != :lowered { result.is_from(self) }
 
   mend = @mend(search, at, found)
   Reading { cost: found.cost, mend: if mend.listed == mend.read_as { none } else { mend } }
 }
 
 fn Reader.mend(self, search: Search, at: Size, found: Match) -> Mend {
-  claim if @capitals or not found.is_lowered { @words.has_one(result.replacement.bytes, @capitals) }
+  claim if @capitals or found.casing != :lowered {
+    @words.has_one(result.replacement.bytes, @capitals)
+  }
 
   listed = @words.entries[found.entry].word
   var replacement = copy listed, read_as = copy search.observed[found.start..found.end]
-  if found.is_lowered {
+  if found.casing == :lowered {
     replacement = capitalized(listed) else panic("the word starts with a small letter")
     read_as[0] = small_of(read_as[0]) else panic("the piece starts with a capital")
   }
@@ -178,13 +180,13 @@ fn Reader.mend(self, search: Search, at: Size, found: Match) -> Mend {
     replacement,
     listed,
     read_as: Text.from_chars(read_as),
-    lost_capitals: Int(found.loses_capital),
+    lost_capitals: Int(found.casing == :capital_lost),
   }
 }
 
 // Makes one mend of two matches that touch, with the space that was lost between their words.
 fn Reader.mend_both(self, search: Search, at: Size, first: Match, second: Match) -> Mend {
-  claim if @capitals or not (first.is_lowered or second.is_lowered) {
+  claim if @capitals or (first.casing != :lowered and second.casing != :lowered) {
     @words.has_one_or_two(result.replacement, @capitals)
   }
 

@@ -10,17 +10,17 @@ import ./lattice { cost_of }
 import ./word_list { Entry, WordList }
 
 // The word at position `entry` of the list came out as the characters from `start` up to `end`. The
-// cost includes the word's price. If `is_lowered`, the first of them is a capital that was read as
-// its small letter, and the word starts with a small letter. If `loses_capital`, it could have been
-// read like that but wasn't, and the word has no capital of its own.
-pub data Match {
-  entry: Size,
-  start: Size,
-  end: Size,
-  cost: F64,
-  is_lowered: Bool = false,
-  loses_capital: Bool = false,
-}
+// cost includes the word's price.
+pub data Match { entry: Size, start: Size, end: Size, cost: F64, casing: Casing }
+
+// What a match does with its first character.
+pub type Casing =
+  // It's a capital that was read as its small letter, and the word starts with a small letter.
+  | lowered
+  // It could have been read like that but wasn't, and the word has no capital of its own.
+  | capital_lost
+  // Neither of those.
+  | as_written
 
 // Costs that are this close are tied. Sums that should be equal differ by their rounding.
 pub const tie = 1e-11
@@ -37,21 +37,39 @@ pub fn Search.new(channel: Channel, words: WordList, observed: [Char]) -> Search
   Search { channel, words, observed, tables }
 }
 
-// Where a match may begin. Each place whose capital may be read as a small letter also has a search
-// of the text with that letter in it.
-pub type Starts { places: List<Size>, lowered: List<(Size, Search)> }
+// A place where a match may begin, and one way to read the character there.
+pub type Start { at: Size, letter: FirstLetter }
 
-pub fn Search.starts_at(self, places: [Size], capitals: Bool) -> Starts {
-  claim capitals or result.lowered.is_empty()
+// A capital that may be read as a small letter has two starts. One reads it as it stands, and the
+// other has a search of the text with the small letter in its place.
+type FirstLetter = plain | capital | lowered(Search)
 
-  var lowered = List<(Size, Search)>()
-  for at in places {
-    if capitals and small_of(@observed[at]) is some(small) {
-      lowered.push((at, Search(@channel, @words, @observed[..at] + [small] + @observed[at + 1..])))
-    }
+pub spec fn Start.is_lowered(self) -> Bool { @letter is :lowered(_) }
+
+// The starts that read the text as it stands come first.
+pub fn Search.starts_at(self, places: [Size], capitals: Bool) -> List<Start> {
+  claim capitals or every start in result { not start.is_lowered() }
+
+  var starts = places.map(at => Start { at, letter: :plain })
+  if not capitals { return starts }
+
+  for index, at in places {
+    small = small_of(@observed[at]) else continue
+    lowered = Search(@channel, @words, @observed[..at] + [small] + @observed[at + 1..])
+    starts[index].letter = :capital
+    starts.push(Start { at, letter: :lowered(lowered) })
   }
 
-  Starts { places, lowered }
+  starts
+}
+
+// Returns none if the word can't be matched from this start.
+fn Start.casing_for(self, word: Str) -> Casing? {
+  match @letter {
+    :plain => :as_written
+    :capital => if starts_with_capital(word) { :as_written } else { :capital_lost }
+    :lowered(_) => if capitalized(word) is none { none } else { :lowered }
+  }
 }
 
 // Visits every word whose match with the characters from `start` up to `end` may be within the
@@ -71,76 +89,80 @@ fn Search.bounds(self, start: Size, end: Size) -> Bounds {
   Bounds(@tables, start, end, @words.shelves.most_letters())
 }
 
-pub fn Search.match_of(self, entry: Size, start: Size, end: Size) -> Match {
+// Returns the cost of a word being chosen, and coming out as the characters from `start` up to
+// `end`.
+pub fn Search.cost(self, entry: Size, start: Size, end: Size) -> F64 {
   Entry { word, price, .. } = @words.entries[entry]
-  Match { entry, start, end, cost: price + cost_of(@channel, word, @observed[start..end]) }
+  price + cost_of(@channel, word, @observed[start..end])
 }
 
 // Visits every match from one of `starts` to a later one of `ends` that costs no more than the
 // budget, and perhaps some others. `visit` returns the budget for the rest of the search.
-pub fn Search.each_match(self, starts: Starts, ends: [Size], budget: F64, visit: fn(Match) -> F64) {
+pub fn Search.each_match(
+  self,
+  starts: [Start],
+  ends: [Size],
+  budget: F64,
+  visit: fn(Match) -> F64,
+) {
   var most = budget
   for end in ends {
-    for start in starts.places {
+    for start in starts {
       // A line of dashes has thousands of parts, and nothing to spend on any of them.
       if most < @words.lowest_price { return }
-      if start >= end { continue }
+      if start.at >= end { continue }
 
-      has_capital = starts.lowered.any(((at, _)) => at == start)
-      @each_candidate(start, end, most, (entry, _) => {
-        loses_capital = has_capital and not starts_with_capital(@words.entries[entry].word)
-        most = visit(Match { ..@match_of(entry, start, end), loses_capital })
-        most
-      })
-    }
-
-    for (start, lowered) in starts.lowered {
-      if most < @words.lowest_price { return }
-      if start >= end { continue }
-
-      lowered.each_candidate(start, end, most, (entry, _) => {
-        if capitalized(@words.entries[entry].word) is not none {
-          most = visit(Match { ..lowered.match_of(entry, start, end), is_lowered: true })
-        }
-
+      search = if start.letter is :lowered(lowered) { lowered } else { self }
+      search.each_candidate(start.at, end, most, (entry, _) => {
+        casing = start.casing_for(@words.entries[entry].word) else return most
+        cost = search.cost(entry, start.at, end)
+        most = visit(Match { entry, start: start.at, end, cost, casing })
         most
       })
     }
   }
 }
 
-// For each place, returns a cost that no match from there to a later one of `ends` is below. It
-// goes only by the words' lengths and weights, so it takes far less time than a search.
-pub fn Search.floors(self, ends: [Size]) -> List<F64> {
-  var floors = List.filled(@observed.size, F64.infinity())
+// For each place, a cost that no match from there to a later one of `ends` is below.
+pub type Floors { ends: [Size], by_place: List<F64> }
+
+// Floors go only by the words' lengths and weights, so they take far less time than a search.
+pub fn Search.floors(self, ends: [Size]) -> Floors {
+  var by_place = List.filled(@observed.size, F64.infinity())
   for end in ends {
     for at, floor in @bounds(0, end).floors(@words.shelves.shelves) {
-      floors[at] = min(floors[at], floor)
+      by_place[at] = min(by_place[at], floor)
     }
   }
 
-  floors
+  Floors { ends, by_place }
 }
 
-// Returns such a cost for a match from any of the starts, given the floors of the text as it
-// stands.
-pub fn Starts.floor(self, floors: [F64], ends: [Size]) -> F64 {
+// Returns a cost that no match from any of the starts is below.
+pub fn Floors.lowest(self, starts: [Start]) -> F64 {
   var lowest = F64.infinity()
-  for at in @places { lowest = min(lowest, floors[at]) }
-  for (at, lowered) in @lowered { lowest = min(lowest, lowered.floors(ends)[at]) }
+  for start in starts {
+    lowest = min(lowest, match start.letter {
+      :plain | :capital => @by_place[start.at]
+      :lowered(search) => search.floors(@ends).by_place[start.at]
+    })
+  }
+
   lowest
 }
 
 // Returns the cheapest of those matches, or none if they all cost more than the budget. One that
 // keeps its capital wins a tie.
-pub fn Search.cheapest(self, starts: Starts, ends: [Size], budget: F64) -> Match? {
-  claim if result is some(found) and found.is_lowered { not starts.lowered.is_empty() }
+pub fn Search.cheapest(self, starts: [Start], ends: [Size], budget: F64) -> Match? {
+  claim if result is some(found) and found.casing == :lowered {
+    any start in starts { start.is_lowered() }
+  }
 
   var best: Match? = none, most = budget
   var best_keeping: Match? = none, most_keeping = budget
   @each_match(starts, ends, budget, found => {
     if found.cost <= most { (best, most) = (found, found.cost) }
-    if found.cost <= most_keeping and not found.loses_capital {
+    if found.cost <= most_keeping and found.casing != :capital_lost {
       (best_keeping, most_keeping) = (found, found.cost)
     }
 

@@ -15,5 +15,5 @@ test "no match costs less than its floor" (seed: Int) {
   search = Search(channel, words, observed)
   starts = search.starts_at([rng.below(observed.size)], true)
   cheapest = search.cheapest(starts, ends, F64.infinity()) else panic("any word can match")
-  expect starts.floor(search.floors(ends), ends) <= cheapest.cost
+  expect search.floors(ends).lowest(starts) <= cheapest.cost
 }
