@@ -3,8 +3,9 @@
 import unicode
 import ./explanations { Explanation }
 import ./quoting { quoted }
-import ./readings { Reader, Reading, Run, Tally, UnknownCost }
+import ./readings { Reader, Reading, Run, UnknownCost }
 import ./recasing { recased }
+import ./tally { Tally }
 
 // The part `observed`, which starts at the byte `at` of the observed text, was meant to be
 // `replacement`. The explanation is of the replacement coming out as that part.

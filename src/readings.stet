@@ -4,7 +4,8 @@ import unicode
 import ./capitals { capitalized, small_of }
 import ./channel { Channel }
 import ./lattice { cost_of }
-import ./search { Match, Search, tie }
+import ./search { Match, Search }
+import ./tally { Tally }
 import ./word_list { WordList }
 
 // What it costs, in bits, to leave a run as it is without taking it for a listed word.
@@ -21,33 +22,6 @@ const longest_run = 64
 pub data Run { at: Size, text: Str }
 
 fn Run.is_too_long(self) -> Bool { @text.char_count() > longest_run }
-
-// What a reading is judged by, in this order.
-pub data Tally { cost: F64 = 0.0, changes: Int = 0, lost_capitals: Int = 0 }
-
-pub fn Tally.beats(self, other: Tally) -> Bool {
-  wins_tie = (@changes, @lost_capitals) < (other.changes, other.lost_capitals)
-  @cost < other.cost - tie or (@cost <= other.budget() and wins_tie)
-}
-
-pub fn Tally.plus(self, other: Tally) -> Tally {
-  Tally {
-    cost: @cost + other.cost,
-    changes: @changes + other.changes,
-    lost_capitals: @lost_capitals + other.lost_capitals,
-  }
-}
-
-pub fn Tally.minus(self, other: Tally) -> Tally {
-  Tally {
-    cost: @cost - other.cost,
-    changes: @changes - other.changes,
-    lost_capitals: @lost_capitals - other.lost_capitals,
-  }
-}
-
-// Nothing that costs more than this can beat the tally.
-fn Tally.budget(self) -> F64 { @cost + tie }
 
 // The bytes from `start` up to `end` of the whole text stand for `replacement`. What was weighed is
 // `listed` coming out as `read_as`, which differ from those two only by a word's first capital.
@@ -112,8 +86,8 @@ pub fn Reader.read_alone(self, run: Run) -> Reading {
     if search.floors([cut]).lowest(starts) > budget - @words.lowest_price { continue }
 
     later = search.starts_at([cut], @capitals)
-    first = search.cheapest(starts, [cut], budget - floors.lowest(later)) else continue
-    second = search.cheapest(later, ends, budget - first.cost) else continue
+    first = search.best_match(starts, [cut], budget - floors.lowest(later)) else continue
+    second = search.best_match(later, ends, budget - first.cost) else continue
     best.improve(Reading {
       cost: first.cost + lost_space + second.cost,
       mend: @mend_both(search, run.at, first, second),
@@ -134,7 +108,8 @@ pub fn Reader.read_joined(self, text: Str, first: Run, second: Run, apart: Tally
   chars = before + [' '] + after
   search = Search(@channel, @words, chars)
   ends: List<Size> = ends_in(after).map(end => before.size + 1 + end)
-  found = try search.cheapest(search.starts_at(starts_in(before), @capitals), ends, apart.budget())
+  found =
+    try search.best_match(search.starts_at(starts_in(before), @capitals), ends, apart.budget())
   reading = @as_word(search, first.at, found)
   if reading.tally().beats(apart) { reading } else { none }
 }
@@ -180,7 +155,7 @@ fn Reader.mend(self, search: Search, at: Size, found: Match) -> Mend {
     replacement,
     listed,
     read_as: Text.from_chars(read_as),
-    lost_capitals: Int(found.casing == :capital_lost),
+    lost_capitals: found.tally().lost_capitals,
   }
 }
 

@@ -7,6 +7,7 @@ import ./capitals { capitalized, small_of, starts_with_capital }
 import ./chance_tables { ChanceTables }
 import ./channel { Channel }
 import ./lattice { cost_of }
+import ./tally { Tally }
 import ./word_list { Entry, WordList }
 
 // The word at position `entry` of the list came out as the characters from `start` up to `end`. The
@@ -22,8 +23,16 @@ pub type Casing =
   // Neither of those.
   | as_written
 
-// Costs that are this close are tied. Sums that should be equal differ by their rounding.
-pub const tie = 1e-11
+// Whether a match makes a change is up to the reading that it's part of.
+pub fn Match.tally(self) -> Tally {
+  Tally { cost: @cost, lost_capitals: Int(@casing == :capital_lost) }
+}
+
+// If neither beats the other, returns the one that costs less, or else the later one.
+fn better_of(earlier: Match, later: Match) -> Match {
+  (cheaper, dearer) = if later.cost <= earlier.cost { (later, earlier) } else { (earlier, later) }
+  if dearer.tally().beats(cheaper.tally()) { dearer } else { cheaper }
+}
 
 pub type Search {
   pub readonly channel: read Channel,
@@ -151,23 +160,22 @@ pub fn Floors.lowest(self, starts: [Start]) -> F64 {
   lowest
 }
 
-// Returns the cheapest of those matches, or none if they all cost more than the budget. One that
-// keeps its capital wins a tie.
-pub fn Search.cheapest(self, starts: [Start], ends: [Size], budget: F64) -> Match? {
+// Returns the best match from one of `starts` to a later one of `ends`, or none if they all cost
+// more than the budget.
+pub fn Search.best_match(self, starts: [Start], ends: [Size], budget: F64) -> Match? {
   claim if result is some(found) and found.casing == :lowered {
     any start in starts { start.is_lowered() }
   }
 
   var best: Match? = none, most = budget
-  var best_keeping: Match? = none, most_keeping = budget
   @each_match(starts, ends, budget, found => {
-    if found.cost <= most { (best, most) = (found, found.cost) }
-    if found.cost <= most_keeping and found.casing != :capital_lost {
-      (best_keeping, most_keeping) = (found, found.cost)
+    if found.cost <= most {
+      winner = better_of(best else found, found)
+      (best, most) = (winner, min(budget, winner.tally().budget()))
     }
 
-    min(most + tie, most_keeping)
+    most
   })
 
-  if most_keeping <= most + tie { best_keeping else best } else { best }
+  best
 }
