@@ -4,7 +4,7 @@ import unicode
 import ./capitals { capitalized, small_of }
 import ./channel { Channel }
 import ./lattice { cost_of }
-import ./search { Match, Search }
+import ./search { Match, Search, Start }
 import ./tally { Tally }
 import ./word_list { WordList }
 
@@ -56,6 +56,15 @@ pub data Reader {
   capitals: Bool,
 }
 
+// One run, or two that may be joined, with the places where listed words may begin and end in it.
+// It begins at the byte `at` of the whole text.
+data Piece { at: Size, search: read Search, starts: List<Start>, ends: List<Size> }
+
+// No capital is read as small unless the setting is on.
+spec fn Reader.allows(self, piece: Piece) -> Bool {
+  @capitals or every start in piece.starts { not start.is_lowered() }
+}
+
 // Returns the best reading of a run by itself.
 pub fn Reader.read_alone(self, run: Run) -> Reading {
   claim result.is_from(self)
@@ -65,21 +74,39 @@ pub fn Reader.read_alone(self, run: Run) -> Reading {
 
   chars = run.text.char_list()
   search = Search(@channel, @words, chars)
-  (starts, ends) = (search.starts_at(starts_in(chars), @capitals), ends_in(chars))
-  search.each_match(starts, ends, best.tally().budget(), found => {
+  starts = search.starts_at(starts_in(chars), @capitals)
+  piece = Piece { at: run.at, search, starts, ends: ends_in(chars) }
+  @try_one_word(piece, edit best)
+  @try_two_words(piece, edit best)
+  best
+}
+
+// Improves on `best` with a listed word, if one beats it.
+fn Reader.try_one_word(self, piece: Piece, edit best: Reading) {
+  proved require @allows(piece) and best.is_from(self)
+  claim best.is_from(self)
+
+  piece.search.each_match(piece.starts, piece.ends, best.tally().budget(), found => {
     invariant best.is_from(self)
 
-    best.improve(@as_word(search, run.at, found))
+    best.improve(@as_word(piece, found))
     best.tally().budget()
   })
+}
 
-  // The parts of two words that lost their space don't affect each other's cost.
+// Improves on `best` with two listed words that lost their space, if any beat it. The two parts
+// don't affect each other's cost.
+fn Reader.try_two_words(self, piece: Piece, edit best: Reading) {
+  proved require @allows(piece) and best.is_from(self)
+  claim best.is_from(self)
+
   lost_space = cost_of(@channel, " ", [])
-  if best.tally().budget() - lost_space < 2.0 * @words.lowest_price { return best }
+  if best.tally().budget() - lost_space < 2.0 * @words.lowest_price { return }
 
   // Each part leaves enough of the budget for the other, so most cuts of a long run need no search.
+  Piece { search, starts, ends, .. } = piece
   floors = search.floors(ends)
-  for cut in 1..chars.size {
+  for cut in 1..search.observed.size {
     invariant best.is_from(self)
 
     budget = best.tally().budget() - lost_space
@@ -90,11 +117,9 @@ pub fn Reader.read_alone(self, run: Run) -> Reading {
     second = search.best_match(later, ends, budget - first.cost) else continue
     best.improve(Reading {
       cost: first.cost + lost_space + second.cost,
-      mend: @mend_both(search, run.at, first, second),
+      mend: @mend_both(piece, first, second),
     })
   }
-
-  best
 }
 
 // Returns the best reading of a text's two runs as one word, if that's allowed and beats `apart`.
@@ -105,12 +130,11 @@ pub fn Reader.read_joined(self, text: Str, first: Run, second: Run, apart: Tally
   if gap != " " or first.is_too_long() or second.is_too_long() { return none }
 
   (before, after) = (first.text.char_list(), second.text.char_list())
-  chars = before + [' '] + after
-  search = Search(@channel, @words, chars)
+  search = Search(@channel, @words, before + [' '] + after)
+  starts = search.starts_at(starts_in(before), @capitals)
   ends: List<Size> = ends_in(after).map(end => before.size + 1 + end)
-  found =
-    try search.best_match(search.starts_at(starts_in(before), @capitals), ends, apart.budget())
-  reading = @as_word(search, first.at, found)
+  found = try search.best_match(starts, ends, apart.budget())
+  reading = @as_word(Piece { at: first.at, search, starts, ends }, found)
   if reading.tally().beats(apart) { reading } else { none }
 }
 
@@ -129,29 +153,29 @@ fn starts_in(run: [Char]) -> List<Size> {
 // Does the same for where a word may end.
 fn ends_in(run: [Char]) -> List<Size> { starts_in(run.reversed()).map(kept => run.size - kept) }
 
-// Here and below, the searched characters begin at the byte `at` of the whole text.
-fn Reader.as_word(self, search: Search, at: Size, found: Match) -> Reading {
+fn Reader.as_word(self, piece: Piece, found: Match) -> Reading {
   claim if @capitals or found.casing != :lowered { result.is_from(self) }
 
-  mend = @mend(search, at, found)
+  mend = @mend(piece, found)
   Reading { cost: found.cost, mend: if mend.listed == mend.read_as { none } else { mend } }
 }
 
-fn Reader.mend(self, search: Search, at: Size, found: Match) -> Mend {
+fn Reader.mend(self, piece: Piece, found: Match) -> Mend {
   claim if @capitals or found.casing != :lowered {
     @words.has_one(result.replacement.bytes, @capitals)
   }
 
   listed = @words.entries[found.entry].word
-  var replacement = copy listed, read_as = copy search.observed[found.start..found.end]
+  chars = piece.search.observed
+  var replacement = copy listed, read_as = copy chars[found.start..found.end]
   if found.casing == :lowered {
     replacement = capitalized(listed) else panic("the word starts with a small letter")
-    read_as[0] = small_of(read_as[0]) else panic("the piece starts with a capital")
+    read_as[0] = small_of(read_as[0]) else panic("the match starts with a capital")
   }
 
   Mend {
-    start: at + byte_count(search.observed[..found.start]),
-    end: at + byte_count(search.observed[..found.end]),
+    start: piece.at + byte_count(chars[..found.start]),
+    end: piece.at + byte_count(chars[..found.end]),
     replacement,
     listed,
     read_as: Text.from_chars(read_as),
@@ -160,12 +184,12 @@ fn Reader.mend(self, search: Search, at: Size, found: Match) -> Mend {
 }
 
 // Makes one mend of two matches that touch, with the space that was lost between their words.
-fn Reader.mend_both(self, search: Search, at: Size, first: Match, second: Match) -> Mend {
+fn Reader.mend_both(self, piece: Piece, first: Match, second: Match) -> Mend {
   claim if @capitals or (first.casing != :lowered and second.casing != :lowered) {
     @words.has_one_or_two(result.replacement, @capitals)
   }
 
-  (left, right) = (@mend(search, at, first), @mend(search, at, second))
+  (left, right) = (@mend(piece, first), @mend(piece, second))
   Mend {
     start: left.start,
     end: right.end,
