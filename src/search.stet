@@ -169,6 +169,10 @@ pub fn Search.best_match(self, starts: [Start], ends: [Size], budget: F64) -> Ma
 
   var best: Match? = none, most = budget
   @each_match(starts, ends, budget, found => {
+    invariant if best is some(it) and it.casing == :lowered {
+      any start in starts { start.is_lowered() }
+    }
+
     if found.cost <= most {
       winner = better_of(best else found, found)
       (best, most) = (winner, min(budget, winner.tally().budget()))
