@@ -100,7 +100,7 @@ fn band_of(lattice: Lattice, least_share: F64, combine: fn(Weight, Weight) -> We
 
 fn band_above(lattice: Lattice, floor: Weight, combine: fn(Weight, Weight) -> Weight) -> Band {
   end = lattice.end()
-  most_inserted = max(lattice.channel.gap_rules.most_written, 1)
+  most_inserted = lattice.channel.most_inserted()
   var band = Band { spans: List.filled(end.row + 1, Span {}), weights: [] }
   band.weights.reserve(band.spans.size * least_width)
   for row in reverse 0..=end.row {

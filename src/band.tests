@@ -1,6 +1,6 @@
 import random
 import /tests/texts { random_text }
-import ./channel { Channel, Rule }
+import ./channel { Channel, Move, Rule }
 import ./fixtures { random_channel, rule_of, untrained }
 import ./singles { Single, Singles, no_insertion }
 import ./symbols { symbols_of }
@@ -75,5 +75,6 @@ test "a band follows a rule that reads or writes a lot at once" {
   band = band_above(lattice, weight.one.times(1e-9), (a, b) => a.larger(b))
   path = lattice.follow(cell => band.at(cell))
   expect path == lattice.best_path()
-  expect path.steps.filter(step => step.is_change()).map(step => step.move) == [:rule(0)]
+  move = if reads == "" { Move.gap_rule(0) } else { :rule(0) }
+  expect path.steps.filter(step => step.is_change()).map(step => step.move) == [move]
 }

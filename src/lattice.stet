@@ -1,12 +1,8 @@
 // All the alignments of an intended text with an observed one, as the paths through a grid.
-//
-// The source works through the intended symbols from left to right. At each, it first decides
-// whether to insert a character. If not, it tries each longer rule that fits there. If it uses none
-// of those, it keeps, replaces or drops the symbol. Each decision's chances add up to 1, and so the
-// chances of all the texts that it could write do too.
+// Each step is one of the source's moves, which channel.stet describes.
 
-import ./channel { Channel, Offer, Rewrite, product_rounded_up }
-import ./singles { Choices, Single, least_random_share }
+import ./channel { Channel, Decisions, GapOffer, Move, Rewrite, product_rounded_up }
+import ./singles { Single, least_random_share }
 import ./symbols { Symbol, is_open_gap, symbols_of }
 import ./weight { Weight }
 
@@ -17,8 +13,6 @@ pub Cell is Ordered
 
 pub const origin = Cell { row: 0, column: 0 }
 
-pub type Move = single(Single) | rule(Size) | pass_mark | stop
-
 pub type Step {
   pub readonly from: Cell,
   pub readonly to: Cell,
@@ -26,36 +20,25 @@ pub type Step {
   pub readonly chance: F64,
 }
   // Only a rule can be impossible. Any single edit can happen, whether or not it was ever seen.
-  claim 0.0 < @chance <= 1.0 or (@chance == 0.0 and @move is :rule(_))
+  claim 0.0 < @chance <= 1.0 or (@chance == 0.0 and @move is :rule(_) | :gap_rule(_))
 
 pub fn Step.is_change(self) -> Bool {
   match @move {
     :single(single) => single.intended != single.observed
-    :rule(_) => true
+    :insertion(_) | :rule(_) | :gap_rule(_) => true
     :pass_mark | :stop => false
   }
 }
 
-// What can happen at one intended position. `offers` has the rules that read something, and
-// `after_offers` is the chance of getting past them. `unclaimed` is the chance that nothing comes
-// before the symbol's own edit or, in the last row, that the source stops.
-pub data Row {
-  is_open: Bool,
-  offers: List<Offer>,
-  after_offers: F64,
-  unclaimed: F64,
-  choices: read Choices,
-}
-
-// What the steps that write one observed character have in common. `offers` has the rules that only
-// insert, and that write what's observed from here on.
-data Column { random_share: F64, inserted: F64, offers: List<Offer> }
+// What the steps that write one observed character have in common. The gap rules are those that
+// write what's observed from here on.
+data Column { random_share: F64, inserted: F64, gap_offers: List<GapOffer> }
 
 pub type Lattice {
   pub readonly channel: read Channel,
   pub readonly intended: [Symbol],
   pub readonly observed: [Char],
-  pub readonly rows: List<Row>,
+  pub readonly rows: List<Decisions>,
   columns: List<Column>,
 }
   claim @rows.size == @intended.size + 1 and @columns.size == @observed.size
@@ -68,7 +51,7 @@ pub type Lattice {
   claim @rows[@intended.size].is_open
   claim every row in @rows { 0.0 < row.unclaimed <= 1.0 and 0.0 < row.after_offers <= 1.0 }
   claim every at, column in @columns {
-    every offer in column.offers { @channel.can_insert(offer, @observed, at) }
+    every offer in column.gap_offers { @channel.can_insert(offer, @observed, at) }
   }
 
   claim every column in @columns {
@@ -79,40 +62,11 @@ pub fn Lattice.new(channel: Channel, intended: [Symbol], observed: [Char]) -> La
   require is_open_gap(intended, intended.size)
 
   singles = channel.singles
-  rows = List.filled_by(intended.size + 1, at => {
-    is_open = is_open_gap(intended, at)
-    var offers = List<Offer>()
-    var unclaimed = if is_open { min(singles.at_gap.nothing, 1.0) } else { 1.0 }
-    channel.each_rule_at(intended, at, rule => {
-      invariant every offer in offers {
-        channel.rule_fits(offer.rule, intended, at) and 0.0 <= offer.chance <= 1.0
-      }
-
-      invariant 0.0 < unclaimed <= 1.0
-
-      chance = channel.rules[rule].chance()
-      offers.push(Offer { rule, chance: unclaimed * chance })
-      unclaimed = product_rounded_up(unclaimed, 1.0 - chance)
-    })
-
-    choices = if intended.get(at) is some(:char(char)) {
-      singles.at_char(char)
-    } else {
-      singles.at_gap
-    }
-
-    after_offers = unclaimed
-    if is_open {
-      unclaimed = product_rounded_up(unclaimed, channel.gap_rules.unused)
-    }
-
-    Row { is_open, offers, after_offers, unclaimed, choices }
-  })
-
+  rows = List.filled_by(intended.size + 1, at => channel.decisions_at(intended, at))
   columns = List.filled_by(observed.size, at => {
     random_share = singles.random_share(observed[at])
     inserted = min(singles.at_gap.writes(observed[at], random_share, false), 1.0)
-    Column { random_share, inserted, offers: channel.gap_rules_at(observed, at) }
+    Column { random_share, inserted, gap_offers: channel.gap_offers_at(observed, at) }
   })
 
   Lattice { channel, intended, observed, rows, columns }
@@ -169,7 +123,8 @@ pub fn Lattice.unchanged_around(
 // Visits each step that leaves `from` and doesn't go past `limit`.
 pub inline fn Lattice.each_step(self, from: Cell, limit: Cell, visit: fn(Step)) {
   Cell { row, column } = from
-  Row { is_open, offers, after_offers, unclaimed, choices } = @rows[row]
+  decisions = @rows[row]
+  Decisions { is_open, offers, unclaimed, choices, .. } = decisions
 
   for offer in offers {
     rewrite = @channel.rules[offer.rule].rewrite
@@ -181,10 +136,10 @@ pub inline fn Lattice.each_step(self, from: Cell, limit: Cell, visit: fn(Step)) 
   }
 
   if is_open and column < limit.column {
-    for offer in @columns[column].offers {
+    for offer in @columns[column].gap_offers {
       to = Cell { row, column: column + @channel.rules[offer.rule].rewrite.observed.size }
       if to.column > limit.column { continue }
-      visit(Step { from, to, move: :rule(offer.rule), chance: after_offers * offer.chance })
+      visit(Step { from, to, move: :gap_rule(offer.rule), chance: decisions.chance_of(offer) })
     }
   }
 
@@ -218,7 +173,7 @@ pub inline fn Lattice.each_step(self, from: Cell, limit: Cell, visit: fn(Step)) 
     visit(Step {
       from,
       to: Cell { row, column: column + 1 },
-      move: :single(Single { intended: none, observed: @observed[column] }),
+      move: :insertion(@observed[column]),
       chance: @columns[column].inserted,
     })
   }
@@ -258,10 +213,10 @@ pub spec fn Lattice.is_allowed(self, step: Step) -> Bool {
 
   (reads, writes) = (@intended[from.row..to.row], @observed[from.column..to.column])
   match step.move {
-    :single(_) => reads.size <= 1
+    :insertion(_) | :single(_) => reads.size <= 1
       and writes.size <= 1
       and every symbol in reads { symbol is :char(_) }
-    :rule(index) => index < @channel.rules.size
+    :rule(index) | :gap_rule(index) => index < @channel.rules.size
       and @channel.rules[index].rewrite.intended == reads
       and @channel.rules[index].rewrite.observed == writes
     :pass_mark | :stop => true
