@@ -138,7 +138,7 @@ aligns every candidate, so for a large dictionary and many queries, prepare a `W
 
 Check that each example's two texts belong together, since unrelated ones are learned as mistakes.
 
-bench/main.stet and bench/learning.stet measured these on one core, with words of 4 to 10 letters:
+bench/learn_and_rank.stet and bench/learning.stet measured these on one core, with words of 4 to 10 letters:
 
 | Job | Time |
 |-|-|

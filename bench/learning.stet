@@ -1,20 +1,11 @@
 // Times learning from sources whose mistakes make hundreds of rules. Fails if it's slower than the
 // README promises, or if the typist's model guesses badly.
 
-import editcosts { Example, Model, WordList }
+import editcosts { Example, WordList }
 import random
-import ./failed { Failed }
+import ./measure { check, timed }
 import ./scanner { random_line, random_word }
 import ./typist { Language, with_slip }
-
-fn timed_learn(name: Str, examples: [Example], time_limit: Duration) -> Model {
-  start = Clock.monotonic()
-  model = editcosts.learn(examples)
-  took = Clock.monotonic() - start
-  Console.print("learn {examples.size} lines with {name}: {took}")
-  if took > time_limit { fail Failed { why: "learning was too slow" } }
-  model
-}
 
 // Every tenth line has a word in front, which is its own first word or else another.
 fn lines_with_extra_words(count: Size, is_doubled: Bool, edit rng: random.Rng) -> List<Example> {
@@ -28,7 +19,8 @@ fn lines_with_extra_words(count: Size, is_doubled: Bool, edit rng: random.Rng) -
 fn time_typist(edit rng: random.Rng) {
   language = Language(2000, edit rng)
   examples = List.filled_by(8000, _ => language.typed_line(edit rng))
-  model = timed_learn("a typist's slips", examples, 60s)
+  model =
+    timed("learn 8000 lines with a typist's slips", 60s, () => editcosts.learn(examples)).result
 
   words = WordList(language.weights)
   var found = 0
@@ -40,14 +32,20 @@ fn time_typist(edit rng: random.Rng) {
   }
 
   Console.print("  of 1000 mistyped words, found {found}")
-  if found < 970 { fail Failed { why: "too few of the originals came first" } }
+  check(found >= 970, "too few of the originals came first")
 }
 
 fn main() {
   var rng = random.new(1)
   for (count, time_limit) in [(2000, 20s), (4000, 40s)] {
-    _ = timed_learn("doubled words", lines_with_extra_words(count, true, edit rng), time_limit)
-    _ = timed_learn("extra words", lines_with_extra_words(count, false, edit rng), time_limit)
+    for (kind, is_doubled) in [("doubled", true), ("extra", false)] {
+      examples = lines_with_extra_words(count, is_doubled, edit rng)
+      _ = timed(
+        "learn {count} lines with {kind} words",
+        time_limit,
+        () => editcosts.learn(examples),
+      )
+    }
   }
 
   time_typist(edit rng)

@@ -3,7 +3,7 @@
 
 import editcosts { Correction, Example, Model, UnknownCost, WordList }
 import random
-import ./failed { Failed }
+import ./measure { check, timed }
 import ./scanner { random_word }
 
 const time_limit = 3s
@@ -28,19 +28,18 @@ fn small_model() -> Model {
 
 data Setup { model: Model, listed: List<Text>, words: WordList }
 
-fn Setup.timed(self, name: Str, text: Str, per_run: F64, capitals: Bool) -> Correction {
-  start = Clock.monotonic()
-  correction = @model.correct(text, @words, UnknownCost { per_run }, capitals)
-  took = Clock.monotonic() - start
-  Console.print("{name}, at {per_run} bits, capitals {if capitals { "on" } else { "off" }}: {took}")
-  if took > time_limit { fail Failed { why: "correcting was too slow" } }
-  correction
+fn Setup.correct(self, name: Str, text: Str, per_run: F64, capitals: Bool) -> Correction {
+  label = "{name}, at {per_run} bits, capitals {if capitals { "on" } else { "off" }}"
+  timed(
+    label,
+    time_limit,
+    () => @model.correct(text, @words, UnknownCost { per_run }, capitals),
+  ).result
 }
 
 fn check_answer(correction: Correction, text: Str, cost: F64) {
-  if correction.text != text or not correction.cost.is_near(cost, 0.005) {
-    fail Failed { why: "the answer was {correction.text}, at {correction.cost}" }
-  }
+  is_same = correction.text == text and correction.cost.is_near(cost, 0.005)
+  check(is_same, "the answer was {correction.text}, at {correction.cost}")
 }
 
 fn Setup.capitalized_word(self, edit rng: random.Rng) -> Text {
@@ -50,23 +49,23 @@ fn Setup.capitalized_word(self, edit rng: random.Rng) -> Text {
 
 // The answers are those of a search that aligned every word with every long part.
 fn Setup.time_known_cases(self, capitals: Bool, edit rng: random.Rng) {
-  check_answer(@timed(entry, entry, 1000.0, capitals), entry, 1108.0)
+  check_answer(@correct(entry, entry, 1000.0, capitals), entry, 1108.0)
   (forced, cost) = if capitals {
     ("Iktisdeyio nviauhaasp", 1647.98)
   } else {
     ("dnrgdvswio nviauhaasp", 1669.83)
   }
 
-  check_answer(@timed(entry, entry, 1e6, capitals), forced, cost)
+  check_answer(@correct(entry, entry, 1e6, capitals), forced, cost)
   for per_run in [1000.0, 1e6] {
-    check_answer(@timed(address, address, per_run, capitals), "tswlwriagd saetvistad", 1072.755)
+    check_answer(@correct(address, address, per_run, capitals), "tswlwriagd saetvistad", 1072.755)
   }
 
   contents = "{entry}\n".repeat(300)
-  check_answer(@timed("300 entries", contents, 10.0, capitals), contents, 35_400.0)
+  check_answer(@correct("300 entries", contents, 10.0, capitals), contents, 35_400.0)
 
   runs = List.filled_by(300, _ => List.filled_by(5, _ => @capitalized_word(edit rng)).join(""))
-  _ = @timed("300 runs of five words", runs.join(" "), 10.0, capitals)
+  _ = @correct("300 runs of five words", runs.join(" "), 10.0, capitals)
 }
 
 // Returns 20 to 64 characters of words, numbers, punctuation and letters that no word has.
@@ -91,12 +90,12 @@ fn Setup.random_run(self, edit rng: random.Rng) -> Text {
 fn Setup.time_random_runs(self, edit rng: random.Rng) {
   for _ in 0..12 {
     run = @random_run(edit rng)
-    _ = @timed(run, run, F64(10).powi(rng.between(2, 6)), rng.chance(0.5))
+    _ = @correct(run, run, F64(10).powi(rng.between(2, 6)), rng.chance(0.5))
   }
 
   for capitals in [false, true] {
     page = List.filled_by(300, _ => @random_run(edit rng)).join(" ")
-    _ = @timed("300 random runs", page, 10.0, capitals)
+    _ = @correct("300 random runs", page, 10.0, capitals)
   }
 }
 

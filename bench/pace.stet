@@ -4,11 +4,11 @@
 
 import editcosts { Example }
 import random
-import ./failed { Failed }
+import ./measure { timed }
 import ./scanner { random_word, scanned }
 import ./typist { Language, with_slip }
 
-const most_alignments = 100.0
+const most_alignments = 100
 
 type Mistake = slip | misread | doubled | extra_before | extra_after | lost | replaced
 
@@ -40,17 +40,16 @@ fn line_with(mistakes: [Mistake], language: Language?, edit rng: random.Rng) -> 
 }
 
 fn check_pace(name: Str, examples: [Example]) {
+  Console.print(name)
   plain = editcosts.learn([])
-  start = Clock.monotonic()
-  bits = examples.sum(example => plain.cost(example.intended, example.observed))
-  aligned = Clock.monotonic()
-  rows = editcosts.learn(examples).confusions.size
-  alignments = (Clock.monotonic() - aligned).float_seconds() / (aligned - start).float_seconds()
+  aligning = timed("  align", none, () => {
+    examples.sum(example => plain.cost(example.intended, example.observed))
+  })
 
-  Console.print(
-    "{name}: {bits.round()} bits, {rows} rows, as slow as {alignments.round()} alignments"
-  )
-  if alignments > most_alignments { fail Failed { why: "learning was too slow" } }
+  learning = timed("  learn", aligning.took * most_alignments, () => editcosts.learn(examples))
+  alignments = learning.took.float_seconds() / aligning.took.float_seconds()
+  (bits, rows) = (aligning.result.round(), learning.result.confusions.size)
+  Console.print("  {bits} bits, {rows} rows, as slow as {alignments.round()} alignments")
 }
 
 fn main() {

@@ -3,7 +3,7 @@
 
 import editcosts { Example, Model, WordList }
 import random
-import ./failed { Failed }
+import ./measure { check, timed }
 import ./scanner { random_line, random_word, scanned }
 
 const time_limit = 3s
@@ -27,19 +27,16 @@ fn time_lookups(model: Model, weights: Map<Text, F64>, words: WordList, edit rng
     if query.observed != query.intended { queries.push(query.observed) }
   }
 
-  start = Clock.monotonic()
-  found = queries.map(query => model.look_up(query, words))
-  took = Clock.monotonic() - start
-  Console.print("  300 lookups: {took}")
-  if took > time_limit { fail Failed { why: "the lookups were too slow" } }
+  found = timed("  300 lookups", time_limit, () => {
+    queries.map(query => model.look_up(query, words))
+  }).result
 
   for at, query in queries[..10] {
     for place, guess in model.rank_weighted(query, weights) {
       near = found[at][place]
-      if near.candidate != guess.candidate
-          or not near.probability.is_near(guess.probability, 0.01) {
-        fail Failed { why: "the lookup of {query} differs from the ranking" }
-      }
+      is_same =
+        near.candidate == guess.candidate and near.probability.is_near(guess.probability, 0.01)
+      check(is_same, "the lookup of {query} differs from the ranking")
     }
   }
 }
@@ -79,14 +76,13 @@ fn time_correcting(
   capitals: Bool,
 ) {
   Example { intended, observed } = text
-  start = Clock.monotonic()
-  correction = model.correct(observed, words, capitals: capitals)
-  took = Clock.monotonic() - start
+  correction = timed("  correct {name}", time_limit * pages, () => {
+    model.correct(observed, words, capitals: capitals)
+  }).result
 
   (before, after) = (missing_words(intended, observed), missing_words(intended, correction.text))
-  Console.print("  correct {name}: {took}, and {before} wrong words became {after}")
-  if took > time_limit * pages { fail Failed { why: "correcting was too slow" } }
-  if after >= before { fail Failed { why: "correcting didn't help" } }
+  Console.print("    {before} wrong words became {after}")
+  check(after < before, "correcting didn't help")
 }
 
 fn main() {
@@ -100,9 +96,8 @@ fn main() {
       _ = weights.get_or_insert(random_word(edit rng), F64(weights.size + 1).pow(-steepness))
     }
 
-    start = Clock.monotonic()
-    words = WordList(weights)
-    Console.print("{weights.size} words with {name}\n  prepare: {Clock.monotonic() - start}")
+    Console.print("{weights.size} words with {name}")
+    words = timed("  prepare", none, () => WordList(weights)).result
     time_lookups(model, weights, words, edit rng)
     for pages in [1, 10] { time_pages(model, weights.keys(), words, pages, edit rng) }
   }

@@ -3,6 +3,7 @@
 
 import editcosts { Example, WordList }
 import random
+import ./measure { timed }
 
 fn random_base(edit rng: random.Rng) -> Char { Char("ACGT"[rng.below(4)]) }
 
@@ -26,11 +27,9 @@ fn main() {
   }))
 
   queries = List.filled_by(300, _ => misread(listed[rng.below(listed.size)], edit rng))
-  start = Clock.monotonic()
-  found = queries.sum(query => model.look_up(query, words).size)
-  looked_up = Clock.monotonic()
-  Console.print("300 lookups: {looked_up - start}, for {found} guesses")
+  lookups = timed("300 lookups", none, () => queries.sum(query => model.look_up(query, words).size))
+  Console.print("  {lookups.result} guesses")
 
-  changes = model.correct(queries.join(" "), words).changes.size
-  Console.print("correct a page of them: {Clock.monotonic() - looked_up}, with {changes} changes")
+  page = timed("correct a page of them", none, () => model.correct(queries.join(" "), words))
+  Console.print("  {page.result.changes.size} changes")
 }

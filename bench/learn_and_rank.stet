@@ -1,21 +1,19 @@
-// Times the package on a made-up scanner, and compares how often it finds the original with how
-// often plain edit distance does. Fails if it doesn't do better.
+// Times learning and ranking with a made-up scanner, and compares how often a ranking finds the
+// original with how often plain edit distance does. Fails if it doesn't do better.
 
 import editcosts { Example, Model }
 import random
+import ./measure { check, timed }
 import ./scanner { random_line, random_word, scanned }
 
-fn timed_learn(count: Size, words: Size, edit rng: random.Rng) -> Model {
+fn learn_from_scanner(count: Size, words: Size, edit rng: random.Rng) -> Model {
   examples = List.filled_by(count, _ => scanned(random_line(words, edit rng), edit rng))
-  start = Clock.monotonic()
-  model = editcosts.learn(examples)
-  took = Clock.monotonic() - start
+  name = "learn {count} examples of {words.with_noun("word", "words")}"
+  model = timed(name, none, () => editcosts.learn(examples)).result
   rules = model.confusions.count(
     row => row.place != :anywhere or max(row.intended.size, row.observed.size) > 1
   )
-  Console.print(
-    "learn {count} examples of {words.with_noun("word", "words")}: {took}, {rules} rules"
-  )
+  Console.print("  {rules} rules")
   model
 }
 
@@ -33,11 +31,11 @@ fn edit_distance(a: Str, b: Str) -> Int {
   row[b.size]
 }
 
-fn main() -> u8 {
+fn main() {
   var rng = random.new(1)
-  model = timed_learn(100_000, 1, edit rng)
-  _ = timed_learn(2000, 10, edit rng)
-  _ = timed_learn(3, 250, edit rng)
+  model = learn_from_scanner(100_000, 1, edit rng)
+  _ = learn_from_scanner(2000, 10, edit rng)
+  _ = learn_from_scanner(3, 250, edit rng)
 
   dictionary = List.filled_by(100_000, _ => random_word(edit rng))
   var queries = List<Example>()
@@ -46,14 +44,13 @@ fn main() -> u8 {
     if query.observed != query.intended { queries.push(query) }
   }
 
-  start = Clock.monotonic()
-  found =
+  found = timed("rank {dictionary.size} candidates {queries.size} times", none, () => {
     queries.count(query => model.rank(query.observed, dictionary)[0].candidate == query.intended)
-  Console.print("rank {dictionary.size} candidates: {(Clock.monotonic() - start) / queries.size}")
+  }).result
 
   plain = queries.count(
     query => dictionary.min_by(word => edit_distance(word, query.observed)) == query.intended
   )
-  Console.print("of {queries.size} misread words, found {found}, and edit distance found {plain}")
-  if found > plain { 0 } else { 1 }
+  Console.print("  of {queries.size} misread words, found {found}, and edit distance found {plain}")
+  check(found > plain, "ranking did no better than edit distance")
 }
