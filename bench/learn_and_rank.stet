@@ -1,10 +1,11 @@
 // Times learning and ranking with a made-up scanner, and compares how often a ranking finds the
 // original with how often plain edit distance does. Fails if it doesn't do better.
 
-import editcosts { Example, Model }
+import editcosts { Model }
 import random
 import ./measure { check, timed }
-import ./scanner { random_line, random_word, scanned }
+import ./scanner { misread_words, scanned }
+import ./vocabulary { random_line, random_word }
 
 fn learn_from_scanner(count: Size, words: Size, edit rng: random.Rng) -> Model {
   examples = List.filled_by(count, _ => scanned(random_line(words, edit rng), edit rng))
@@ -38,12 +39,7 @@ fn main() {
   _ = learn_from_scanner(3, 250, edit rng)
 
   dictionary = List.filled_by(100_000, _ => random_word(edit rng))
-  var queries = List<Example>()
-  while queries.size < 50 {
-    query = scanned(dictionary[rng.below(dictionary.size)], edit rng)
-    if query.observed != query.intended { queries.push(query) }
-  }
-
+  queries = misread_words(dictionary, 50, edit rng)
   found = timed("rank {dictionary.size} candidates {queries.size} times", none, () => {
     queries.count(query => model.rank(query.observed, dictionary)[0].candidate == query.intended)
   }).result

@@ -4,8 +4,8 @@
 import editcosts { Example, WordList }
 import random
 import ./measure { check, timed }
-import ./scanner { random_line, random_word }
-import ./typist { Language, with_slip }
+import ./typist { typed_line, with_slip }
+import ./vocabulary { Language, random_line, random_word }
 
 // Every tenth line has a word in front, which is its own first word or else another.
 fn lines_with_extra_words(count: Size, is_doubled: Bool, edit rng: random.Rng) -> List<Example> {
@@ -18,7 +18,7 @@ fn lines_with_extra_words(count: Size, is_doubled: Bool, edit rng: random.Rng) -
 
 fn time_typist(edit rng: random.Rng) {
   language = Language(2000, edit rng)
-  examples = List.filled_by(8000, _ => language.typed_line(edit rng))
+  examples = List.filled_by(8000, _ => typed_line(language, edit rng))
   model =
     timed("learn 8000 lines with a typist's slips", 60s, () => editcosts.learn(examples)).result
 

@@ -4,7 +4,7 @@
 import editcosts { Correction, Example, Model, UnknownCost, WordList }
 import random
 import ./measure { check, timed }
-import ./scanner { random_word }
+import ./vocabulary { random_weights, random_word, with_capital }
 
 const time_limit = 3s
 
@@ -43,8 +43,7 @@ fn check_answer(correction: Correction, text: Str, cost: F64) {
 }
 
 fn Setup.capitalized_word(self, edit rng: random.Rng) -> Text {
-  word = @listed[rng.below(@listed.size)]
-  word[..1].upper_ascii() + word[1..]
+  with_capital(@listed[rng.below(@listed.size)])
 }
 
 // The answers are those of a search that aligned every word with every long part.
@@ -100,9 +99,8 @@ fn Setup.time_random_runs(self, edit rng: random.Rng) {
 }
 
 fn main() {
-  var rng = random.new(1), weights = Map<Text, F64>()
-  while weights.size < 100_000 { weights[random_word(edit rng)] = 1.0 }
-
+  var rng = random.new(1)
+  weights = random_weights(100_000, 0.0, edit rng)
   setup = Setup { model: small_model(), listed: weights.keys(), words: WordList(weights) }
   setup.time_random_runs(edit rng)
   for capitals in [false, true] { setup.time_known_cases(capitals, edit rng) }

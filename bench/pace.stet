@@ -5,8 +5,9 @@
 import editcosts { Example }
 import random
 import ./measure { timed }
-import ./scanner { random_word, scanned }
-import ./typist { Language, with_slip }
+import ./scanner { scanned }
+import ./typist { with_slip }
+import ./vocabulary { Language, random_word }
 
 const most_alignments = 100
 

@@ -4,7 +4,8 @@
 import editcosts { Example, Model, WordList }
 import random
 import ./measure { check, timed }
-import ./scanner { random_line, random_word, scanned }
+import ./scanner { misread_words, scanned }
+import ./vocabulary { random_line, random_weights, with_capital }
 
 const time_limit = 3s
 
@@ -20,13 +21,7 @@ fn scanned_page(intended: Str, edit rng: random.Rng) -> Example {
 }
 
 fn time_lookups(model: Model, weights: Map<Text, F64>, words: WordList, edit rng: random.Rng) {
-  listed = weights.keys()
-  var queries = List<Text>()
-  while queries.size < 300 {
-    query = scanned(listed[rng.below(listed.size)], edit rng)
-    if query.observed != query.intended { queries.push(query.observed) }
-  }
-
+  queries = misread_words(weights.keys(), 300, edit rng).map(query => query.observed)
   found = timed("  300 lookups", time_limit, () => {
     queries.map(query => model.look_up(query, words))
   }).result
@@ -63,9 +58,7 @@ fn time_pages(model: Model, listed: [Text], words: WordList, pages: Size, edit r
   time_correcting("them with capitals", model, titled, words, pages, true)
 }
 
-fn with_capitals(text: Str) -> Text {
-  text.words().map(word => word[..1].upper_ascii() + word[1..]).join(" ")
-}
+fn with_capitals(text: Str) -> Text { text.words().map(with_capital).join(" ") }
 
 fn time_correcting(
   name: Str,
@@ -91,11 +84,7 @@ fn main() {
     editcosts.learn(List.filled_by(5000, _ => scanned_page(random_line(2, edit rng), edit rng)))
 
   for (name, steepness) in [("equal weights", 0.0), ("weights by Zipf's law", 1.0)] {
-    var weights = Map<Text, F64>()
-    while weights.size < 100_000 {
-      _ = weights.get_or_insert(random_word(edit rng), F64(weights.size + 1).pow(-steepness))
-    }
-
+    weights = random_weights(100_000, steepness, edit rng)
     Console.print("{weights.size} words with {name}")
     words = timed("  prepare", none, () => WordList(weights)).result
     time_lookups(model, weights, words, edit rng)

@@ -1,9 +1,8 @@
-// A made-up scanner, and random words for it to read.
+// A made-up scanner.
 
 import editcosts { Example }
 import random
-
-const letters = "eeeettaaooiinnnssrrrhhllddccummwfgypbvk"
+import ./vocabulary { random_letter }
 
 const habits: List<(Text, Text, F64)> = [
   ("rn", "m", 0.5),
@@ -13,12 +12,6 @@ const habits: List<(Text, Text, F64)> = [
   ("w", "vv", 0.3),
   ("e", "c", 0.1),
 ]
-
-fn random_letter(edit rng: random.Rng) -> Char { Char(letters[rng.below(letters.size)]) }
-
-pub fn random_word(edit rng: random.Rng) -> Text {
-  Text.from_chars(List.filled_by(rng.between(4, 10), _ => random_letter(edit rng)))
-}
 
 // Beside its habits, the scanner gets one letter in a hundred wrong at random.
 pub fn scanned(intended: Str, edit rng: random.Rng) -> Example {
@@ -40,6 +33,13 @@ pub fn scanned(intended: Str, edit rng: random.Rng) -> Example {
   Example { intended, observed }
 }
 
-pub fn random_line(words: Size, edit rng: random.Rng) -> Text {
-  List.filled_by(words, _ => random_word(edit rng)).join(" ")
+// Returns words that were drawn from the list and came out wrong.
+pub fn misread_words(listed: [Text], count: Size, edit rng: random.Rng) -> List<Example> {
+  var misread = List<Example>()
+  while misread.size < count {
+    example = scanned(listed[rng.below(listed.size)], edit rng)
+    if example.observed != example.intended { misread.push(example) }
+  }
+
+  misread
 }
