@@ -244,11 +244,11 @@ These are only tested:
 - Corrections match that version with `capitals` on too, and turning it on never makes a text cost
   more. No reading that costs the same and has as few changes loses fewer capitals. An explanation
   then has the mistakes and costs that it would in small letters.
-- The 3 seconds above, for made-up words and runs (test/pages.sh and test/long_runs.sh).
+- The 3 seconds above, for made-up words and runs (test/benchmarks.sh).
 - Learning takes at most 20 s for 2,000 lines with doubled or extra words, 40 s for 4,000, and 60 s
   for the typist's 8,000, whose model puts the original first for 97 words in 100
-  (test/learning.sh). For seven made-up sources, it takes no longer than aligning each example 100
-  times (test/pace.sh).
+  (test/benchmarks.sh). For seven made-up sources, it takes no longer than aligning each example 100
+  times.
 - The alignments that training skips change no likeliest alignment, and no step's share by as much
   as one in a million.
 - Costs and explanations match a plain version that lists every alignment, on a hand-made set of
