@@ -1,9 +1,12 @@
 # editcosts
-A Stet package that learns which mistakes a noisy source really makes, such as a scanner that reads
-"rn" as "m" or a typist who drops the g of "-ing", and uses them to rank the likely originals of new
-input, or to correct whole texts against a word list.
+This Stet package learns which mistakes a noisy source really makes, such as a scanner that reads
+"rn" as "m" or a typist who drops the g of "-ing". You give it examples of what was intended and
+what came out. It can then rank the likely originals of new input, or correct a whole text against a
+word list, and it explains each answer.
 
-Add it to a project with `stet add PATH/TO/THIS/FOLDER local/editcosts`, and then:
+## Learning and ranking
+Add the package to a project with `stet add PATH/TO/THIS/FOLDER local/editcosts`. Each example on
+this page is a whole program, so save it there as example.stet and run `stet run example.stet`.
 
 ```stet
 import local/editcosts { Example }
@@ -32,27 +35,46 @@ top 0.005: "p" → "m" at 2
 ```
 
 Train on the examples that came out right too, in their true proportion, or the model will expect
-more mistakes than the source makes. demo/main.stet is a longer example, which
-`stet build demo/main.stet -o tmp/demo && tmp/demo` builds and runs.
+more mistakes than the source makes. Check that each example's two texts belong together, since
+unrelated ones are learned as mistakes. For a longer program, run `stet run demo/main.stet` in this
+folder.
 
 ## Correcting a text
-Prepare a word list once, and use it with any model. With the model above, and `WordList` imported:
+Prepare a word list once, with a weight for how common each word is. It works with any model.
 
 ```stet
-words = WordList(Map.of_pairs([("the", 60.0), ("of", 30.0), ("corner", 5.0), ("barn", 5.0)]))
-correction = model.correct("the comer ofthe bam, Ann!", words)
-Console.print(correction.text)
-for change in correction.changes { Console.print("{change}: {change.explanation}") }
+import local/editcosts { Example, WordList }
+
+fn main() {
+  model = editcosts.learn([
+    Example { intended: "modern", observed: "modem" },
+    Example { intended: "corner", observed: "comer" },
+    Example { intended: "burn", observed: "bum" },
+    Example { intended: "barn", observed: "barn" },
+    Example { intended: "rain", observed: "rain" },
+  ])
+
+  words = WordList(Map.of_pairs([("the", 60.0), ("of", 30.0), ("corner", 5.0), ("barn", 5.0)]))
+  correction = model.correct("the comer ofthe bam, Ann!", words)
+  Console.print(correction.text)
+  for change in correction.changes { Console.print("{change}: {change.explanation}") }
+
+  Console.print(model.correct("The Comer ofthe Bam", words).text)
+  Console.print(model.correct("The Comer ofthe Bam", words, capitals: true).text)
+}
 ```
 ```text
 the corner of the barn, Ann!
 "comer" to "corner" at 4: "rn" → "m" at 2
 "ofthe" to "of the" at 10: " " → "" at 2
 "bam" to "barn" at 16: "rn" → "m" at 2
+The Comer of the Bam
+The Corner of the Barn
 ```
 
-A run is a longest stretch with no white space. `correct` returns the cheapest way to read all the
-runs, and of ways that tie, one with the fewest changes. Each run is read in one of four ways:
+A cost is in bits, so an outcome that costs one more is half as likely. A run is a longest stretch
+of text with no white space. `correct` returns the cheapest way to read all the runs, and of ways
+that tie, one with the fewest changes. Each run is read in one of four ways:
 
 | A run is read as | Which costs |
 |-|-|
@@ -65,21 +87,12 @@ A word's price is −log2(its weight ÷ the total weight), and by default case m
 Unicode's punctuation and symbols. Any of it at the outer ends can be kept in place for free, or be
 read as part of the word, as in "wil!". A run of more than 64 characters is always left as it is.
 
-To make more changes or fewer, raise or lower the cost of an unknown run, as in
-`model.correct(text, words, UnknownCost { per_run: 14.0, per_char: 2.0 })`.
+To make more changes or fewer, raise or lower the cost of an unknown run. To do that, pass
+`editcosts.UnknownCost { per_run: 14.0, per_char: 2.0 }` after the word list.
 
 ### Capitals
-If the list is in small letters and the text has sentences, turn `capitals` on. It's off by default,
-since in some texts the case is what the source gets wrong.
-
-```stet
-Console.print(model.correct("The Comer ofthe Bam", words).text)
-Console.print(model.correct("The Comer ofthe Bam", words, capitals: true).text)
-```
-```text
-The Comer of the Bam
-The Corner of the Barn
-```
+If the list is in small letters and the text has sentences, turn `capitals` on, as the example's
+last call does. It's off by default, since in some texts the case is what the source gets wrong.
 
 A word that starts with a capital may then also be read as a listed word that starts with a small
 letter, at what it would cost if its own first letter were small. The corrected word gets a capital.
@@ -107,8 +120,8 @@ first letter was lost or added, its edit takes in the letter beside it, as in "C
 | `explanation.apply(intended)` | The text with the edits made, or none if they don't fit it. |
 | `model.confusions`, `model.confusion_table()` | The mistakes that were learned, the commonest first, as records or as text. |
 
-A cost is in bits, so an outcome that costs one more is half as likely. A guess's probability
-supposes that the original is among the candidates. To notice that it isn't, look at the best cost.
+A guess's probability supposes that the original is among the candidates. To notice that it isn't,
+look at the best cost.
 
 In the table, the count is how many mistakes are put down to that row, and the rate is the count
 divided by the times that `intended` came up. A mistake that two rows could have made is shared
@@ -131,12 +144,11 @@ start, word end or whole word.
 3. It fits the chances again, drops the rules that have lost their support, the weakest first, and
    repeats until there's nothing to add, or until a round adds only a few rules to many.
 
-## Speed
-Aligning two texts takes time and memory in proportion to the product of their lengths, so the
-package learns from words and lines. Split a long document first, except to correct it. Ranking
-aligns every candidate, so for a large dictionary and many queries, prepare a `WordList`.
-
-Check that each example's two texts belong together, since unrelated ones are learned as mistakes.
+## Speed and memory
+Aligning two texts takes time and memory in proportion to the product of their lengths. It needs 16
+bytes or so for each pair of their characters, and nothing refuses texts that need more memory than
+there is. So learn from words and lines, and split a long document first, except to correct it.
+Ranking aligns every candidate, so for a large dictionary and many queries, prepare a `WordList`.
 
 bench/learn_and_rank.stet and bench/learning.stet measured these on one core, with words of 4 to 10 letters:
 
@@ -150,7 +162,8 @@ bench/learn_and_rank.stet and bench/learning.stet measured these on one core, wi
 | Rank 100,000 candidates | about 0.2 s |
 
 A made-up scanner misread 50 words. The package put the original first for 49 of them, and plain
-edit distance did for 42. It did for 991 of 1,000 words that the typist got wrong.
+edit distance did for 42. The package also put it first for 991 of 1,000 words that the typist got
+wrong.
 
 Repeated examples make learning slower. Each is aligned only once a pass, but repeats make more
 clusters stand out, and so more rules. 1,000 of the typist's lines took 1 s, ten copies of them 3 s,
@@ -189,77 +202,56 @@ The 3 seconds don't cover other lists and texts, which can take far longer:
 - **Runs for which thousands of words tie.** With a model that had no examples and a million bits
   for an unknown run, a run of 64 characters that no word has took 10 s.
 
-## What's proved and what's tested
-These are proved:
-- **Explanations.** Applying an explanation's edits to its candidate gives exactly the observed text,
-  whether it came from `explain` or from a ranking. That it's the likeliest one is only tested.
+## What's proved
+`stet prove` shows that these hold for every call that returns. No call is proved to end.
+- **Explanations.** Applying an explanation's edits to its candidate gives exactly the observed
+  text, whether it came from `explain`, a ranking or a lookup.
 - **Unseen edits.** In any model, each single edit has a chance above 0, and so does any text coming
-  out as any other, however long they are. That `model.cost` is finite is only tested.
-- **No panics.** `cost`, `explain`, `rank` and `rank_weighted` don't panic, for any model, except
-  perhaps in making room for an alignment and in the arithmetic on its chances. Those two jobs are
-  only tested. An alignment takes 16 bytes or so for each pair of the two texts' characters, and
-  nothing refuses texts that need more memory than there is.
-- **Rankings.** A ranking holds only candidates that it was given, each once, with the cost that
-  `model.cost` gives. It stays within its limit, and leaves none out unless it has reached it. No
-  candidate is behind a worse one, or left out in favor of one. Worse means costlier, and in
-  `rank_weighted`, twice the weight makes up for one bit. `rank_weighted` fails exactly when a
-  weight is bad. The guesses' probabilities and the order of ties are only tested.
-- **Word lists.** Preparing fails exactly when a word is empty, has white space or has a bad weight.
-  Otherwise the list has just the words that it was given. That each keeps its weight and gets the
-  right price is only tested, as is which word a failure names.
-- **Lookups.** A lookup holds only listed words, each once, with the cost that `model.cost` gives and
-  an explanation that gives the observed text. It stays within its limit. That it misses no word of
-  the full ranking is only tested, as are its order and its probabilities.
+  out as any other, however long they are.
+- **Longer rules.** Each has a row in `model.confusions`, with a `support` of at least
+  `min_support`. That's the number of distinct examples in which its change was found. Neither side
+  of any row has more than `max_rule_length` characters.
+- **Rankings and lookups.** They stay within their limit, and hold only candidates that they were
+  given, each once, with the cost that `model.cost` gives.
+- **A ranking's order.** In `rank` and `rank_weighted`, no candidate is left out before the limit is
+  reached, and none is behind a worse one or left out for it. Worse means costlier, and twice the
+  weight makes up for one bit.
 - **Corrections.** Making the changes to the observed text gives exactly the corrected text. Each
   replacement is one listed word, or two with a space between, and its explanation turns it back
-  into what was there. A listed word is given a capital only if `capitals` is on. `correct` fails
-  exactly when an unknown run's costs are bad. Which changes it makes is only tested: that they're
-  the cheapest reading, at the cost that's given, that they leave the rest of the white space and
-  punctuation alone, that a word is given a capital only where the text had one, and which of
-  several tied readings wins.
-- **Support.** Each longer rule has a row in `model.confusions`, with a `support` of at least
-  `min_support`. A row's support is the number of distinct examples in which its change was found,
-  so a repeated example counts once. Finding an example's changes, and their places in a word, is
-  only tested. So is that `explain` shows the same changes, and that a rule with enough examples
-  does get adopted.
-- **Rule length.** Neither side of a row has more than `max_rule_length` characters.
+  into what was there. A listed word is given a capital only if `capitals` is on.
+- **Bad input.** `rank_weighted`, `WordList` and `correct` fail exactly when the table of calls says
+  that they do. A list that's accepted has just the words that it was given.
+- **Panics.** `cost`, `explain`, `rank` and `rank_weighted` don't panic, except perhaps in making
+  room for an alignment and in the arithmetic on its chances.
 
-No call is proved to end, and `learn`, `WordList`, `look_up` and `correct` aren't proved free of
-panics. So what's said of a call's result is about the calls that return.
+Those proofs start from some facts that are checked on every call, which panics if one is false.
+`learn` checks that its options are in range, that its counts are from 0 to 1e20, and that each
+rule's chance is from 0 to 1. `correct` checks that its changes are in order, don't overlap and cut
+no character in two. Any index that isn't proved to be in range is checked too.
 
-These are checked at run time, in `learn`:
-- The options are in range.
-- Each time that the chances are fitted, the counts are from 0 to 1e20, and each rule's chance is
-  from 0 to 1. The proof about unseen edits starts from there, so `learn` would panic rather than
-  return a model that broke it.
-- Indexes are in range, where that isn't proved.
-
-`correct` checks on every call that its changes are in order, don't overlap and cut no character in
-two. The proof about corrections starts from there.
-
-These are only tested:
-- Corrections match a plain version that tries every reading, and lookups match the full ranking,
-  for random models, lists and texts. That includes long runs, at up to a million bits for an
-  unknown run. No bound is below a word's true chance.
-- Corrections match that version with `capitals` on too, and turning it on never makes a text cost
-  more. No reading that costs the same and has as few changes loses fewer capitals. An explanation
-  then has the mistakes and costs that it would in small letters.
-- The 3 seconds above, for made-up words and runs (test/benchmarks.sh).
-- Learning takes at most 20 s for 2,000 lines with doubled or extra words, 40 s for 4,000, and 60 s
-  for the typist's 8,000, whose model puts the original first for 97 words in 100
-  (test/benchmarks.sh). For seven made-up sources, it takes no longer than aligning each example 100
-  times.
-- The alignments that training skips change no likeliest alignment, and no step's share by as much
-  as one in a million.
-- Costs and explanations match a plain version that lists every alignment, on a hand-made set of
-  rules. An edit's cost is in bits.
-- The chances of all outputs add up to 1, for those rules and for a model that `learn` returned. In
-  models that are learned from generated examples, the chances at each position add up to 1.
-- An edit that was never seen costs more than a learned edit to the same character. If the character
-  itself was seldom seen, that can still be only a few bits.
-- A mistake that three examples share becomes one rule, whatever letters are beside it.
-- The chances settle, however many of the examples came out right.
-- A ranking's probabilities follow Bayes' rule.
-- The habits of made-up sources are recovered at their true rates. Edits that only meet by chance
-  aren't promoted, and nor is a cluster that's less than 1.5 times as common as they predict.
-- The table's rates, counts, order and quoting, and the defaults of the options and of `limit`.
+## What's only tested
+`stet test --scripts` checks these on examples and on generated input. They aren't proved.
+- **Costs.** A cost is finite, and an explanation is the likeliest one. Both match a plain version
+  that lists every alignment. The chances of all outputs add up to 1, and an unseen edit costs more
+  than a learned edit to the same character, though perhaps by only a few bits.
+- **Learning.** The chances settle, and made-up sources' habits are recovered at their true rates. A
+  mistake that three examples share becomes one rule, whatever letters are beside it. Edits that
+  only meet by chance don't, and nor do those that are less than 1.5 times as common together as
+  predicted. An example's changes and their places are found as `explain` shows them. The alignments
+  that training skips change no likeliest alignment, and no step's share by as much as one in a
+  million.
+- **Rankings and lookups.** Probabilities follow Bayes' rule, and ties keep their order. A lookup
+  has the words and the order of the full ranking, and nearly its probabilities.
+- **Word lists.** Each word keeps its weight and gets the right price, and a failure names the first
+  bad word.
+- **Which changes are made.** A correction and its cost match a plain version that tries every
+  reading, even for long runs and ties. Other white space and punctuation are left alone. Capitals
+  are handled as described above, and turning them on never makes a text cost more.
+- **Panics.** `learn`, `WordList`, `look_up` and `correct` don't panic, and nor do the two jobs that
+  the proof about panics leaves out.
+- **The table and the defaults.** The table has the right rates, counts, order and quoting, and the
+  defaults are those on this page.
+- **Speed.** Lookups and corrections keep to the 3 seconds above. Learning takes at most 20 s for
+  2,000 lines with doubled or extra words, 40 s for 4,000, and 60 s for the typist's 8,000, whose
+  model puts the original first for 97 words in 100. For seven made-up sources, it takes no longer
+  than aligning each example 100 times. test/benchmarks.sh runs these.
