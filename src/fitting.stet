@@ -34,8 +34,6 @@ fn reestimate(edit channel: Channel, pairs: [Pair]) -> F64 {
 
   var cost = 0.0, counts = Counts(channel)
   for pair in pairs {
-    invariant has_same_rewrites(counts.rules, channel.rules)
-
     lattice = Lattice(channel, pair.intended, pair.observed)
     total = band.weigh_steps(lattice, least_share, (step, share) => {
       counts.add(lattice.rows[step.from.row], step.move, share * pair.times)

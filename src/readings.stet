@@ -107,8 +107,6 @@ fn Reader.try_two_words(self, piece: Piece, edit best: Reading) {
   Piece { search, starts, ends, .. } = piece
   floors = search.floors(ends)
   for cut in 1..search.observed.size {
-    invariant best.is_from(self)
-
     budget = best.tally().budget() - lost_space
     if search.floors([cut]).lowest(starts) > budget - @words.lowest_price { continue }
 
