@@ -150,7 +150,8 @@ bytes or so for each pair of their characters, and nothing refuses texts that ne
 there is. So learn from words and lines, and split a long document first, except to correct it.
 Ranking aligns every candidate, so for a large dictionary and many queries, prepare a `WordList`.
 
-bench/learn_and_rank.stet and bench/learning.stet measured these on one core, with words of 4 to 10 letters:
+bench/learn_and_rank.stet and bench/learning.stet measured these on one core, with words of 4 to 10
+letters:
 
 | Job | Time |
 |-|-|

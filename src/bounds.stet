@@ -4,7 +4,7 @@
 // A word is read a symbol at a time, and a row has the chance of being at each column by then.
 // Every step of a Lattice is here too, with at least as high a chance: nothing is taken off for the
 // decisions that come before it, and every gap is open to insertions. The chances are scaled, as
-// chance_tables.stet describes, so other modules get only costs, which have the scale taken out.
+// chance_tables.stet describes. Other modules get only costs, which have the scale taken out.
 
 import ./chance_tables { ChanceTables, Column, Family, Outcome }
 import ./shelves { Block, Codes, Lanes, Shelf, lanes }
