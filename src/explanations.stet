@@ -38,7 +38,8 @@ pub fn explain(channel: Channel, intended: Str, observed: Str) -> Explanation {
     invariant edited(edits, intended) + intended.bytes[end_of(edits)..read_bytes]
       == observed.bytes[..written_bytes]
 
-    invariant intended.is_boundary(read_bytes) and observed.is_boundary(written_bytes)
+    invariant intended.is_boundary(read_bytes)
+    invariant observed.is_boundary(written_bytes)
 
     reads = symbols[step.from.row..step.to.row].sum(symbol => symbol.byte_count())
     writes = chars[step.from.column..step.to.column].sum(char => char.utf8_size())
